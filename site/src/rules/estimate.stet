@@ -1,0 +1,75 @@
+// Works out when a runner passed a mat that didn't read their chip.
+import ./course { Mat, Time, fastest_human_pace, finish, meters, seconds_at, start }
+
+// 20:00 a kilometer is a limp. It bounds a finish that no later mat can bound.
+const slowest_pace = 1200
+
+// A crossing that a mat recorded.
+pub data Sighting { mat: Mat, at: Time }
+
+// `at` is the best guess. The runner can't have been there before `earliest` or after `latest`.
+pub data Estimate { at: Int, earliest: Int, latest: Int } where earliest <= at <= latest
+
+// A runner who cut the course has bounds that contradict each other, so they give way to the guess.
+fn guess(at: Int, earliest: Int, latest: Int) -> Estimate {
+  Estimate { at, earliest: min(earliest, at), latest: max(latest, at) }
+}
+
+// When a runner would be at `mat` if they kept the even pace that joins two sightings.
+fn at_even_pace(a: Sighting, b: Sighting, mat: Mat) -> Int {
+  require a.mat < b.mat
+
+  a.at + (b.at - a.at) * (meters(mat) - meters(a.mat)) / (meters(b.mat) - meters(a.mat))
+}
+
+fn soonest_after(seen: Sighting, mat: Mat) -> Int {
+  seen.at + seconds_at(seen.mat, mat, fastest_human_pace)
+}
+
+fn latest_before(seen: Sighting, mat: Mat) -> Int {
+  seen.at - seconds_at(mat, seen.mat, fastest_human_pace)
+}
+
+fn between(before: Sighting, after: Sighting, mat: Mat) -> Estimate {
+  require before.mat < mat < after.mat
+  claim if before.at <= after.at { before.at <= result.at <= after.at }
+
+  guess(at_even_pace(before, after, mat), soonest_after(before, mat), latest_before(after, mat))
+}
+
+// Runs the first measured pace backward, though never to before the gun.
+fn ahead_of(first: Sighting, second: Sighting?, gun: Sighting, mat: Mat) -> Estimate {
+  earliest = soonest_after(gun, mat)
+  at = if second is some(next) {
+    at_even_pace(first, next, mat)
+  } else {
+    at_even_pace(gun, first, mat)
+  }
+
+  guess(max(at, earliest), earliest, latest_before(first, mat))
+}
+
+// Runs the last measured pace on to the finish.
+fn projected_finish(previous: Sighting, last: Sighting) -> Estimate {
+  latest = last.at + seconds_at(last.mat, finish, slowest_pace)
+  guess(at_even_pace(previous, last, finish), soonest_after(last, finish), latest)
+}
+
+// Estimates the crossing of a mat that isn't among the sightings, which are in course order.
+// Returns none if the runner is taken to have stopped before it: no later mat saw them, and they
+// weren't on the last segment.
+pub fn estimate(sightings: [Sighting], gun_time: Time, mat: Mat) -> Estimate? {
+  gun = Sighting { mat: start, at: gun_time }
+  match (
+    sightings.last_where(seen => seen.mat < mat),
+    sightings.first_where(seen => seen.mat > mat),
+  ) {
+    (some(before), some(after)) => between(before, after, mat)
+    (none, some(first)) =>
+      ahead_of(first, sightings.first_where(seen => seen.mat > first.mat), gun, mat)
+    (some(last), none) if last.mat == finish - 1 => {
+      projected_finish(sightings.last_where(seen => seen.mat < last.mat) else gun, last)
+    }
+    else => none
+  }
+}

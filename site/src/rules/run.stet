@@ -1,0 +1,80 @@
+// One runner's race: a crossing for each mat, and an official time.
+import ./course { Mat, Time, finish, mat_count, start }
+import ./estimate { Estimate, Sighting }
+import ./runner { Runner, recorded_at }
+
+// An estimate is a case of its own, so no code can take one for a reading by accident.
+pub type Crossing = recorded(Time) | estimated(Estimate) | not_reached
+
+pub fn Crossing.recorded_time(self) -> Time? {
+  if self is :recorded(at) { at } else { none }
+}
+
+// The time for a chart to draw, whether it was recorded or estimated.
+pub fn Crossing.best_time(self) -> Int? {
+  match self {
+    :recorded(at) => at
+    :estimated(guess) => guess.at
+    :not_reached => none
+  }
+}
+
+// A runner whose start wasn't read is timed from their wave's gun.
+pub data OfficialTime { seconds: Int, is_from_gun: Bool }
+
+pub type Run { pub readonly runner: Runner, pub readonly crossings: List<Crossing> }
+  claim @crossings.size == mat_count
+  // A crossing passes for recorded exactly when the chip was read there, and then has that time.
+  claim every mat in 0..mat_count {
+    @crossings[mat].recorded_time() == recorded_at(@runner.readings, mat)
+  }
+
+pub fn Run.new(take runner: Runner) -> Run {
+  claim result.runner == runner
+
+  seen = sightings(runner)
+  var crossings = List<Crossing>()
+  for mat in 0..mat_count { crossings.push(crossing(runner, seen, mat)) }
+  Run { runner, crossings }
+}
+
+// The runner's recorded crossings, in course order.
+pub fn sightings(runner: Runner) -> List<Sighting> {
+  var seen = List<Sighting>()
+  for mat in 0..mat_count {
+    if recorded_at(runner.readings, mat) is some(at) { seen.push(Sighting { mat, at }) }
+  }
+
+  seen
+}
+
+fn crossing(runner: Runner, seen: [Sighting], mat: Mat) -> Crossing {
+  claim result.recorded_time() == recorded_at(runner.readings, mat)
+
+  if recorded_at(runner.readings, mat) is some(at) { return :recorded(at) }
+  guess = estimate.estimate(seen, runner.wave.gun, mat) else return :not_reached
+  :estimated(guess)
+}
+
+pub fn Run.official_time(self) -> OfficialTime? {
+  // The chip's own readings and the gun settle it, so no estimate can.
+  spec started = recorded_at(@runner.readings, start)
+  claim match recorded_at(@runner.readings, finish) {
+    none => result is none
+    some(finished) => result is some(time)
+      and time.seconds == finished - (started else @runner.wave.gun)
+      and time.is_from_gun == (started is none)
+  }
+
+  finish_time = try @crossings[finish].recorded_time()
+  match @crossings[start] {
+    :recorded(at) => OfficialTime { seconds: finish_time - at, is_from_gun: false }
+    else => OfficialTime { seconds: finish_time - @runner.wave.gun, is_from_gun: true }
+  }
+}
+
+// The likely time of a runner whose finish wasn't read. It's never official.
+pub fn Run.projected_seconds(self) -> Int? {
+  :estimated(guess) = @crossings[finish] else return none
+  guess.at - (@crossings[start].recorded_time() else @runner.wave.gun)
+}

@@ -1,0 +1,21 @@
+// Small, regular runs for the tests of the rules.
+import ./course { Mat, mat_count, meters }
+import ./run { Run }
+import ./runner { Reading, Runner }
+
+pub const gun = 8 * 3600
+
+// A runner in wave A who starts `delay` seconds after the gun, and keeps one pace.
+pub fn steady(bib: Int, delay: Int = 0, pace: Int = 300, missing: List<Mat> = []) -> Runner {
+  var readings = List<Reading>()
+  for mat in 0..mat_count {
+    if missing.has(mat) { continue }
+    readings.push(Reading { mat, at: gun + delay + meters(mat) * pace / 1000 })
+  }
+
+  Runner { bib, name: "Runner {bib}", division: :women, wave: :a, readings }
+}
+
+pub fn steady_run(bib: Int, delay: Int = 0, pace: Int = 300, missing: List<Mat> = []) -> Run {
+  Run(steady(bib, delay: delay, pace: pace, missing: missing))
+}
