@@ -10,6 +10,10 @@ pub fn Crossing.recorded_time(self) -> Time? {
   if self is :recorded(at) { at } else { none }
 }
 
+pub fn Crossing.estimate(self) -> Estimate? {
+  if self is :estimated(guess) { guess } else { none }
+}
+
 // The time for a chart to draw, whether it was recorded or estimated.
 pub fn Crossing.best_time(self) -> Int? {
   match self {

@@ -1,0 +1,76 @@
+// Finds the times when a mat was down.
+import ./course { Mat, mat_count }
+import ./estimate { Estimate }
+import ./run { Run }
+
+// A chip fails now and then by itself, and a mat is often quiet. It takes both a long silence and
+// several runners who should have broken it to blame the mat.
+pub const least_silence = 60
+pub const least_gaps = 5
+
+// The mat recorded nobody after `from` and before `to`.
+pub data Outage { mat: Mat, from: Int, to: Int }
+
+pub fn Outage.spans(self, at: Int) -> Bool { @from < at < @to }
+
+// A guess can be minutes out, so the runner gets the benefit of the doubt. It's enough that they
+// could have been at the mat while it was down.
+pub fn Outage.explains(self, mat: Mat, guess: Estimate) -> Bool {
+  @mat == mat and guess.earliest <= @to and @from <= guess.latest
+}
+
+// The outage that a missed reading is put down to. If several could explain it, it's the nearest.
+pub fn explaining(outages: [Outage], mat: Mat, guess: Estimate) -> Outage? {
+  claim (result is none) == every outage in outages { not outage.explains(mat, guess) }
+
+  outages
+    .filter(outage => outage.explains(mat, guess))
+    .min_by(outage => max(outage.from - guess.at, guess.at - outage.to))
+}
+
+// Returns the likely outages, in course order and then by time.
+pub fn detect(runs: [Run]) -> List<Outage> {
+  var outages = List<Outage>()
+  for mat in 0..mat_count {
+    recorded = runs.filter_map(run => run.crossings[mat].recorded_time().map(at => Int(at)))
+    estimated = runs.filter_map(run => run.crossings[mat].estimate()?.at)
+    outages.append(detect_at(mat, recorded, estimated))
+  }
+
+  outages
+}
+
+fn detect_at(mat: Mat, recorded: [Int], estimated: [Int]) -> List<Outage> {
+  // A mat is never blamed for a time when it was working, or for just a few chips.
+  claim every outage in result {
+    every at in recorded { not outage.spans(at) }
+  }
+
+  claim every outage in result {
+    outage.to - outage.from >= 60 and estimated.count(at => outage.spans(at)) >= 5
+  }
+
+  edges = silence_edges(recorded, estimated)
+  var outages = List<Outage>()
+  for i in 1..edges.size {
+    silence = Outage { mat, from: edges[i - 1], to: edges[i] }
+    if silence.to - silence.from < least_silence { continue }
+    if estimated.count(at => silence.spans(at)) >= least_gaps { outages.push(silence) }
+  }
+
+  outages
+}
+
+// The times between which a mat was silent, in order. If it came on late or never came back, no
+// reading closes the silence, so the outermost estimate does.
+fn silence_edges(recorded: [Int], estimated: [Int]) -> List<Int> {
+  claim every at in recorded { result.has(at) }
+  claim every i in 0..result.size {
+    every j in i..result.size { result[i] <= result[j] }
+  }
+
+  var edges: List<Int> = recorded
+  if estimated.min() is some(first) and recorded.all(at => first < at) { edges.push(first - 1) }
+  if estimated.max() is some(last) and recorded.all(at => at < last) { edges.push(last + 1) }
+  edges.sorted()
+}
