@@ -13,8 +13,10 @@ pub const finish: Mat = mat_count - 1
 // A time of day, in seconds since midnight.
 pub type Time = Int where 0 <= it < 24 * 3600
 
-// Paces are in seconds per kilometer. This one, 2:40, is well inside the marathon's world record.
+// Paces are in seconds per kilometer. 2:40 is well inside the marathon's world record, and 20:00
+// is slower than a limp.
 pub const fastest_human_pace = 160
+pub const slowest_pace = 1200
 
 pub table meters(mat: Mat) -> Int {
   0    => 0

@@ -1,8 +1,5 @@
 // Works out when a runner passed a mat that didn't read their chip.
-import ./course { Mat, Time, fastest_human_pace, finish, meters, seconds_at, start }
-
-// 20:00 a kilometer is a limp. It bounds a finish that no later mat can bound.
-const slowest_pace = 1200
+import ./course { Mat, Time, fastest_human_pace, finish, meters, seconds_at, slowest_pace, start }
 
 // A crossing that a mat recorded.
 pub data Sighting { mat: Mat, at: Time }

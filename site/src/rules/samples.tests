@@ -19,3 +19,12 @@ pub fn steady(bib: Int, delay: Int = 0, pace: Int = 300, missing: List<Mat> = []
 pub fn steady_run(bib: Int, delay: Int = 0, pace: Int = 300, missing: List<Mat> = []) -> Run {
   Run(steady(bib, delay: delay, pace: pace, missing: missing))
 }
+
+// The same runner, but reaching `mat` and every mat after it this many seconds later.
+pub fn shifted(take runner: Runner, mat: Mat, seconds: Int) -> Runner {
+  for edit reading in runner.readings {
+    if reading.mat >= mat { reading.at += seconds }
+  }
+
+  runner
+}

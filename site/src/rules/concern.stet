@@ -1,0 +1,46 @@
+// Decides which runs need a second look, and why.
+import ./course { Mat, mat_count, start }
+import ./outage { Outage }
+import ./run { Run }
+import ./stretch { OddStretch }
+
+pub data Concerns {
+  stretch: OddStretch?,
+  // How long before their wave's gun the runner crossed the start.
+  seconds_early: Int?,
+  // The mats that missed the runner when no outage could be the reason.
+  unexplained: List<Mat>,
+}
+
+pub fn Concerns.is_flagged(self) -> Bool {
+  @stretch is not none or @seconds_early is not none or not @unexplained.is_empty()
+}
+
+pub fn concerns(run: Run, outages: [Outage]) -> Concerns {
+  Concerns {
+    stretch: stretch.oddest(run),
+    seconds_early: seconds_early(run),
+    unexplained: unexplained_misses(run, outages),
+  }
+}
+
+fn seconds_early(run: Run) -> Int? {
+  lead = run.runner.wave.gun - (try run.crossings[start].recorded_time())
+  if lead > 0 { lead } else { none }
+}
+
+fn unexplained_misses(run: Run, outages: [Outage]) -> List<Mat> {
+  claim every mat in 0..mat_count {
+    result.has(mat)
+      == (run.crossings[mat] is :estimated(guess)
+        and every down in outages { not down.explains(mat, guess) })
+  }
+
+  var mats = List<Mat>()
+  for mat in 0..mat_count {
+    :estimated(guess) = run.crossings[mat] else continue
+    if outage.explaining(outages, mat, guess) is none { mats.push(mat) }
+  }
+
+  mats
+}

@@ -1,0 +1,49 @@
+// Looks for a stretch of a run that's hard to believe. It goes by recorded crossings alone.
+import ./course { Mat, fastest_human_pace, mat_count, pace, seconds_at, slowest_pace, start }
+import ./run { Run }
+
+// A surge holds the runner's average pace before it.
+pub type Oddity = too_fast | surge(Int) | stall
+
+pub data OddStretch { from: Mat, to: Mat, pace: Int, oddity: Oddity }
+
+pub fn judge(run: Run, from: Mat, to: Mat) -> OddStretch? {
+  require from < to
+
+  seconds = (try run.crossings[to].recorded_time()) - (try run.crossings[from].recorded_time())
+  stretch_pace = pace(from, to, seconds)
+  oddity: Oddity = if seconds < seconds_at(from, to, fastest_human_pace) {
+    :too_fast
+  } else if seconds > seconds_at(from, to, slowest_pace) {
+    :stall
+  } else if average_until(run, from) is some(average) and stretch_pace * 4 < average * 3 {
+    :surge(average)
+  } else {
+    return none
+  }
+
+  OddStretch { from, to, pace: stretch_pace, oddity }
+}
+
+fn average_until(run: Run, mat: Mat) -> Int? {
+  if mat == start { return none }
+  started = try run.crossings[start].recorded_time()
+  pace(start, mat, (try run.crossings[mat].recorded_time()) - started)
+}
+
+// Returns the fastest of the run's odd stretches. Every pair of mats is tried, and not only
+// neighbors, so that losing a reading can't bring to light a stretch that wasn't judged before.
+pub fn oddest(run: Run) -> OddStretch? {
+  claim (result is none) == every to in 0..mat_count {
+    every from in 0..to { judge(run, from, to) is none }
+  }
+
+  var found = List<OddStretch>()
+  for to in 0..mat_count {
+    for from in 0..to {
+      if judge(run, from, to) is some(stretch) { found.push(stretch) }
+    }
+  }
+
+  found.min_by(stretch => stretch.pace)
+}
