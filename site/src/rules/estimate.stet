@@ -52,10 +52,31 @@ fn projected_finish(previous: Sighting, last: Sighting) -> Estimate {
   guess(at_even_pace(previous, last, finish), soonest_after(last, finish), latest)
 }
 
+// Whether a person could be at `mat` at this time, and also where they were seen.
+pub spec fn is_in_reach(seen: Sighting, mat: Mat, at: Int) -> Bool {
+  if seen.mat < mat {
+    seconds_at(seen.mat, mat, fastest_human_pace)
+      <= at - seen.at
+      <= seconds_at(seen.mat, mat, slowest_pace)
+  } else {
+    seconds_at(mat, seen.mat, fastest_human_pace) <= seen.at - at
+  }
+}
+
 // Estimates the crossing of a mat that isn't among the sightings, which are in course order.
 // Returns none if the runner is taken to have stopped before it: no later mat saw them, and they
 // weren't on the last segment.
 pub fn estimate(sightings: [Sighting], gun_time: Time, mat: Mat) -> Estimate? {
+  // The bounds take in every time at which the runner could really have passed.
+  claim if result is some(found) {
+    every at: Time {
+      if at >= gun_time + seconds_at(start, mat, fastest_human_pace)
+          and every seen in sightings { is_in_reach(seen, mat, at) } {
+        found.earliest <= at <= found.latest
+      }
+    }
+  }
+
   gun = Sighting { mat: start, at: gun_time }
   match (
     sightings.last_where(seen => seen.mat < mat),

@@ -1,5 +1,5 @@
 // One runner's race: a crossing for each mat, and an official time.
-import ./course { Mat, Time, finish, mat_count, start }
+import ./course { Mat, Time, fastest_human_pace, finish, mat_count, seconds_at, start }
 import ./estimate { Estimate, Sighting }
 import ./runner { Runner, recorded_at }
 
@@ -32,6 +32,24 @@ pub type Run { pub readonly runner: Runner, pub readonly crossings: List<Crossin
   claim every mat in 0..mat_count {
     @crossings[mat].recorded_time() == recorded_at(@runner.readings, mat)
   }
+  claim every mat in 0..mat_count { has_fair_bounds(@runner, mat, @crossings[mat]) }
+
+// Whether the gun and the chip's readings allow the runner to have passed `mat` at this time.
+pub spec fn could_pass(runner: Runner, mat: Mat, at: Time) -> Bool {
+  at >= runner.wave.gun + seconds_at(start, mat, fastest_human_pace)
+    and every other in 0..mat_count {
+      if recorded_at(runner.readings, other) is some(seen) {
+        estimate.is_in_reach(Sighting { mat: other, at: seen }, mat, at)
+      }
+    }
+}
+
+pub spec fn has_fair_bounds(runner: Runner, mat: Mat, crossing: Crossing) -> Bool {
+  :estimated(guess) = crossing else return true
+  every at: Time {
+    if could_pass(runner, mat, at) { guess.earliest <= at <= guess.latest }
+  }
+}
 
 pub fn Run.new(take runner: Runner) -> Run {
   claim result.runner == runner
@@ -44,6 +62,8 @@ pub fn Run.new(take runner: Runner) -> Run {
 
 // The runner's recorded crossings, in course order.
 pub fn sightings(runner: Runner) -> List<Sighting> {
+  claim every seen in result { recorded_at(runner.readings, seen.mat) == seen.at }
+
   var seen = List<Sighting>()
   for mat in 0..mat_count {
     if recorded_at(runner.readings, mat) is some(at) { seen.push(Sighting { mat, at }) }
@@ -53,7 +73,9 @@ pub fn sightings(runner: Runner) -> List<Sighting> {
 }
 
 fn crossing(runner: Runner, seen: [Sighting], mat: Mat) -> Crossing {
+  proved require every other in seen { recorded_at(runner.readings, other.mat) == other.at }
   claim result.recorded_time() == recorded_at(runner.readings, mat)
+  claim has_fair_bounds(runner, mat, result)
 
   if recorded_at(runner.readings, mat) is some(at) { return :recorded(at) }
   guess = estimate.estimate(seen, runner.wave.gun, mat) else return :not_reached
