@@ -1,0 +1,61 @@
+// One pace line for each runner.
+import ../charts/pace_lines { bottom, column_width, height, percent_down, top, width }
+import ../desk
+import ../format
+import ../rules/course { mat_count, mat_name }
+import ../rules/review { Entry }
+
+pub view PaceChart() {
+  <section class="panel" aria-labelledby="pace-title">
+    <header>
+      <h2 id="pace-title">"Pace lines"</h2>
+      <p>"Minutes per kilometer."</p>
+      <ul class="legend">
+        <li><i class="key-line"></i>"Measured"</li>
+        <li><i class="key-line estimated"></i>"Estimated"</li>
+        <li><i class="key-line flagged"></i>"Flagged"</li>
+      </ul>
+    </header>
+    <div class="plot">
+      <Grid/>
+      <Layer class="lines">
+        for entry in desk.review.entries { <Line entry={entry}/> }
+      </Layer>
+    </div>
+    <div class="mats">
+      for mat in 0..mat_count { <span>{mat_name(mat)}</span> }
+    </div>
+  </section>
+}
+
+// The layers stretch to fit the plot, so the labels are HTML, which doesn't stretch with them.
+view Layer(children: view(), ...svg) {
+  <svg viewBox="0 {top} {width} {height}" preserveAspectRatio="none" aria-hidden="true" ...>
+    children()
+  </svg>
+}
+
+view Grid() {
+  <Layer class="rules">
+    <rect x="0" y={top} width={width} height={course.fastest_human_pace - top}/>
+    for pace in top..=bottom by 60 { <line x1="0" x2={width} y1={pace} y2={pace}/> }
+    for x in 0..=width by column_width { <line x1={x} x2={x} y1={top} y2={bottom}/> }
+  </Layer>
+  <span class="limit">"Faster than anyone runs"</span>
+  for pace in top..=bottom by 60 {
+    <span class="tick" style.top="{percent_down(pace)}%">{format.pace(pace)}</span>
+  }
+}
+
+view Line(entry: Entry) {
+  <g
+    class="wave-{entry.run.runner.wave.name}"
+    class.flagged={entry.is_flagged()}
+    data-bib={entry.bib}
+  >
+    <path class="measured" d={pace_lines.path(entry.splits, false)}/>
+    if not entry.gaps.is_empty() {
+      <path class="estimated" d={pace_lines.path(entry.splits, true)}/>
+    }
+  </g>
+}
