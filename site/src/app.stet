@@ -1,8 +1,17 @@
+import ./desk
+import ./views/brushes
+import ./views/filter_bar { FilterBar }
 import ./views/pace_chart { PaceChart }
 
+// Escape backs out of one thing at a time.
+fn back_out() {
+  if not brushes.cancel_drag() { desk.clear_filter() }
+}
+
 view Page() {
-  <div class="desk">
+  <div class="desk" on.keydown.escape={if not event.in_text_field { back_out() }}>
     <h1>"Marathon Split Review"</h1>
+    <FilterBar/>
     <main><PaceChart/></main>
   </div>
 }

@@ -1,9 +1,11 @@
 // One pace line for each runner.
+import ../charts/filter { Misses }
 import ../charts/pace_lines { bottom, column_width, height, percent_down, top, width }
 import ../desk
 import ../format
-import ../rules/course { mat_count, mat_name }
+import ../rules/course { Mat, mat_count, mat_name }
 import ../rules/review { Entry }
+import ./brushes { Brushes }
 
 pub view PaceChart() {
   <section class="panel" aria-labelledby="pace-title">
@@ -18,12 +20,18 @@ pub view PaceChart() {
     </header>
     <div class="plot">
       <Grid/>
-      <Layer class="lines">
+      <Layer class="field" class.shaded={not desk.filter.is_empty()}>
         for entry in desk.review.entries { <Line entry={entry}/> }
       </Layer>
+      <Layer class="picked" class.few={desk.shown.size < 60}>
+        if not desk.filter.is_empty() {
+          for entry in desk.review.entries if desk.is_shown(entry) { <Line entry={entry}/> }
+        }
+      </Layer>
+      <Brushes/>
     </div>
     <div class="mats">
-      for mat in 0..mat_count { <span>{mat_name(mat)}</span> }
+      for mat in 0..mat_count { <span><MatButton mat={mat}/></span> }
     </div>
   </section>
 }
@@ -55,7 +63,28 @@ view Line(entry: Entry) {
   >
     <path class="measured" d={pace_lines.path(entry.splits, false)}/>
     if not entry.gaps.is_empty() {
-      <path class="estimated" d={pace_lines.path(entry.splits, true)}/>
+      // Dashes that all began together would line up into stripes.
+      <path
+        class="estimated"
+        stroke-dashoffset={entry.bib % 7}
+        d={pace_lines.path(entry.splits, true)}
+      />
     }
   </g>
+}
+
+view MatButton(mat: Mat) {
+  live misses = Misses.at_mat(mat)
+  live count = desk.count_with(@misses)
+
+  <button
+    class="plain mat"
+    aria-label="{mat_name(mat)}: {@count} missed"
+    aria-pressed={desk.filter.misses == @misses}
+    disabled={@count == 0 and desk.filter.misses != @misses}
+    on.click={desk.toggle_misses(@misses)}
+  >
+    <b>{mat_name(mat)}</b>
+    <small>"{@count}"<span class="wide-only">" missed"</span></small>
+  </button>
 }

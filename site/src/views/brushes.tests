@@ -1,0 +1,75 @@
+import test_tabs { css, open_tab }
+import ../helpers { begin_brush, brush, chips, is_showing, point_at_pace, truth, was_missed }
+
+with test_tabs
+
+test "a brush picks the runners who kept that pace, whichever way it's drawn" {
+  (from, to) = each((240, 270), (270, 240))
+  tab = open_tab("/")
+  brush(tab, 0, from, to)
+
+  // Over 5 km, these are the times that round to between 4:00 and 4:30 a kilometer.
+  expected = truth.athletes.count(it => 1198 <= it.times[1] - it.times[0] <= 1352)
+  expect expected > 50 and is_showing(tab, expected)
+  expect tab.count(css(".picked g")) == expected
+  expect chips(tab) == ["Start–5K at 4:00 to 4:30"]
+  expect tab.attribute(css(".brush"), "y") == "240"
+  expect tab.attribute(css(".brush"), "height") == "30"
+}
+
+test "brushes narrow each other, and come off one at a time" {
+  tab = open_tab("/")
+  brush(tab, 6, 160, 60)
+  expect is_showing(tab, 2)
+  brush(tab, 7, 160, 60)
+  expect chips(tab) == ["30K–35K at 2:40 or faster", "35K–40K at 2:40 or faster"]
+  expect tab.attribute(css(".picked g"), "data-bib") == "2193"
+  tab.click("Remove filter: 35K–40K at 2:40 or faster")
+  expect is_showing(tab, 2)
+  tab.click("Show everyone")
+  expect is_showing(tab, 1200) and tab.count(css(".brush")) == 0
+}
+
+test "a brush slides, stops at the edge, and there takes in what's off the scale" {
+  tab = open_tab("/")
+  brush(tab, 8, 300, 310)
+  brush(tab, 8, 305, 365)
+  expect chips(tab) == ["40K–Finish at 6:00 to 6:10"]
+  brush(tab, 8, 365, 700)
+  expect chips(tab) == ["40K–Finish at 9:50 or slower"]
+  expect tab.attribute(css(".picked g"), "data-bib") == "3182"
+}
+
+test "Escape calls off a drag and puts back the brush that was there" {
+  tab = open_tab("/")
+  brush(tab, 0, 240, 270)
+  begin_brush(tab, 0, 400, 460)
+  expect chips(tab) == ["Start–5K at 6:40 to 7:40"]
+  tab.press("escape")
+  point_at_pace(tab, 0, 500)
+  tab.pointer_up()
+  expect chips(tab) == ["Start–5K at 4:00 to 4:30"]
+  tab.press("escape")
+  expect is_showing(tab, 1200)
+}
+
+test "a shaky click isn't a brush" {
+  tab = open_tab("/")
+  brush(tab, 0, 560, 563)
+  expect is_showing(tab, 1200)
+}
+
+test "a mat's button counts its missed readings, and shows just those runners" {
+  tab = open_tab("/")
+  at_10k = truth.athletes.count(it => was_missed(it, 2))
+  at_25k = truth.athletes.count(it => was_missed(it, 5))
+  tab.click("10K: {at_10k} missed")
+  expect is_showing(tab, at_10k) and chips(tab) == ["Missed at 10K"]
+  tab.click("25K: {at_25k} missed")
+  expect is_showing(tab, at_25k) and chips(tab) == ["Missed at 25K"]
+  tab.click("25K: {at_25k} missed")
+  expect is_showing(tab, 1200) and tab.is_disabled("5K: 0 missed")
+
+  brush(tab, 6, 160, 60)
+  expect tab.is_disabled("10K: 0 missed") and not tab.is_disabled("30K: 1 missed")
+}
