@@ -43,3 +43,6 @@ svg[preserveAspectRatio="none"] * { vector-effect: non-scaling-stroke }
 .key-line { width: 1.1rem; border-top: 2px solid var(--recorded) }
 .key-line.estimated { border-top: 2px dashed var(--estimate) }
 .key-line.flagged { border-color: var(--flag) }
+.key-bar { width: 0.65rem; height: 0.65rem; border-radius: 2px; background: var(--recorded) }
+.key-bar.estimated { background: var(--estimate) }
+.key-ring { width: 10px; height: 10px; border: 2px solid var(--flag); border-radius: 50% }

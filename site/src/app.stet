@@ -1,7 +1,9 @@
+import widgets/tooltips
 import ./desk
 import ./views/brushes
 import ./views/filter_bar { FilterBar }
 import ./views/pace_chart { PaceChart }
+import ./views/traffic_chart { TrafficChart }
 
 // Escape backs out of one thing at a time.
 fn back_out() {
@@ -12,6 +14,7 @@ view Page() {
   <div class="desk" on.keydown.escape={if not event.in_text_field { back_out() }}>
     <h1>"Marathon Split Review"</h1>
     <FilterBar/>
-    <main><PaceChart/></main>
+    <main><PaceChart/><TrafficChart/></main>
+    <tooltips.Tooltips/>
   </div>
 }

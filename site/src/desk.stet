@@ -8,6 +8,8 @@ pub var race_number = 1
 pub var filter = Filter {}
 
 pub live review = Review(race.invent(@race_number).runners)
+pub live flagged = @review.entries.filter(entry => entry.is_flagged())
+pub live everyone = Set.of(@review.entries.map(entry => entry.bib))
 
 // The bibs of the runners who pass the filter.
 pub live shown =

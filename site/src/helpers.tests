@@ -38,3 +38,24 @@ pub fn brush(tab: BrowserTab, segment: Int, from: Int, to: Int) {
 }
 
 pub fn chips(tab: BrowserTab) -> List<Text> { tab.texts(css(".filter-chip")) }
+
+// Reads a path of bars back, as the height at each place that has one.
+pub fn bar_heights(tab: BrowserTab, selector: Str) -> Map<Int, Int> {
+  var heights = Map<Int, Int>()
+  path = tab.attribute(css(selector), "d") else panic("bars are a path")
+  for bar in path.split('M') {
+    (place, some(rest)) = bar.cut(' ') else continue
+    height =
+      rest.cut_last('v').1?.strip_suffix("z")?.to_int() else panic("a bar ends with its height")
+    heights[place.to_int() else panic("a bar begins with its place")] = height
+  }
+
+  heights
+}
+
+// How many of the times fall in each `width` seconds after `from`.
+pub fn tally(times: [Int], from: Int, width: Int = 60) -> Map<Int, Int> {
+  var counts = Map<Int, Int>()
+  for at in times { counts.get_or_insert((at - from) / width, 0) += 1 }
+  counts
+}

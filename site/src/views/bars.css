@@ -1,0 +1,6 @@
+svg { position: absolute; inset: 3px 0 0; width: 100%; height: calc(100% - 3px) }
+.rest { fill: var(--faded) }
+.rest-estimated { fill: var(--estimate); opacity: 0.22 }
+.recorded { fill: var(--recorded) }
+.estimated { fill: var(--estimate) }
+.scale { position: absolute; top: 0; left: calc(100% + 0.3rem); font-size: 0.68rem; color: var(--muted-foreground) }
