@@ -3,6 +3,7 @@ import ./charts/filter { Band, Filter, Misses }
 import ./invent/race
 import ./rules/course { Segment }
 import ./rules/review { Entry, Review }
+import ./rules/runner { Wave }
 
 pub var race_number = 1
 pub var filter = Filter {}
@@ -33,6 +34,10 @@ pub fn set_brush(segment: Segment, band: Band?) {
 
 pub fn toggle_misses(misses: Misses) {
   @filter.misses = if @filter.misses == misses { none } else { misses }
+}
+
+pub fn toggle_wave(wave: Wave) {
+  @filter.wave = if @filter.wave == wave { none } else { wave }
 }
 
 pub fn clear_filter() { @filter = Filter {} }

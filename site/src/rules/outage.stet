@@ -13,6 +13,9 @@ pub data Outage { mat: Mat, from: Int, to: Int }
 
 pub fn Outage.spans(self, at: Int) -> Bool { @from < at < @to }
 
+// How many seconds outside the outage a time is.
+pub fn Outage.distance(self, at: Int) -> Int { max(0, max(@from - at, at - @to)) }
+
 // A guess can be minutes out, so the runner gets the benefit of the doubt. It's enough that they
 // could have been at the mat while it was down.
 pub fn Outage.explains(self, mat: Mat, guess: Estimate) -> Bool {
@@ -23,9 +26,7 @@ pub fn Outage.explains(self, mat: Mat, guess: Estimate) -> Bool {
 pub fn explaining(outages: [Outage], mat: Mat, guess: Estimate) -> Outage? {
   claim (result is none) == every outage in outages { not outage.explains(mat, guess) }
 
-  outages
-    .filter(outage => outage.explains(mat, guess))
-    .min_by(outage => max(outage.from - guess.at, guess.at - outage.to))
+  outages.filter(outage => outage.explains(mat, guess)).min_by(outage => outage.distance(guess.at))
 }
 
 // Returns the likely outages, in course order and then by time.

@@ -10,6 +10,12 @@ import ./split { Split }
 // it.
 pub data Gap { mat: Mat, at: Int, outage: Outage? }
 
+// Estimates are seldom more than this many seconds out.
+const usual_error = 120
+
+// Whether the gap is put down to an outage only because that can't be ruled out.
+pub fn Gap.is_long_shot(self) -> Bool { @outage is some(down) and down.distance(@at) > usual_error }
+
 pub data Entry { key bib: Int, run: Run, concerns: Concerns, gaps: List<Gap>, splits: List<Split> }
 
 pub fn Entry.is_flagged(self) -> Bool { @concerns.is_flagged() }

@@ -1,22 +1,31 @@
-// One mat's crossings per minute. The runners who are shown are in color, in front of the rest.
+// Bars of crossings per minute, with the estimated ones stacked on those that were recorded.
 import ../charts/traffic { Minutes, Traffic, bars }
 import ../desk
 import ../rules/course { Mat }
 
+// One mat's traffic, scaled to its own busiest minute.
 pub view Bars(mat: Mat, minutes: Minutes) {
   live whole = Traffic(desk.review.entries, desk.everyone, mat, minutes)
-  live part = Traffic(desk.review.entries, desk.shown, mat, minutes)
-  live tallest = max(@whole.tallest_bar(), 1)
+  live tallest = @whole.tallest_bar()
 
+  <Stacked
+    whole={@whole}
+    part={Traffic(desk.review.entries, desk.shown, mat, minutes)}
+    tallest={@tallest}
+  />
+  <small class="scale">"{@tallest}/min"</small>
+}
+
+// `part` is drawn in color, in front of the faded `whole`.
+pub view Stacked(whole: Traffic, part: Traffic, tallest: Int) {
   <svg
-    viewBox="0 {-@tallest} {minutes.count} {@tallest}"
+    viewBox="0 {-tallest} {whole.recorded.size} {tallest}"
     preserveAspectRatio="none"
     aria-hidden="true"
   >
-    <path class="rest" d={bars(@whole.recorded, [])}/>
-    <path class="rest-estimated" d={bars(@whole.estimated, @whole.recorded)}/>
-    <path class="recorded" d={bars(@part.recorded, [])}/>
-    <path class="estimated" d={bars(@part.estimated, @part.recorded)}/>
+    <path class="rest" d={bars(whole.recorded, [])}/>
+    <path class="rest-estimated" d={bars(whole.estimated, whole.recorded)}/>
+    <path class="recorded" d={bars(part.recorded, [])}/>
+    <path class="estimated" d={bars(part.estimated, part.recorded)}/>
   </svg>
-  <small class="scale">"{@tallest}/min"</small>
 }

@@ -37,6 +37,9 @@ pub view FilterBar() {
     if desk.filter.misses is some(misses) {
       <Chip label={describe_misses(misses)} on.remove={desk.toggle_misses(misses)}/>
     }
+    if desk.filter.wave is some(wave) {
+      <Chip label="Wave {wave.letter}" on.remove={desk.toggle_wave(wave)}/>
+    }
     if desk.filter.is_empty() {
       <span class="muted">
         "Drag up or down a segment to brush its pace, or click any missed readings."

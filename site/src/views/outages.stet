@@ -1,0 +1,53 @@
+// The likely outages, each with a close-up of the mat's traffic around it.
+import ../charts/filter { Misses }
+import ../charts/traffic { Minutes }
+import ../desk
+import ../format
+import ../rules/course { Mat, finish, mat_name, start }
+import ../rules/outage { Outage }
+import ./bars { Bars }
+
+fn consequence(mat: Mat) -> Str {
+  if mat == finish {
+    "They have no official time"
+  } else if mat == start {
+    "They're timed from the gun"
+  } else {
+    "Official times stand"
+  }
+}
+
+pub view Outages() {
+  <section class="panel" aria-labelledby="outages-title">
+    <header><h2 id="outages-title">"Likely mat outages"</h2></header>
+    if desk.review.outages.is_empty() { <p class="muted">"Every mat kept working."</p> }
+    <div class="outages">
+      for i, outage in desk.review.outages key i { <OutageCard outage={outage}/> }
+    </div>
+  </section>
+}
+
+view OutageCard(outage: Outage) {
+  live misses = Misses.in_outage(outage)
+  live gaps = desk.review.entries.flat_map(entry => entry.gaps.filter(gap => @misses.has(gap)))
+  live long_shots = @gaps.count(gap => gap.is_long_shot())
+
+  <button
+    class="plain outage"
+    data-mat={outage.mat}
+    aria-pressed={desk.filter.misses == @misses}
+    on.click={desk.toggle_misses(@misses)}
+  >
+    <span>
+      <b>{mat_name(outage.mat)}</b>" {format.clock(outage.from)}–{format.clock(outage.to)}"
+    </span>
+    <small class="toll">
+      "{@gaps.size - @long_shots} missed"
+      if @long_shots > 0 { ", maybe {@long_shots} more" }
+    </small>
+    <small class="muted">{consequence(outage.mat)}</small>
+    <span class="close-up">
+      <Bars mat={outage.mat} minutes={Minutes.around(outage.from, outage.to, 8)}/>
+    </span>
+  </button>
+}
