@@ -46,3 +46,16 @@ svg[preserveAspectRatio="none"] * { vector-effect: non-scaling-stroke }
 .key-bar { width: 0.65rem; height: 0.65rem; border-radius: 2px; background: var(--recorded) }
 .key-bar.estimated { background: var(--estimate) }
 .key-ring { width: 10px; height: 10px; border: 2px solid var(--flag); border-radius: 50% }
+
+/* A race bib, with a stripe in its wave's color. */
+.bib {
+  display: inline-block;
+  padding: 0.05em 0.35em;
+  border: 1px solid var(--faded);
+  border-top: 0.3em solid var(--wave);
+  border-radius: 0.25em;
+  font-size: 0.82rem;
+  font-weight: 700;
+  line-height: 1.35;
+  background: var(--panel);
+}

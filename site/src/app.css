@@ -1,8 +1,35 @@
 .desk { max-width: 120rem; min-height: 100dvh; margin: 0 auto; padding: 0 1rem 2rem }
 
+main { display: grid; grid-template-columns: minmax(0, 1fr) 24rem; align-items: start; gap: 0.7rem }
+aside {
+  position: sticky;
+  top: 2.4rem;
+  grid-area: 1 / 2 / 3;
+  max-height: calc(100dvh - 7rem);
+  overflow-y: auto;
+  border-radius: 12px;
+  outline: none;
+  scrollbar-width: thin;
+}
+
 .charts { display: grid; grid-template-columns: minmax(0, 1fr) 19.5rem; gap: 0.7rem }
 .full { grid-column: 1 / -1; min-width: 0 }
 .beside { display: grid; gap: 0.7rem; grid-template-rows: auto 1fr }
+
+/* With no room beside the charts, a runner's card rises over the bottom of the window. */
+@media (max-width: 1100px) {
+  main { grid-template-columns: minmax(0, 1fr) }
+  main:has(.has-runner) { padding-bottom: 55dvh }
+  aside { position: static; grid-area: auto; max-height: none }
+  aside.has-runner {
+    position: fixed;
+    inset: auto 0 0 auto;
+    z-index: 10;
+    width: min(100%, 30rem);
+    max-height: 55dvh;
+    box-shadow: 0 -6px 30px rgb(0 0 0 / 0.35);
+  }
+}
 
 @media (max-width: 760px) {
   .desk { padding-inline: 0.5rem }

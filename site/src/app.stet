@@ -4,12 +4,15 @@ import ./views/brushes
 import ./views/filter_bar { FilterBar }
 import ./views/outages { Outages }
 import ./views/pace_chart { PaceChart }
+import ./views/queue { Queue }
+import ./views/runner_card { RunnerCard }
 import ./views/traffic_chart { TrafficChart }
 import ./views/waves { Waves }
 
 // Escape backs out of one thing at a time.
 fn back_out() {
-  if not brushes.cancel_drag() { desk.clear_filter() }
+  if brushes.cancel_drag() { return }
+  if desk.selected is not none { desk.select(none) } else { desk.clear_filter() }
 }
 
 view Page() {
@@ -22,6 +25,9 @@ view Page() {
         <TrafficChart/>
         <div class="beside"><Waves/><Outages/></div>
       </div>
+      <aside id="side" tabindex="-1" class.has-runner={desk.selected is not none}>
+        if desk.selected is some(entry) { <RunnerCard entry={entry}/> } else { <Queue/> }
+      </aside>
     </main>
     <tooltips.Tooltips/>
   </div>

@@ -1,20 +1,27 @@
 // The state that the dashboard's panels share.
 import ./charts/filter { Band, Filter, Misses }
 import ./invent/race
-import ./rules/course { Segment }
+import ./rules/course { Mat, Segment }
 import ./rules/review { Entry, Review }
 import ./rules/runner { Wave }
 
 pub var race_number = 1
 pub var filter = Filter {}
+var selected_bib: Int? = none
 
 pub live review = Review(race.invent(@race_number).runners)
-pub live flagged = @review.entries.filter(entry => entry.is_flagged())
+
+pub live flagged =
+  @review.entries.filter(entry => entry.is_flagged()).sorted_by(entry => entry.concerns.rank())
+
 pub live everyone = Set.of(@review.entries.map(entry => entry.bib))
 
 // The bibs of the runners who pass the filter.
 pub live shown =
   Set.of(@review.entries.filter_map(entry => if @filter.passes(entry) { entry.bib } else { none }))
+
+pub live queue = @flagged.filter(entry => is_shown(entry))
+pub live selected: Entry? = @review.entries.first_where(entry => @selected_bib == entry.bib)
 
 pub fn is_shown(entry: Entry) -> Bool { @shown.has(entry.bib) }
 
@@ -41,3 +48,22 @@ pub fn toggle_wave(wave: Wave) {
 }
 
 pub fn clear_filter() { @filter = Filter {} }
+
+// Opens a runner's card, or closes it. The focus goes to the card, so that the keys carry on there.
+pub fn select(bib: Int?) {
+  @selected_bib = bib
+  if bib is not none { Window.focus("side") }
+}
+
+pub fn step_through_queue(step: Int) {
+  place = @queue.find_where(entry => @selected_bib == entry.bib) else return
+  if @queue.get(place + step) is some(entry) { @selected_bib = entry.bib }
+}
+
+// Opens a runner, and shows everyone who was missed as they were. A second call undoes both.
+pub fn toggle_lone_miss(bib: Int, mat: Mat) {
+  misses = Misses.unexplained(mat)
+  is_open = @selected_bib == bib and @filter.misses == misses
+  select(if is_open { none } else { bib })
+  @filter.misses = if is_open { none } else { misses }
+}

@@ -59,3 +59,5 @@ pub fn tally(times: [Int], from: Int, width: Int = 60) -> Map<Int, Int> {
   for at in times { counts.get_or_insert((at - from) / width, 0) += 1 }
   counts
 }
+
+pub fn open_case(tab: BrowserTab, bib: Int) { tab.click(css(".case[data-bib='{bib}']")) }

@@ -16,6 +16,16 @@ pub fn Concerns.is_flagged(self) -> Bool {
   @stretch is not none or @seconds_early is not none or not @unexplained.is_empty()
 }
 
+// Orders flagged runs, with the likeliest to have gained time first.
+pub fn Concerns.rank(self) -> Int {
+  match @stretch?.oddity {
+    some(:too_fast) => 0
+    some(:surge(_)) => 1
+    some(:stall) => 2
+    none => if @seconds_early is not none { 3 } else { 4 }
+  }
+}
+
 pub fn concerns(run: Run, outages: [Outage]) -> Concerns {
   Concerns {
     stretch: stretch.oddest(run),

@@ -67,6 +67,6 @@ view LoneMiss(entry: Entry, gap: Gap) {
     aria-label="Bib {entry.bib} missed at {mat_name(gap.mat)}"
     style.left="{@day.percent_along(gap.at)}%"
     data-tip="{entry.bib} {entry.run.runner.name}, {format.approximate(format.clock(gap.at))}"
-    on.click={desk.toggle_misses(:unexplained(gap.mat))}
+    on.click={desk.toggle_lone_miss(entry.bib, gap.mat)}
   ></button>
 }

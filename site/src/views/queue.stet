@@ -1,0 +1,33 @@
+// The runs that need a second look.
+import ../desk
+import ../rules/review { Entry }
+import ../wording
+
+pub view Queue() {
+  live hidden = desk.flagged.size - desk.queue.size
+
+  <section class="panel" aria-labelledby="queue-title">
+    <header>
+      <h2 id="queue-title">"Needs a second look"</h2><p>"What outages don't explain"</p>
+    </header>
+    <ul class="queue">
+      for entry in desk.queue { <li><Case entry={entry}/></li> }
+    </ul>
+    if desk.queue.is_empty() {
+      <p class="all-clear">"None of the runners shown is flagged."</p>
+    }
+    if @hidden > 0 {
+      <p class="muted">"The filter hides {@hidden.with_noun("flagged run", "flagged runs")}."</p>
+    }
+  </section>
+}
+
+view Case(entry: Entry) {
+  runner = entry.run.runner
+
+  <button class="plain case" data-bib={entry.bib} on.click={desk.select(entry.bib)}>
+    <span class="bib wave-{runner.wave.name}">"{entry.bib}"</span>
+    <b>{runner.name}</b>
+    <small>{wording.findings(entry)[0].headline}</small>
+  </button>
+}

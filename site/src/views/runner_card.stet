@@ -1,0 +1,64 @@
+// The evidence about one runner.
+import icons { Icon }
+import ../desk
+import ../format
+import ../rules/review { Entry }
+import ../wording { Finding }
+import ./splits_table { SplitsTable }
+
+pub view RunnerCard(entry: Entry) {
+  runner = entry.run.runner
+
+  <section id="runner" class="panel" aria-labelledby="runner-name">
+    <Stepper bib={entry.bib}/>
+    <div class="who">
+      <span class="bib wave-{runner.wave.name}">"{entry.bib}"</span>
+      <h2 id="runner-name">{runner.name}</h2>
+      <small class="muted">"{runner.division.title} · Wave {runner.wave.letter}"</small>
+    </div>
+    <div class="time">
+      <small class="muted">"Official time"</small>
+      <strong id="official">{wording.outcome(entry.run)}</strong>
+      if entry.run.projected_seconds() is some(seconds) {
+        <small class="projection">
+          "On pace for {format.approximate(format.duration(seconds))}, which isn't official."
+        </small>
+      }
+    </div>
+    for finding in wording.findings(entry) { <Note finding={finding} class="concern"/> }
+    for finding in entry.gaps.filter_map(wording.excuse) {
+      <Note finding={finding} class="excuse"/>
+    }
+    if not entry.is_flagged() { <p class="status success">"Not flagged"</p> }
+    <SplitsTable entry={entry}/>
+  </section>
+}
+
+view Note(finding: Finding, ...p) {<p ...><b>{finding.headline}</b>" {finding.detail}"</p>}
+
+view Stepper(bib: Int) {
+  <div class="stepper">
+    <button class="ghost small" on.click={desk.select(none)}>
+      <Icon name={icons.arrow_left}/>"Back to the list"
+    </button>
+    if desk.queue.find_where(entry => entry.bib == bib) is some(place) {
+      <small class="muted">"{place + 1} of {desk.queue.size}"</small>
+      <button
+        class="icon small"
+        aria-label="Previous flagged run"
+        disabled={place == 0}
+        on.click={desk.step_through_queue(-1)}
+      >
+        <Icon name={icons.chevron_left}/>
+      </button>
+      <button
+        class="icon small"
+        aria-label="Next flagged run"
+        disabled={place == desk.queue.size - 1}
+        on.click={desk.step_through_queue(1)}
+      >
+        <Icon name={icons.chevron_right}/>
+      </button>
+    }
+  </div>
+}

@@ -1,0 +1,84 @@
+import test_tabs { BrowserTab, css, open_tab }
+import ../helpers { is_showing, open_case, truth }
+
+with test_tabs
+
+fn split_column(tab: BrowserTab, column: Int) -> List<Text> {
+  tab.texts(css(".splits tbody tr > :nth-child({column})"))
+}
+
+test "the list has every planted story that no outage excuses, with the shortcuts first" {
+  tab = open_tab("/")
+  planted = truth.athletes.filter(
+    it => it.story is not (:ordinary | :stops) and it.bib != 2115 and it.bib != 3202
+  )
+  listed = tab.texts(css(".case .bib"))
+  expect listed.sorted() == planted.map(it => "{it.bib}")
+  expect listed[..4] == ["1061", "2017", "2193", "3215"]
+}
+
+test "nobody who was missed at the 25K outage is flagged for it" {
+  tab = open_tab("/")
+  tab.click(css(".outage[data-mat='5']"))
+  expect tab.is_visible("None of the runners shown is flagged.")
+  expect tab.is_visible("The filter hides 17 flagged runs.")
+}
+
+test "a shortcut's card gives the evidence, and marks every estimate" {
+  tab = open_tab("/")
+  open_case(tab, 1061)
+
+  // She started at 08:01:05, took 1,280 s from 25K to 35K, and finished at 10:58:47.
+  expect tab.texts(css("#official")) == ["2:57:42"]
+  expect tab.texts(css(".concern b")) == ["Impossible pace over 25K–35K", "Not read at 30K"]
+  expect tab.has_text(css("#runner"), "2:08/km is faster than the world record.")
+  expect split_column(tab, 2) == [
+    "08:01:05", "08:25:17", "08:48:45", "09:12:41", "09:43:36", "10:01:59", "≈ 10:12:39",
+    "10:23:19", "10:48:12", "10:58:47",
+  ]
+  expect split_column(tab, 3)
+    == ["", "4:50", "4:42", "4:47", "5:04", "4:43", "≈ 2:08", "≈ 2:08", "4:59", "4:49"]
+
+  for mat, source in split_column(tab, 4) {
+    reads = truth.runners[60].readings.count(reading => reading.mat == mat)
+    expect source == if mat == 6 { "estimated" } else { reads.with_noun("read", "reads") }
+  }
+}
+
+test "each kind of concern is spelled out" {
+  (bib, words) = each(
+    (1149, "2:54/km, after averaging 5:05/km until then."),
+    (3182, "23:57/km is slower than a walk."),
+    (2256, "Crossed the start 6:24 ahead of the 08:10 gun."),
+    (2281, "The mat was down 09:05–09:14, about when they would have passed."),
+  )
+  tab = open_tab("/")
+  open_case(tab, bib)
+  expect tab.has_text(css("#runner"), words)
+}
+
+test "an estimated start or finish is never the official time" {
+  tab = open_tab("/")
+  open_case(tab, 4070)
+  expect tab.texts(css("#official")) == ["4:34:00 (gun)"]
+  tab.click("Back to the list")
+  open_case(tab, 1173)
+  expect tab.texts(css("#official")) == ["Finish not read"]
+  expect tab.is_visible("On pace for ≈ 3:11:01, which isn't official.")
+  expect tab.has_text(css(".excuse"), "They probably didn't pass then, but could have.")
+}
+
+test "the arrows step through the list, and Escape closes the card before the filter" {
+  tab = open_tab("/")
+  tab.click("Bib 2017 missed at Half")
+  expect tab.is_visible("1 of 3") and tab.is_disabled("Previous flagged run")
+  tab.click("Next flagged run")
+  expect tab.texts(css("#runner-name")) == ["Zoltán Ibarra"]
+  tab.click("Bib 4088 missed at Half")
+  expect tab.is_visible("3 of 3") and tab.is_disabled("Next flagged run")
+  expect tab.is_focused(css("#side"))
+  tab.press("escape")
+  expect tab.count(css(".case")) == 3
+  tab.press("escape")
+  expect is_showing(tab, 1200)
+}

@@ -1,0 +1,92 @@
+// Puts what the review found about a runner into words.
+import ./format
+import ./rules/course { mat_name, stretch_name }
+import ./rules/review { Entry, Gap }
+import ./rules/run { Crossing, Run, sightings }
+import ./rules/split { Split }
+import ./rules/stretch { OddStretch }
+
+pub data Finding { key headline: Text, detail: Text }
+
+// Why the runner is flagged, with the gravest reason first.
+pub fn findings(entry: Entry) -> List<Finding> {
+  var found = List<Finding>()
+  if entry.concerns.stretch is some(stretch) { found.push(odd_stretch(stretch)) }
+  if entry.concerns.seconds_early is some(seconds) {
+    wave = entry.run.runner.wave
+    found.push(Finding {
+      headline: "Started before wave {wave.letter}",
+      detail: "Crossed the start {format.duration(seconds)} ahead of the {format.clock(wave.gun)} gun.",
+    })
+  }
+
+  if not entry.concerns.unexplained.is_empty() {
+    found.push(Finding {
+      headline: "Not read at {entry.concerns.unexplained.map(mat_name).join(", ")}",
+      detail: "No outage accounts for it. Check that they passed there.",
+    })
+  }
+
+  found
+}
+
+fn odd_stretch(stretch: OddStretch) -> Finding {
+  name = stretch_name(stretch.from, stretch.to)
+  pace = "{format.pace(stretch.pace)}/km"
+  match stretch.oddity {
+    :too_fast => Finding {
+      headline: "Impossible pace over {name}",
+      detail: "{pace} is faster than the world record.",
+    }
+    :surge(average) => Finding {
+      headline: "Sudden surge over {name}",
+      detail: "{pace}, after averaging {format.pace(average)}/km until then.",
+    }
+    :stall => Finding {
+      headline: "Long stop over {name}",
+      detail: "{pace} is slower than a walk. The chip may have been read late.",
+    }
+  }
+}
+
+// Why a missed reading isn't held against the runner, or none if it is.
+pub fn excuse(gap: Gap) -> Finding? {
+  outage = try gap.outage
+  down = "The mat was down {format.clock(outage.from)}–{format.clock(outage.to)}"
+  Finding {
+    headline: "Excused at {mat_name(gap.mat)}",
+    detail: if gap.is_long_shot() {
+      "{down}. They probably didn't pass then, but could have."
+    } else {
+      "{down}, about when they would have passed."
+    },
+  }
+}
+
+// The official time, or else why there isn't one.
+pub fn outcome(run: Run) -> Text {
+  if run.official_time() is some(time) {
+    return format.duration(time.seconds) + (if time.is_from_gun { " (gun)" } else { "" })
+  }
+
+  if run.projected_seconds() is not none { return "Finish not read" }
+  last = sightings(run.runner).last() else return "Never seen"
+  "Last seen at {mat_name(last.mat)}"
+}
+
+pub fn crossing_time(crossing: Crossing) -> Text {
+  claim if crossing is :estimated(_) { result.starts_with("≈") }
+
+  match crossing {
+    :recorded(at) => format.exact_clock(at)
+    :estimated(guess) => format.approximate(format.exact_clock(guess.at))
+    :not_reached => ""
+  }
+}
+
+pub fn split_pace(split: Split) -> Text {
+  claim if split.is_estimated { result.starts_with("≈") }
+
+  pace = format.pace(split.pace)
+  if split.is_estimated { format.approximate(pace) } else { pace }
+}
