@@ -8,6 +8,7 @@ import ./rules/runner { Wave }
 pub var race_number = 1
 pub var filter = Filter {}
 var selected_bib: Int? = none
+var hovered_bib: Int? = none
 
 pub live review = Review(race.invent(@race_number).runners)
 
@@ -21,7 +22,12 @@ pub live shown =
   Set.of(@review.entries.filter_map(entry => if @filter.passes(entry) { entry.bib } else { none }))
 
 pub live queue = @flagged.filter(entry => is_shown(entry))
-pub live selected: Entry? = @review.entries.first_where(entry => @selected_bib == entry.bib)
+pub live selected = entry_for(@selected_bib)
+
+// The runner who stands out on the charts.
+pub live spotlit = if @hovered_bib is none { @selected } else { entry_for(@hovered_bib) }
+
+fn entry_for(bib: Int?) -> Entry? { @review.entries.first_where(entry => bib == entry.bib) }
 
 pub fn is_shown(entry: Entry) -> Bool { @shown.has(entry.bib) }
 
@@ -53,7 +59,12 @@ pub fn clear_filter() { @filter = Filter {} }
 pub fn select(bib: Int?) {
   @selected_bib = bib
   if bib is not none { Window.focus("side") }
+
+  // The row that was clicked may go, and then it never hears the pointer leave.
+  @hovered_bib = none
 }
+
+pub fn hover(bib: Int?) { @hovered_bib = bib }
 
 pub fn step_through_queue(step: Int) {
   place = @queue.find_where(entry => @selected_bib == entry.bib) else return

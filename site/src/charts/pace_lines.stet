@@ -14,6 +14,8 @@ pub fn plotted(pace: Int) -> Int { pace.clamp(top, bottom) }
 
 pub fn middle_of(segment: Int) -> Int { segment * column_width + column_width / 2 }
 
+pub fn percent_across(x: Int) -> F64 { F64(x) * 100.0 / F64(width) }
+
 // How far down the chart a pace is, as a percentage.
 pub fn percent_down(pace: Int) -> F64 { F64(plotted(pace) - top) * 100.0 / F64(height) }
 
@@ -39,4 +41,14 @@ pub fn path(splits: [Split], is_estimated: Bool) -> Text {
   }
 
   drawn
+}
+
+// How far a point is above or below a runner's line, or none if the line doesn't get that far.
+pub fn distance(splits: [Split], x: Int, y: Int) -> Int? {
+  segment = x / column_width
+  if segment >= splits.size { return none }
+  Piece { left, middle, right } = piece(splits, segment)
+  offset = x - middle_of(segment)
+  edge = if offset < 0 { left } else { right }
+  (middle + (edge - middle) * offset.abs() / (column_width / 2) - y).abs()
 }

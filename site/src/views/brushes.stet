@@ -7,6 +7,9 @@ import ../desk
 // A hand shakes a little in a click, so a brush has to cover this many seconds of pace.
 const least_drag = 6
 
+// The pointer finds a line that's less than this many seconds of pace away.
+const reach = 15
+
 var drag: Drag? = none
 
 fn x_of(event: PointerEvent) -> Int {
@@ -15,6 +18,18 @@ fn x_of(event: PointerEvent) -> Int {
 
 fn pace_of(event: PointerEvent) -> Int {
   top + (event.y * F64(height) / event.height).round().to_int_clamped(0, height)
+}
+
+fn line_under(event: PointerEvent) -> Int? {
+  (x, y) = (x_of(event), pace_of(event))
+  var nearest: Int? = none, least = reach
+  for entry in desk.review.entries {
+    if not desk.is_shown(entry) { continue }
+    distance = pace_lines.distance(entry.splits, x, y) else continue
+    if distance < least { (nearest, least) = (entry.bib, distance) }
+  }
+
+  nearest
 }
 
 fn press(event: PointerEvent) {
@@ -29,16 +44,20 @@ fn press(event: PointerEvent) {
 }
 
 fn move(event: PointerEvent) {
-  held = @drag else return
+  held = @drag else return desk.hover(line_under(event))
   pace = pace_of(event)
   if event.id != held.pointer { return }
   if not held.has_moved and (pace - held.anchor).abs() < least_drag { return }
   @drag = Drag { ..held, has_moved: true }
+  desk.hover(none)
   desk.set_brush(held.segment, held.band_at(pace))
 }
 
 fn release(event: PointerEvent) {
-  if @drag?.pointer == event.id { @drag = none }
+  held = @drag else return
+  if event.id != held.pointer { return }
+  @drag = none
+  if not held.has_moved { desk.select(line_under(event)) }
 }
 
 // Puts the brush back as it was. Returns false if nothing was being dragged.
@@ -58,6 +77,7 @@ pub view Brushes() {
     on.pointerdown={press(event)}
     on.pointermove={move(event)}
     on.pointerup={release(event)}
+    on.pointerleave={desk.hover(none)}
     on.pointercancel={_ = cancel_drag()}
   >
     for segment, band in desk.filter.brushes key segment { <Brush segment={segment} band={band}/> }

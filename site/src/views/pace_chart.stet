@@ -6,12 +6,13 @@ import ../format
 import ../rules/course { Mat, mat_count, mat_name }
 import ../rules/review { Entry }
 import ./brushes { Brushes }
+import ./spotlight { PaceSpotlight }
 
 pub view PaceChart() {
   <section class="panel" aria-labelledby="pace-title">
     <header>
       <h2 id="pace-title">"Pace lines"</h2>
-      <p>"Minutes per kilometer."</p>
+      <p>"Minutes per kilometer. Click a line to open its runner."</p>
       <ul class="legend">
         <li><i class="key-line"></i>"Measured"</li>
         <li><i class="key-line estimated"></i>"Estimated"</li>
@@ -29,6 +30,7 @@ pub view PaceChart() {
         }
       </Layer>
       <Brushes/>
+      if desk.spotlit is some(entry) { <PaceSpotlight entry={entry}/> }
     </div>
     <div class="mats">
       for mat in 0..mat_count { <span><MatButton mat={mat}/></span> }

@@ -10,7 +10,7 @@ pub view Queue() {
     <header>
       <h2 id="queue-title">"Needs a second look"</h2><p>"What outages don't explain"</p>
     </header>
-    <ul class="queue">
+    <ul class="queue" on.pointerleave={desk.hover(none)}>
       for entry in desk.queue { <li><Case entry={entry}/></li> }
     </ul>
     if desk.queue.is_empty() {
@@ -25,7 +25,12 @@ pub view Queue() {
 view Case(entry: Entry) {
   runner = entry.run.runner
 
-  <button class="plain case" data-bib={entry.bib} on.click={desk.select(entry.bib)}>
+  <button
+    class="plain case"
+    data-bib={entry.bib}
+    on.click={desk.select(entry.bib)}
+    on.pointerenter={desk.hover(entry.bib)}
+  >
     <span class="bib wave-{runner.wave.name}">"{entry.bib}"</span>
     <b>{runner.name}</b>
     <small>{wording.findings(entry)[0].headline}</small>

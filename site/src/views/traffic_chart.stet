@@ -7,6 +7,7 @@ import ../rules/course { Mat, mat_count, mat_name }
 import ../rules/outage { Outage }
 import ../rules/review { Entry, Gap }
 import ./bars { Bars }
+import ./spotlight { Trail }
 
 live day = traffic.race_day(desk.review.entries)
 
@@ -27,6 +28,7 @@ pub view TrafficChart() {
         </span>
       }
       for mat in 0..mat_count { <Lane mat={mat}/> }
+      if desk.spotlit is some(entry) { <Trail entry={entry} day={@day}/> }
     </div>
   </section>
 }
