@@ -11,7 +11,7 @@ import ./split { Split }
 pub data Gap { mat: Mat, at: Int, outage: Outage? }
 
 // Estimates are seldom more than this many seconds out.
-const usual_error = 120
+pub const usual_error = 120
 
 // Whether the gap is put down to an outage only because that can't be ruled out.
 pub fn Gap.is_long_shot(self) -> Bool { @outage is some(down) and down.distance(@at) > usual_error }

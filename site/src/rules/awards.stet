@@ -1,0 +1,108 @@
+// Who gets an award, and whether it's safe to announce.
+import json { Json }
+import ./course { finish, start }
+import ./review { Entry, usual_error }
+import ./runner { Division }
+
+const places = 3
+
+// What the crew decided about a result.
+pub type Verdict = stands | withheld
+pub Verdict is Json
+
+// The verdicts so far, by bib.
+pub type Verdicts = Map<Int, Verdict>
+
+pub data Finisher { key bib: Int, seconds: Int }
+
+// `waiting_on` has the bibs of the undecided runs that could change the winners.
+pub data Podium { key division: Division, winners: List<Finisher>, waiting_on: List<Int> }
+
+pub fn Podium.is_ready(self) -> Bool { @waiting_on.is_empty() }
+
+// Runners with the same time share a place.
+pub fn place_among(finishers: [Finisher], seconds: Int) -> Int {
+  1 + finishers.count(other => other.seconds < seconds)
+}
+
+pub fn podium(entries: [Entry], verdicts: Verdicts, division: Division) -> Podium {
+  // Nobody wins with an estimated time, with a withheld result, or in another division. And the
+  // podium isn't ready while a winner's flag is still open.
+  claim every winner in result.winners {
+    any entry in entries {
+      entry.bib == winner.bib
+        and entry.run.runner.division == division
+        and entry.run.official_time()?.seconds == winner.seconds
+        and verdicts.get(entry.bib) != :withheld
+        and if result.is_ready() and entry.is_flagged() { verdicts.get(entry.bib) == :stands }
+    }
+  }
+
+  field = entries.filter(
+    entry => entry.run.runner.division == division and verdicts.get(entry.bib) != :withheld
+  )
+  finishers = timed(field)
+  Podium {
+    division,
+    winners: fastest(finishers),
+    waiting_on: undecided(field, verdicts, finishers),
+  }
+}
+
+fn timed(field: [Entry]) -> List<Finisher> {
+  claim every finisher in result {
+    any entry in field {
+      entry.bib == finisher.bib and entry.run.official_time()?.seconds == finisher.seconds
+    }
+  }
+
+  var finishers = List<Finisher>()
+  for entry in field {
+    time = entry.run.official_time() else continue
+    finishers.push(Finisher { bib: entry.bib, seconds: time.seconds })
+  }
+
+  finishers
+}
+
+fn fastest(finishers: [Finisher]) -> List<Finisher> {
+  claim every winner in result {
+    finishers.has(winner) and place_among(finishers, winner.seconds) <= places
+  }
+
+  finishers.filter(it => place_among(finishers, it.seconds) <= places).sorted_by(it => it.seconds)
+}
+
+fn undecided(field: [Entry], verdicts: Verdicts, finishers: [Finisher]) -> List<Int> {
+  claim every entry in field {
+    if not verdicts.has(entry.bib) and could_upset(entry, finishers) { result.has(entry.bib) }
+  }
+
+  var bibs = List<Int>()
+  for entry in field {
+    if not verdicts.has(entry.bib) and could_upset(entry, finishers) { bibs.push(entry.bib) }
+  }
+
+  bibs
+}
+
+// Whether the run is in doubt, and fast enough to matter.
+fn could_upset(entry: Entry, finishers: [Finisher]) -> Bool {
+  wins_with_flag = entry.is_flagged()
+    and entry.run.official_time() is some(time)
+    and place_among(finishers, time.seconds) <= places
+  wins_with_flag
+    or (unproven_seconds(entry) is some(seconds) and place_among(finishers, seconds) <= places)
+}
+
+// The time that a runner may have earned, if their start or their finish wasn't read.
+fn unproven_seconds(entry: Entry) -> Int? {
+  (first, last) = (entry.run.crossings[start], entry.run.crossings[finish])
+  if first is :recorded(_) and last is :recorded(_) { return none }
+  (try last.best_time()) - (try first.best_time()) - usual_error
+}
+
+// The crew rules on flagged runs, and on those that lack a chip time.
+pub fn takes_verdict(entry: Entry) -> Bool {
+  entry.is_flagged() or unproven_seconds(entry) is not none
+}

@@ -1,0 +1,46 @@
+import ./review { Review }
+import ./runner { Runner }
+import ./samples { steady }
+
+fn podium_with(extra: Runner, verdict: Verdict? = none) -> Podium {
+  field = [
+    steady(3, pace: 270),
+    steady(1, pace: 250),
+    steady(4, pace: 280),
+    steady(2, pace: 260),
+    extra,
+  ]
+  var verdicts = Map<Int, Verdict>()
+  if verdict is some(given) { verdicts[extra.bib] = given }
+  podium(Review(field).entries, verdicts, :women)
+}
+
+fn Podium.bibs(self) -> List<Int> { @winners.map(winner => winner.bib) }
+
+test "the three fastest in the division win, and a tie shares its place" {
+  expect podium_with(Runner { ..steady(9, pace: 200), division: :men }).bibs() == [1, 2, 3]
+  tied = podium_with(steady(9, pace: 270)).winners
+  expect tied.map(winner => place_among(tied, winner.seconds)) == [1, 2, 3, 3]
+  expect podium_with(steady(9, pace: 250)).bibs() == [1, 9, 2]
+  expect podium([], Map(), :women).winners.is_empty()
+}
+
+test "a flagged winner holds up the podium until there's a verdict" {
+  flagged = steady(9, pace: 240, missing: [3])
+  expect podium_with(flagged).waiting_on == [9]
+  expect podium_with(flagged, verdict: :stands).bibs() == [9, 1, 2]
+  expect podium_with(flagged, verdict: :withheld).bibs() == [1, 2, 3]
+  expect podium_with(flagged, verdict: each(Verdict.stands, Verdict.withheld)).is_ready()
+  expect podium_with(steady(9, pace: 271, missing: [3])).is_ready()
+}
+
+test "an estimated finish wins nothing, but holds up a podium that it's close to" {
+  expect podium_with(steady(9, pace: 200, missing: [9])).bibs() == [1, 2, 3]
+  expect podium_with(steady(9, pace: 272, missing: [9])).waiting_on == [9]
+  expect podium_with(steady(9, pace: 273, missing: [9])).is_ready()
+}
+
+test "so does a runner who loses a place by being timed from the gun" {
+  late = podium_with(steady(9, delay: 400, pace: 265, missing: [0]))
+  expect late.bibs() == [1, 2, 3] and late.waiting_on == [9]
+}
