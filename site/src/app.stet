@@ -4,6 +4,7 @@ import ./views/brushes
 import ./views/filter_bar { FilterBar }
 import ./views/outages { Outages }
 import ./views/pace_chart { PaceChart }
+import ./views/podiums { Podiums }
 import ./views/queue { Queue }
 import ./views/runner_card { RunnerCard }
 import ./views/traffic_chart { TrafficChart }
@@ -24,6 +25,7 @@ view Page() {
         <div class="full"><PaceChart/></div>
         <TrafficChart/>
         <div class="beside"><Waves/><Outages/></div>
+        <div class="full"><Podiums/></div>
       </div>
       <aside id="side" tabindex="-1" class.has-runner={desk.selected is not none}>
         if desk.selected is some(entry) { <RunnerCard entry={entry}/> } else { <Queue/> }

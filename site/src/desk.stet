@@ -27,7 +27,7 @@ pub live selected = entry_for(@selected_bib)
 // The runner who stands out on the charts.
 pub live spotlit = if @hovered_bib is none { @selected } else { entry_for(@hovered_bib) }
 
-fn entry_for(bib: Int?) -> Entry? { @review.entries.first_where(entry => bib == entry.bib) }
+pub fn entry_for(bib: Int?) -> Entry? { @review.entries.first_where(entry => bib == entry.bib) }
 
 pub fn is_shown(entry: Entry) -> Bool { @shown.has(entry.bib) }
 

@@ -1,5 +1,6 @@
 // Puts what the review found about a runner into words.
 import ./format
+import ./rules/awards { Verdict }
 import ./rules/course { mat_name, stretch_name }
 import ./rules/review { Entry, Gap }
 import ./rules/run { Crossing, Run, sightings }
@@ -89,4 +90,11 @@ pub fn split_pace(split: Split) -> Text {
 
   pace = format.pace(split.pace)
   if split.is_estimated { format.approximate(pace) } else { pace }
+}
+
+pub fn verdict(entry: Entry, given: Verdict) -> Text {
+  match given {
+    :withheld => "Withheld"
+    :stands => if entry.run.official_time() is none { "Left untimed" } else { "Stands" }
+  }
 }

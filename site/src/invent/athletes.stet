@@ -31,7 +31,7 @@ table plan(wave: Wave) -> WavePlan {
 const terrain = [1.0, 0.965, 0.985, 1.04, 0.97, 1.0, 1.035, 1.0, 0.96]
 const fatigue = [0.0, 0.0, 0.0, 0.05, 0.15, 0.35, 0.7, 1.0, 0.9]
 
-pub fn invent_wave(edit rng: Rng, wave: Wave) -> List<Athlete> {
+pub fn invent_wave(edit rng: Rng, edit taken_names: Set<Text>, wave: Wave) -> List<Athlete> {
   WavePlan { size, pace, spread, stories } = plan(wave)
   var dealt = stories
   while dealt.size < size {
@@ -47,7 +47,7 @@ pub fn invent_wave(edit rng: Rng, wave: Wave) -> List<Athlete> {
     started = wave.gun + 2 + place * 3 / 4 + rng.below(40)
     var athlete = Athlete {
       bib: (Int(wave) + 1) * 1000 + place + 1,
-      name: names.invent(edit rng, division is :women | :women_40 | :women_55),
+      name: names.invent(edit rng, edit taken_names, division is :women | :women_40 | :women_55),
       division,
       wave,
       story,
@@ -63,11 +63,11 @@ pub fn invent_wave(edit rng: Rng, wave: Wave) -> List<Athlete> {
 
 table best_pace(division: Division) -> F64 {
   :men      => 0.0
-  :men_40   => 215.0
-  :men_55   => 245.0
-  :women    => 218.0
-  :women_40 => 245.0
-  :women_55 => 280.0
+  :men_40   => 222.0
+  :men_55   => 275.0
+  :women    => 225.0
+  :women_40 => 265.0
+  :women_55 => 286.0
 }
 
 fn invent_division(edit rng: Rng, pace: F64) -> Division {

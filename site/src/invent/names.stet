@@ -23,9 +23,18 @@ const families: List<Text> = [
   "Tanaka", "Thorne", "Tran", "Ueda", "Varga", "Vidal", "Walsh", "Weiss", "Yilmaz", "Zielinski",
 ]
 
-pub fn invent(edit rng: Rng, is_woman: Bool) -> Text {
-  given = if is_woman { pick(edit rng, women) } else { pick(edit rng, men) }
-  "{given} {pick(edit rng, families)}"
-}
+// Returns a name that isn't in `taken`, and adds it there.
+pub fn invent(edit rng: Rng, edit taken: Set<Text>, is_woman: Bool) -> Text {
+  given = if is_woman { women } else { men }
+  var number = rng.below(given.size) * families.size + rng.below(families.size)
+  loop {
+    name = "{given[number / families.size % given.size]} {families[number % families.size]}"
+    if not taken.has(name) {
+      _ = taken.add(name)
+      return name
+    }
 
-fn pick(edit rng: Rng, names: [Text]) -> Text { names[rng.below(names.size)] }
+    // This changes both halves of the name, and comes to every pair in the end.
+    number += families.size + 1
+  }
+}

@@ -11,8 +11,10 @@ pub data Race { runners: List<Runner>, athletes: List<Athlete>, faults: List<Fau
 
 // The same number always gives the same race.
 pub fn invent(number: Int) -> Race {
-  var rng = random.new(number), field = List<Athlete>()
-  for wave in Wave.all { field.append(athletes.invent_wave(edit rng, wave)) }
+  var rng = random.new(number), field = List<Athlete>(), names = Set<Text>()
+  for wave in Wave.all {
+    field.append(athletes.invent_wave(edit rng, edit names, wave))
+  }
 
   var faults = List<Fault>()
   for mat in [rng.between(2, 4), rng.between(5, 7)] {

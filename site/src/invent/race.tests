@@ -5,6 +5,12 @@ test "a number always gives the same race, and another gives another" {
   expect invent(1).runners != invent(2).runners
 }
 
+test "no two runners share a bib or a name" {
+  runners = invent(1).runners
+  expect Set.of(runners.map(runner => runner.bib)).size == 1200
+  expect Set.of(runners.map(runner => runner.name)).size == 1200
+}
+
 test "the review finds the planted faults and stories, and nothing else" {
   race = invent(each(1..=12))
   found = Review(race.runners)

@@ -15,6 +15,7 @@
 .case .bib { grid-row: 1 / 3 }
 .case b { font-size: 0.92rem }
 .case small { grid-area: 2 / 2 / 3 / 4; font-size: 0.8rem; color: var(--flag) }
+.case.decided small { color: var(--muted-foreground) }
 
-section > p { margin: 0.6rem 0 0; text-align: center }
+section > p { margin: 0.6rem 0; text-align: center }
 .all-clear { padding-top: 1.5rem; font-weight: 600 }

@@ -1,7 +1,9 @@
 // The runs that need a second look.
 import ../desk
 import ../rules/review { Entry }
+import ../rulings
 import ../wording
+import ./verdict { VerdictBadge }
 
 pub view Queue() {
   live hidden = desk.flagged.size - desk.queue.size
@@ -10,6 +12,9 @@ pub view Queue() {
     <header>
       <h2 id="queue-title">"Needs a second look"</h2><p>"What outages don't explain"</p>
     </header>
+    if rulings.open_count == 0 {
+      <p class="alert success">"Every flagged run has a verdict."</p>
+    }
     <ul class="queue" on.pointerleave={desk.hover(none)}>
       for entry in desk.queue { <li><Case entry={entry}/></li> }
     </ul>
@@ -27,12 +32,14 @@ view Case(entry: Entry) {
 
   <button
     class="plain case"
+    class.decided={rulings.verdicts.has(entry.bib)}
     data-bib={entry.bib}
     on.click={desk.select(entry.bib)}
     on.pointerenter={desk.hover(entry.bib)}
   >
     <span class="bib wave-{runner.wave.name}">"{entry.bib}"</span>
     <b>{runner.name}</b>
+    <VerdictBadge entry={entry}/>
     <small>{wording.findings(entry)[0].headline}</small>
   </button>
 }

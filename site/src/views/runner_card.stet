@@ -2,9 +2,11 @@
 import icons { Icon }
 import ../desk
 import ../format
+import ../rules/awards
 import ../rules/review { Entry }
 import ../wording { Finding }
 import ./splits_table { SplitsTable }
+import ./verdict { VerdictBadge, VerdictButtons }
 
 pub view RunnerCard(entry: Entry) {
   runner = entry.run.runner
@@ -18,7 +20,9 @@ pub view RunnerCard(entry: Entry) {
     </div>
     <div class="time">
       <small class="muted">"Official time"</small>
-      <strong id="official">{wording.outcome(entry.run)}</strong>
+      <div>
+        <strong id="official">{wording.outcome(entry.run)}</strong><VerdictBadge entry={entry}/>
+      </div>
       if entry.run.projected_seconds() is some(seconds) {
         <small class="projection">
           "On pace for {format.approximate(format.duration(seconds))}, which isn't official."
@@ -30,6 +34,7 @@ pub view RunnerCard(entry: Entry) {
       <Note finding={finding} class="excuse"/>
     }
     if not entry.is_flagged() { <p class="status success">"Not flagged"</p> }
+    if awards.takes_verdict(entry) { <VerdictButtons entry={entry}/> }
     <SplitsTable entry={entry}/>
   </section>
 }

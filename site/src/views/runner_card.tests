@@ -73,7 +73,7 @@ test "the arrows step through the list, and Escape closes the card before the fi
   tab.click("Bib 2017 missed at Half")
   expect tab.is_visible("1 of 3") and tab.is_disabled("Previous flagged run")
   tab.click("Next flagged run")
-  expect tab.texts(css("#runner-name")) == ["Zoltán Ibarra"]
+  expect tab.texts(css("#runner-name")) == ["Anders Ito"]
   tab.click("Bib 4088 missed at Half")
   expect tab.is_visible("3 of 3") and tab.is_disabled("Next flagged run")
   expect tab.is_focused(css("#side"))

@@ -37,5 +37,5 @@ test "the open runner is traced through both charts, with their estimates marked
   expect (stop.y + stop.height / 2.0 - lane.y - lane.height).abs() < 1.0
 
   tab.click("Next flagged run")
-  expect tab.texts(css("#pace-spotlight .name")) == ["2017 Tariq Quinn"]
+  expect tab.texts(css("#pace-spotlight .name")) == ["2017 Tess Quinn"]
 }

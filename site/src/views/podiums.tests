@@ -1,0 +1,74 @@
+import test_tabs { BrowserTab, css, open_tab }
+import ../helpers { open_case, truth, was_missed }
+import ../rules/runner { Division }
+
+with test_tabs
+
+fn on_podium(tab: BrowserTab, division: Division, part: Str) -> List<Text> {
+  tab.texts(css(".podium[data-division='{division.name}'] {part}"))
+}
+
+fn has_true_winners(tab: BrowserTab, division: Division, without: List<Int> = []) -> Bool {
+  order = truth.athletes
+    .filter(it => it.division == division and not without.has(it.bib))
+    .filter(it => it.times.size == 10 and not was_missed(it, 9))
+    .map(it => (it.times[9] - it.times[0], it.name))
+    .sorted_by(it => it.0)
+
+  winners = order.filter(it => it.0 <= order[2].0)
+  on_podium(tab, division, ".winner button") == winners.map(it => it.1)
+    and on_podium(tab, division, ".winner b") == winners.map(it => format.duration(it.0))
+}
+
+test "each podium has its three fastest and anyone tied with them, whatever the filter" {
+  tab = open_tab("/")
+  tab.click("Wave D")
+  for division in Division.all { expect has_true_winners(tab, division) }
+  expect on_podium(tab, :women, ".medal") == ["1", "2", "3", "3"]
+}
+
+test "withholding a shortcut moves the others up, and reopening it puts the podium back on hold" {
+  tab = open_tab("/")
+  expect on_podium(tab, :women_40, ".waiting button") == ["Elena Rahman", "Tess Quinn"]
+  for name in ["Tess Quinn", "Elena Rahman"] {
+    expect on_podium(tab, :women_40, ".badge") == ["On hold"]
+    tab.click(css(".waiting button", text: name))
+    expect tab.texts(css("#runner .badge")) == ["Award waits"]
+    tab.double_click("Withhold")
+  }
+
+  expect has_true_winners(tab, :women_40, without: [1061, 2017])
+  expect on_podium(tab, :women_40, ".badge") == ["Ready"]
+
+  tab.click("Let it stand")
+  expect has_true_winners(tab, :women_40, without: [2017])
+  expect on_podium(tab, :women_40, ".badge") == ["Ready"]
+  tab.click("Reopen")
+  expect on_podium(tab, :women_40, ".badge") == ["On hold"] and tab.is_disabled("Reopen")
+}
+
+test "a contender whose finish was lost in the outage is waited for, but isn't flagged" {
+  tab = open_tab("/")
+  tab.click(css(".waiting button", text: "Noor Kovač"))
+  expect tab.texts(css("#official")) == ["Finish not read"] and tab.is_visible("Not flagged")
+  tab.click("Leave untimed")
+  expect on_podium(tab, :women_55, ".waiting button") == ["Sana Novak", "Yara Zielinski"]
+}
+
+test "verdicts from two tabs are both kept, and outlast a reload" {
+  (first, second) = (open_tab("/"), open_tab("/"))
+  open_case(first, 1061)
+  open_case(second, 1173)
+  first.click("Withhold")
+  second.click("Leave untimed")
+  first.reload()
+  expect first.texts(css(".case.decided .bib")) == ["1061", "1173"]
+  expect first.texts(css(".case.decided .badge")) == ["Withheld", "Left untimed"]
+}
+
+test "saved verdicts that can't be read leave every run open" {
+  tab = open_tab("/")
+  tab.store(:local, "rulings", `[{"race":1,"bib":1061,"verdict":"maybe"}]`)
+  tab.reload()
+  expect tab.count(css(".case")) == 17 and tab.count(css(".case.decided")) == 0
+}
