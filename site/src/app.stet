@@ -6,6 +6,7 @@ import ./views/outages { Outages }
 import ./views/pace_chart { PaceChart }
 import ./views/podiums { Podiums }
 import ./views/queue { Queue }
+import ./views/results { Results }
 import ./views/runner_card { RunnerCard }
 import ./views/traffic_chart { TrafficChart }
 import ./views/waves { Waves }
@@ -26,6 +27,7 @@ view Page() {
         <TrafficChart/>
         <div class="beside"><Waves/><Outages/></div>
         <div class="full"><Podiums/></div>
+        <div class="full"><Results/></div>
       </div>
       <aside id="side" tabindex="-1" class.has-runner={desk.selected is not none}>
         if desk.selected is some(entry) { <RunnerCard entry={entry}/> } else { <Queue/> }
