@@ -2,6 +2,7 @@ import widgets/tooltips
 import ./desk
 import ./views/brushes
 import ./views/filter_bar { FilterBar }
+import ./views/masthead { Masthead }
 import ./views/outages { Outages }
 import ./views/pace_chart { PaceChart }
 import ./views/podiums { Podiums }
@@ -19,7 +20,7 @@ fn back_out() {
 
 view Page() {
   <div class="desk" on.keydown.escape={if not event.in_text_field { back_out() }}>
-    <h1>"Marathon Split Review"</h1>
+    <Masthead/>
     <FilterBar/>
     <main>
       <div class="charts">

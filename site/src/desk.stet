@@ -1,11 +1,15 @@
 // The state that the dashboard's panels share.
+import storage
 import ./charts/filter { Band, Filter, Misses }
 import ./invent/race
 import ./rules/course { Mat, Segment }
 import ./rules/review { Entry, Review }
 import ./rules/runner { Wave }
 
-pub var race_number = 1
+// Each tab has its own race, which it keeps through a reload.
+live saved_race = storage.slot("race", 1, area: :session)
+pub live race_number = @saved_race.value
+
 pub var filter = Filter {}
 var selected_bib: Int? = none
 var hovered_bib: Int? = none
@@ -35,6 +39,12 @@ pub fn is_shown(entry: Entry) -> Bool { @shown.has(entry.bib) }
 pub fn count_with(misses: Misses) -> Int {
   picked = Filter { ..@filter, misses }
   @review.entries.count(entry => picked.passes(entry))
+}
+
+pub fn open_race(number: Int) {
+  @saved_race.set(number)
+  clear_filter()
+  select(none)
 }
 
 pub fn set_brush(segment: Segment, band: Band?) {

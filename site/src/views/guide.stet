@@ -1,0 +1,41 @@
+// Explains the review's rules to the crew.
+import widgets/dialog
+import ../format
+import ../rules/course { fastest_human_pace, slowest_pace }
+import ../rules/outage { least_gaps, least_silence }
+
+pub view Guide(on.close) {
+  <dialog.Dialog aria-labelledby="guide-title" on.close={on.close()}>
+    <div class="stack">
+      <h2 id="guide-title" tabindex="-1" autofocus>"An hour until the awards"</h2>
+      <p>
+        "Go through the flagged runs, starting with those that an award waits on. "
+        "Let each one stand or withhold it, until every podium is ready."
+      </p>
+      <p>
+        <b>"Readings. "</b>
+        "A mat often reads a chip several times. That's one crossing, timed by the first. "
+        "An official time runs from the start reading, or else the wave's gun, to the finish reading."
+      </p>
+      <p>
+        <b>"Estimates. "</b>
+        "A missed crossing is placed at an even pace from the runner's nearest readings. "
+        "It's always dashed, amber, ringed or marked ≈, and it's never official."
+      </p>
+      <p>
+        <b>"Outages. "</b>
+        "A mat was likely down if it recorded nobody for {least_silence} seconds or more, "
+        "while at least {least_gaps} runners are estimated to have passed. "
+        "Anyone who could have been there then is excused."
+      </p>
+      <p>
+        <b>"Flags. "</b>
+        "A run is flagged for a stretch faster than {format.pace(fastest_human_pace)}/km "
+        "or slower than {format.pace(slowest_pace)}/km, "
+        "a pace that cuts over a quarter off the runner's average so far, "
+        "a start before the gun, or a miss that no outage explains."
+      </p>
+      <button class="primary" on.click={on.close()}>"Back to the race"</button>
+    </div>
+  </dialog.Dialog>
+}
