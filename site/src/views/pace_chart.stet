@@ -5,6 +5,7 @@ import ../desk
 import ../format
 import ../rules/course { Mat, mat_count, mat_name }
 import ../rules/review { Entry }
+import ./brush_form { BrushForm }
 import ./brushes { Brushes }
 import ./spotlight { PaceSpotlight }
 
@@ -18,6 +19,7 @@ pub view PaceChart() {
         <li><i class="key-line estimated"></i>"Estimated"</li>
         <li><i class="key-line flagged"></i>"Flagged"</li>
       </ul>
+      <BrushForm/>
     </header>
     <div class="plot">
       <Grid/>
