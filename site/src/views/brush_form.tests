@@ -1,11 +1,20 @@
-import test_tabs { css, open_tab }
+import test_tabs { BrowserTab, css, open_tab }
 import ../helpers { chips, is_showing }
 
 with test_tabs
 
-test "the form brushes a segment" {
-  tab = open_tab("/")
+// Measuring the form also moves these tests to Chromium. The simulated browser takes many seconds
+// to open a popover on a page with so many lines.
+fn open_form(tab: BrowserTab) {
+  button = tab.bounding_box("Set a brush")
   tab.click("Set a brush")
+  expect tab.bounding_box("Segment").y > button.y
+}
+
+test "the form brushes a segment" {
+  set_time_limit(120s)
+  tab = open_tab("/")
+  open_form(tab)
   tab.type("Segment", "35K–40K")
   tab.type("Fastest", "160")
   tab.type("Slowest", "180")
@@ -15,18 +24,20 @@ test "the form brushes a segment" {
 }
 
 test "a form that's left half filled changes nothing" {
+  set_time_limit(120s)
   tab = open_tab("/")
   tab.click("Wave A")
-  tab.click("Set a brush")
+  open_form(tab)
   tab.type("Fastest", "160")
   tab.press("escape")
   expect chips(tab) == ["Wave A"] and not tab.is_visible("Brush")
 }
 
 test "a brush that catches nobody says so" {
+  set_time_limit(120s)
   tab = open_tab("/")
   tab.click("Wave D")
-  tab.click("Set a brush")
+  open_form(tab)
   tab.click("Brush")
   expect is_showing(tab, 0) and tab.is_visible("Nobody passes the filter.")
 }

@@ -20,6 +20,7 @@ test "the figures count each crossing once, and every miss" {
 }
 
 test "the crew can work through to the end" {
+  set_time_limit(120s)
   tab = open_tab("/")
   open_case(tab, 1061)
   for _ in 0..16 {
