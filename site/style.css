@@ -9,6 +9,8 @@
   --radius: 8px;
   --desk: light-dark(#eef1f6, #0a0f1a);
   --panel: light-dark(#fff, #121a29);
+  --background: var(--panel);
+  --popover: var(--panel);
   --grid: light-dark(#e3e8f0, #243049);
   --faded: light-dark(#d3d9e4, #2e3a52);
   --recorded: light-dark(#4479c4, #5b96e8);
@@ -29,12 +31,12 @@ svg[preserveAspectRatio="none"] * { vector-effect: non-scaling-stroke }
 
 .panel {
   min-width: 0;
-  padding: 0.75rem 0.9rem;
+  padding: 0.6rem 0.9rem;
   border: 1px solid var(--grid);
   border-radius: 12px;
   background: var(--panel);
 }
-.panel > header { display: flex; flex-wrap: wrap; align-items: baseline; gap: 0.1rem 0.7rem; margin-bottom: 0.5rem }
+.panel > header { display: flex; flex-wrap: wrap; align-items: center; gap: 0.1rem 0.7rem; margin-bottom: 0.35rem }
 .panel h2 { font-size: 1rem; margin: 0 }
 .panel > header p { margin: 0; font-size: 0.8rem; color: var(--muted-foreground) }
 

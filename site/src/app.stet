@@ -27,12 +27,13 @@ view Page() {
         <div class="full"><PaceChart/></div>
         <TrafficChart/>
         <div class="beside"><Waves/><Outages/></div>
-        <div class="full"><Podiums/></div>
-        <div class="full"><Results/></div>
       </div>
-      <aside id="side" tabindex="-1" class.has-runner={desk.selected is not none}>
-        if desk.selected is some(entry) { <RunnerCard entry={entry}/> } else { <Queue/> }
+      <aside class.has-runner={desk.selected is not none}>
+        <Queue/>
+        if desk.selected is some(entry) { <RunnerCard entry={entry}/> }
       </aside>
+      <Podiums/>
+      <Results/>
     </main>
     <tooltips.Tooltips/>
   </div>

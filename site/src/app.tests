@@ -1,4 +1,5 @@
 import test_tabs { css, open_tab }
+import ./helpers { open_case }
 
 with test_tabs
 
@@ -11,4 +12,36 @@ test "every runner has a line, which is dashed either side of a missed mat" {
   expect measured.starts_with("M0 282L50 282L100 276M300 283L350 295")
   expect tab.attribute(css(".field [data-bib='1033'] .estimated"), "d")
     == "M100 276L150 271L200 271L250 271L300 283"
+}
+
+test "the page fits a phone, a tablet and a laptop, and a runner's card opens in view" {
+  width = each(390, 820, 1280)
+  tab = open_tab("/")
+  tab.resize(width, 800)
+  expect not tab.overflows_horizontally(css("html"))
+  open_case(tab, 1173)
+  card = tab.bounding_box(css("#runner"))
+  expect card.x >= 0.0 and card.x + card.width <= F64(width)
+  expect card.y >= 0.0 and card.y + card.height <= 800.0
+  expect not tab.overflows_horizontally(css("#runner"))
+}
+
+test "random clicking and typing breaks nothing" {
+  set_time_limit(180s)
+  tab = open_tab("/")
+  expect not tab.overflows_horizontally(css("html"))
+  tab.run_random_steps(40)
+  expect not tab.overflows_horizontally(css("html"))
+}
+
+test "opening a runner and closing them doesn't move the page" {
+  tab = open_tab("/")
+  tab.resize(each(390, 1280), 800)
+  winner = css(".winner button", text: "Idris Eze")
+  tab.hover(winner)
+  before = tab.bounding_box(winner)
+  tab.click(winner)
+  expect tab.bounding_box(winner) == before
+  tab.click("Back to the list")
+  expect tab.bounding_box(winner) == before
 }

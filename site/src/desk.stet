@@ -68,7 +68,7 @@ pub fn clear_filter() { @filter = Filter {} }
 // Opens a runner's card, or closes it. The focus goes to the card, so that the keys carry on there.
 pub fn select(bib: Int?) {
   @selected_bib = bib
-  if bib is not none { Window.focus("side") }
+  if bib is not none { Window.focus("runner") }
 
   // The row that was clicked may go, and then it never hears the pointer leave.
   @hovered_bib = none

@@ -37,7 +37,7 @@ fn odd_stretch(stretch: OddStretch) -> Finding {
   match stretch.oddity {
     :too_fast => Finding {
       headline: "Impossible pace over {name}",
-      detail: "{pace} is faster than the world record.",
+      detail: "{pace} is faster than the marathon record.",
     }
     :surge(average) => Finding {
       headline: "Sudden surge over {name}",

@@ -3,4 +3,4 @@ svg { position: absolute; inset: 3px 0 0; width: 100%; height: calc(100% - 3px) 
 .rest-estimated { fill: var(--estimate); opacity: 0.22 }
 .recorded { fill: var(--recorded) }
 .estimated { fill: var(--estimate) }
-.scale { position: absolute; top: 0; left: calc(100% + 0.3rem); font-size: 0.68rem; color: var(--muted-foreground) }
+.scale { position: absolute; bottom: 0; left: calc(100% + 0.3rem); font-size: 0.68rem; white-space: nowrap; color: var(--muted-foreground) }

@@ -1,5 +1,6 @@
 // A way to brush a segment without dragging on the chart.
 import icons { Icon }
+import widgets/floating
 import widgets/menus
 import widgets/range_slider { Range }
 import ../charts/filter { Band }
@@ -17,7 +18,11 @@ pub view BrushForm() {
     menus.close_popover()
   }
 
-  <menus.Popover class="ghost small" popup_label="Brush a segment">
+  <menus.Popover
+    class="ghost small"
+    popup_label="Brush a segment"
+    placement={floating.Placement { align: :end }}
+  >
     view label() { <Icon name={icons.sliders_horizontal}/>"Set a brush" }
     <form on.submit={apply()}>
       <label>

@@ -33,7 +33,8 @@ fn line_under(event: PointerEvent) -> Int? {
 }
 
 fn press(event: PointerEvent) {
-  if event.button != 0 or @drag is not none { return }
+  is_second_finger = @drag is some(held) and held.pointer != event.id
+  if event.button != 0 or is_second_finger { return }
   segment = x_of(event) / column_width
   @drag = Drag {
     pointer: event.id,

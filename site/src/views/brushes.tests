@@ -1,4 +1,4 @@
-import test_tabs { css, open_tab }
+import test_tabs { css, open_blank_tab, open_tab }
 import ../helpers { begin_brush, brush, chips, is_showing, point_at_pace, truth, was_missed }
 
 with test_tabs
@@ -72,4 +72,14 @@ test "a mat's button counts its missed readings, and shows just those runners" {
 
   brush(tab, 6, 160, 60)
   expect tab.is_disabled("10K: 0 missed") and not tab.is_disabled("30K: 1 missed")
+}
+
+test "a finger can brush" {
+  tab = open_blank_tab()
+  tab.add_touch_screen()
+  tab.visit("/")
+  tab.finger_down(css("#brushes"), 350.0, 240.0)
+  tab.finger_move(css("#brushes"), 450.0, 360.0)
+  tab.finger_up()
+  expect chips(tab) == ["15K–Half at 4:00 to 6:00"] and tab.count(css("#runner")) == 0
 }

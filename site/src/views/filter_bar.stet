@@ -26,7 +26,10 @@ fn describe_misses(misses: Misses) -> Text {
 pub view FilterBar() {
   <div class="filter-bar" tabindex="-1">
     <strong id="showing" role="status">
-      "Showing {desk.shown.size.with_commas()} of {desk.review.entries.size.with_commas()} runners"
+      <span class="wide-only">"Showing "</span>
+      "{desk.shown.size.with_commas()} "
+      <span class="wide-only">"of {desk.review.entries.size.with_commas()} runners"</span>
+      <span class="narrow-only">"shown"</span>
     </strong>
     for segment, band in desk.filter.brushes key segment {
       <Chip
@@ -41,7 +44,8 @@ pub view FilterBar() {
       <Chip label="Wave {wave.letter}" on.remove={desk.toggle_wave(wave)}/>
     }
     if desk.filter.is_empty() {
-      <span class="muted">
+      <span class="muted narrow-only">"Drag to brush."</span>
+      <span class="muted wide-only">
         "Drag up or down a segment to brush its pace, or click any missed readings."
       </span>
     } else {

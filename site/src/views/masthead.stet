@@ -19,8 +19,8 @@ pub view Masthead() {
       <RacePicker/>
     </div>
     <Figures/>
-    <button class="ghost" on.click={@shows_guide = true}>
-      <Icon name={icons.book_open}/>"How it works"
+    <button class="ghost" aria-label="How it works" on.click={@shows_guide = true}>
+      <Icon name={icons.book_open}/><span class="wide-only">"How it works"</span>
     </button>
   </header>
   if @shows_guide { <Guide on.close={@shows_guide = false}/> }

@@ -5,7 +5,7 @@
   grid-template-columns: 9.5rem 1fr;
   gap: 0 0.5rem;
   width: 100%;
-  padding: 0.3rem 0.55rem;
+  padding: 0.2rem 0.55rem;
   border-radius: 8px;
   line-height: 1.25;
   text-align: start;

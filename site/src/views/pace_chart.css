@@ -1,4 +1,4 @@
-.plot { position: relative; height: clamp(15rem, 33vh, 28rem); margin: 0.4rem 1.1rem 0 2.4rem; user-select: none }
+.plot { position: relative; height: clamp(15rem, 100vh - 39rem, 28rem); margin: 0.4rem 1.6rem 0 2.4rem; user-select: none }
 svg { position: absolute; inset: 0; width: 100%; height: 100%; overflow: visible }
 path { fill: none; stroke-linejoin: round }
 
@@ -18,7 +18,7 @@ path.estimated { stroke: var(--estimate); stroke-opacity: calc(var(--strength) +
 .picked { --strength: 0.35 }
 .picked.few { --strength: 0.7; stroke-width: 1.4 }
 
-.mats { display: flex; justify-content: space-between; margin: 0.5rem 1.1rem 0 2.4rem }
+.mats { display: flex; justify-content: space-between; margin: 0.6rem 1.6rem 0 2.4rem }
 .mats > span { display: flex; justify-content: center; width: 0 }
 .mat {
   display: grid;
@@ -26,7 +26,7 @@ path.estimated { stroke: var(--estimate); stroke-opacity: calc(var(--strength) +
   justify-items: center;
   gap: 0;
   width: auto;
-  padding: 0.15rem 0.2rem;
+  padding: 0.15rem 0.35rem;
   border-radius: 6px;
   font-size: 0.8rem;
   line-height: 1.25;
@@ -39,3 +39,8 @@ path.estimated { stroke: var(--estimate); stroke-opacity: calc(var(--strength) +
 .mat:disabled small { color: var(--muted-foreground) }
 .mat[aria-pressed="true"] { color: var(--panel); background: var(--foreground) }
 .mat[aria-pressed="true"] small { color: inherit }
+
+@media (max-width: 760px) {
+  .plot, .mats { margin-inline: 1.8rem 0.5rem }
+  .mat { min-width: 1.7rem; padding-inline: 1px; font-size: 0.66rem }
+}

@@ -53,7 +53,7 @@ view Grid() {
     for pace in top..=bottom by 60 { <line x1="0" x2={width} y1={pace} y2={pace}/> }
     for x in 0..=width by column_width { <line x1={x} x2={x} y1={top} y2={bottom}/> }
   </Layer>
-  <span class="limit">"Faster than anyone runs"</span>
+  <span class="limit">"Impossible"</span>
   for pace in top..=bottom by 60 {
     <span class="tick" style.top="{percent_down(pace)}%">{format.pace(pace)}</span>
   }

@@ -14,4 +14,4 @@ h3 { display: flex; align-items: center; justify-content: space-between; margin:
 .place-3 { background: #e0ad86 }
 
 .waiting { display: flex; flex-wrap: wrap; align-items: baseline; gap: 0 0.6rem; margin: 0.35rem 0 0; font-size: 0.8rem }
-.waiting .link { font-size: inherit; color: var(--flag) }
+.waiting .link { font-size: inherit }

@@ -7,7 +7,7 @@
   align-items: center;
   gap: 0 0.6rem;
   width: 100%;
-  padding: 0.35rem 0.4rem;
+  padding: 0.23rem 0.4rem;
   line-height: 1.25;
   text-align: start;
 }

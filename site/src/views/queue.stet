@@ -8,9 +8,10 @@ import ./verdict { VerdictBadge }
 pub view Queue() {
   live hidden = desk.flagged.size - desk.queue.size
 
-  <section class="panel" aria-labelledby="queue-title">
+  <section id="queue" class="panel" aria-labelledby="queue-title">
     <header>
-      <h2 id="queue-title">"Needs a second look"</h2><p>"What outages don't explain"</p>
+      <h2 id="queue-title">"Needs a second look"</h2>
+      <p>{desk.queue.size.with_noun("run", "runs")}</p>
     </header>
     if rulings.open_count == 0 {
       <p class="alert success">"Every flagged run has a verdict."</p>

@@ -35,7 +35,7 @@ pub view Results() {
 
   <section id="results" class="panel" aria-labelledby="results-title">
     <header><h2 id="results-title">"Results"</h2><p>"The runners shown in the charts"</p></header>
-    <DataTable table={@table} label="Results" empty="Nobody passes the filter.">
+    <DataTable table={@table} label="Results" cards={false} empty="Nobody passes the filter.">
       view cell(row, field) {
         match field {
           "name" => <button class="link" on.click={desk.select(row.bib)}>{row.name}</button>

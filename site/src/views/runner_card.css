@@ -1,4 +1,4 @@
-#runner { display: grid; align-content: start; gap: 0.7rem }
+#runner { display: grid; grid-auto-rows: max-content; gap: 0.7rem; outline: none }
 p { margin: 0 }
 
 .stepper { display: flex; align-items: center; gap: 0.35rem }

@@ -11,7 +11,7 @@ import ./verdict { VerdictBadge, VerdictButtons }
 pub view RunnerCard(entry: Entry) {
   runner = entry.run.runner
 
-  <section id="runner" class="panel" aria-labelledby="runner-name">
+  <section id="runner" tabindex="-1" class="panel" aria-labelledby="runner-name">
     <Stepper bib={entry.bib}/>
     <div class="who">
       <span class="bib wave-{runner.wave.name}">"{entry.bib}"</span>

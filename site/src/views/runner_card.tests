@@ -31,7 +31,7 @@ test "a shortcut's card gives the evidence, and marks every estimate" {
   // She started at 08:01:05, took 1,280 s from 25K to 35K, and finished at 10:58:47.
   expect tab.texts(css("#official")) == ["2:57:42"]
   expect tab.texts(css(".concern b")) == ["Impossible pace over 25K–35K", "Not read at 30K"]
-  expect tab.has_text(css("#runner"), "2:08/km is faster than the world record.")
+  expect tab.has_text(css("#runner"), "2:08/km is faster than the marathon record.")
   expect split_column(tab, 2) == [
     "08:01:05", "08:25:17", "08:48:45", "09:12:41", "09:43:36", "10:01:59", "≈ 10:12:39",
     "10:23:19", "10:48:12", "10:58:47",
@@ -76,7 +76,7 @@ test "the arrows step through the list, and Escape closes the card before the fi
   expect tab.texts(css("#runner-name")) == ["Anders Ito"]
   tab.click("Bib 4088 missed at Half")
   expect tab.is_visible("3 of 3") and tab.is_disabled("Next flagged run")
-  expect tab.is_focused(css("#side"))
+  expect tab.is_focused(css("#runner"))
   tab.press("escape")
   expect tab.count(css(".case")) == 3
   tab.press("escape")

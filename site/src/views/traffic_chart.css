@@ -1,5 +1,5 @@
 .traffic { display: flex; flex-direction: column }
-.lanes { position: relative; display: grid; flex: 1; grid-auto-rows: minmax(2.1rem, 1fr); margin: 0 2.6rem 1.3rem 3rem }
+.lanes { position: relative; display: grid; flex: 1; grid-auto-rows: minmax(1.8rem, 1fr); margin: 0 2.6rem 1.3rem 3rem }
 .lane { position: relative; border-bottom: 1px solid var(--grid) }
 .lane > b { position: absolute; right: calc(100% + 0.5rem); bottom: 0; font-size: 0.8rem }
 
@@ -18,7 +18,7 @@
 }
 .band:hover, .band[aria-pressed="true"] { box-shadow: 0 0 0 1px var(--panel), 0 0 0 3px var(--foreground) }
 
-.ring { top: 1px; width: 10px; height: 10px; translate: -50%; border: 2px solid var(--flag); border-radius: 50%; background: var(--panel) }
+.ring { z-index: 1; bottom: 0; width: 10px; height: 10px; translate: -50%; border: 2px solid var(--flag); border-radius: 50%; background: var(--panel) }
 .ring::before { inset: -5px }
 .ring:hover { background: var(--flag) }
 .ring.faint { opacity: 0.3 }

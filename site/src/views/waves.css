@@ -12,7 +12,7 @@
 .wave:hover { background: color-mix(in srgb, var(--wave) 12%, transparent) }
 .wave[aria-pressed="true"] { box-shadow: inset 0 0 0 2px var(--foreground) }
 
-.strip { position: relative; height: 1.6rem; border-bottom: 1px solid var(--grid) }
+.strip { position: relative; height: 1.3rem; border-bottom: 1px solid var(--grid) }
 .count { text-align: end; color: var(--muted-foreground) }
 .early { position: absolute; bottom: 1px; width: 7px; height: 7px; translate: -50%; border-radius: 50%; background: var(--flag) }
 
