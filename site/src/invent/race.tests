@@ -11,6 +11,10 @@ test "no two runners share a bib or a name" {
   expect Set.of(runners.map(runner => runner.name)).size == 1200
 }
 
+test "estimates that spill into a quiet minute after a fault aren't a second outage" {
+  expect Review(invent(174).runners).outages.map(outage => outage.mat) == [3, 7]
+}
+
 test "the review finds the planted faults and stories, and nothing else" {
   race = invent(each(1..=12))
   found = Review(race.runners)

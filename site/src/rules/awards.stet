@@ -1,7 +1,8 @@
 // Who gets an award, and whether it's safe to announce.
 import json { Json }
 import ./course { finish, start }
-import ./review { Entry, usual_error }
+import ./estimate { usual_error }
+import ./review { Entry }
 import ./runner { Division }
 
 const places = 3

@@ -1,6 +1,9 @@
 // Works out when a runner passed a mat that didn't read their chip.
 import ./course { Mat, Time, fastest_human_pace, finish, meters, seconds_at, slowest_pace, start }
 
+// Estimates are seldom more than this many seconds out.
+pub const usual_error = 120
+
 // A crossing that a mat recorded.
 pub data Sighting { mat: Mat, at: Time }
 

@@ -1,6 +1,6 @@
 // Finds the times when a mat was down.
 import ./course { Mat, mat_count }
-import ./estimate { Estimate }
+import ./estimate { Estimate, usual_error }
 import ./run { Run }
 
 // A chip fails now and then by itself, and a mat is often quiet. It takes both a long silence and
@@ -35,10 +35,17 @@ pub fn detect(runs: [Run]) -> List<Outage> {
   for mat in 0..mat_count {
     recorded = runs.filter_map(run => run.crossings[mat].recorded_time().map(at => Int(at)))
     estimated = runs.filter_map(run => run.crossings[mat].estimate()?.at)
-    outages.append(detect_at(mat, recorded, estimated))
+    found = detect_at(mat, recorded, estimated)
+    outages.append(found.filter(silence => not found.any(other => silence.is_echo_of(other))))
   }
 
   outages
+}
+
+// Estimates spill over an outage's edges, and can make a quiet minute beside it look like another.
+fn Outage.is_echo_of(self, other: Outage) -> Bool {
+  is_shorter = @to - @from < other.to - other.from
+  is_shorter and max(other.distance(@from), other.distance(@to)) <= usual_error
 }
 
 fn detect_at(mat: Mat, recorded: [Int], estimated: [Int]) -> List<Outage> {

@@ -1,6 +1,7 @@
 // Everything that follows from a race's readings.
 import ./concern { Concerns, concerns }
 import ./course { Mat, mat_count }
+import ./estimate { usual_error }
 import ./outage { Outage }
 import ./run { Run }
 import ./runner { Runner }
@@ -9,9 +10,6 @@ import ./split { Split }
 // A missed reading: where it was, when it's estimated to have been, and the outage that explains
 // it.
 pub data Gap { mat: Mat, at: Int, outage: Outage? }
-
-// Estimates are seldom more than this many seconds out.
-pub const usual_error = 120
 
 // Whether the gap is put down to an outage only because that can't be ruled out.
 pub fn Gap.is_long_shot(self) -> Bool { @outage is some(down) and down.distance(@at) > usual_error }
