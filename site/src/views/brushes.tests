@@ -83,3 +83,13 @@ test "a finger can brush" {
   tab.finger_up()
   expect chips(tab) == ["15K–Half at 4:00 to 6:00"] and tab.count(css("#runner")) == 0
 }
+
+test "a brush lines up with the paces on the axis" {
+  tab = open_tab("/")
+  brush(tab, 0, 240, 420)
+  band = tab.bounding_box(css(".brush"))
+  for (label, y) in [("4:00", band.y), ("7:00", band.y + band.height)] {
+    tick = tab.bounding_box(css(".tick", text: label))
+    expect (tick.y + tick.height / 2.0 - y).abs() < 1.5
+  }
+}

@@ -1,5 +1,5 @@
 import test_tabs { css, open_tab }
-import ../helpers { is_showing, truth, was_lost_to_fault }
+import ../helpers { bar_heights, is_showing, tally, truth, was_lost_to_fault }
 
 with test_tabs
 
@@ -30,4 +30,12 @@ test "an outage's card and its band both show the runners whom it explains" {
   for athlete in lost {
     expect tab.count(css(".picked [data-bib='{athlete.bib}']")) == 1
   }
+}
+
+test "a card's close-up has that mat's traffic, from eight minutes before to eight after" {
+  tab = open_tab("/")
+  (from, to) = (11 * 3600 + 30 * 60, 11 * 3600 + 50 * 60)
+  finishers = truth.athletes.filter(it => it.times.size == 10 and not was_lost_to_fault(it, 9))
+  times = finishers.map(it => it.times[9]).filter(at => from <= at < to)
+  expect bar_heights(tab, ".outage[data-mat='9'] .recorded") == tally(times, from)
 }

@@ -66,6 +66,16 @@ test "verdicts from two tabs are both kept, and outlast a reload" {
   expect first.texts(css(".case.decided .badge")) == ["Withheld", "Left untimed"]
 }
 
+test "a verdict leaves the same bib in another race alone" {
+  tab = open_tab("/")
+  other_race = `{"race":2,"bib":1061,"verdict":"stands"}`
+  tab.store(:local, "rulings", "[{other_race}]")
+  open_case(tab, 1061)
+  tab.click("Withhold")
+  expect tab.stored(:local, "rulings")
+    == "[{other_race}," + `{"race":1,"bib":1061,"verdict":"withheld"}]`
+}
+
 test "saved verdicts that can't be read leave every run open" {
   tab = open_tab("/")
   tab.store(:local, "rulings", `[{"race":1,"bib":1061,"verdict":"maybe"}]`)

@@ -39,3 +39,12 @@ test "an outage's band lies where the hours say that the mat was down" {
   expect ((band.x - nine) / (ten - nine) * 60.0).round() == 6.0
   expect (band.width / (ten - nine) * 60.0).round() == 8.0
 }
+
+test "a lone miss is ringed at its estimated time, 10:12:39" {
+  tab = open_tab("/")
+  ten = tab.bounding_box(css(".hour", text: "10:00")).x
+  eleven = tab.bounding_box(css(".hour", text: "11:00")).x
+  ring = tab.bounding_box("Bib 1061 missed at 30K")
+  expect ((ring.x + ring.width / 2.0 - ten) / (eleven - ten) * 60.0).floor() == 12.0
+  expect tab.attribute("Bib 1061 missed at 30K", "data-tip") == "1061 Elena Rahman, ≈ 10:12"
+}
