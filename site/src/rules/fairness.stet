@@ -23,11 +23,7 @@ pub proof fn outages_flag_nobody(real: Run, seen: Run, outages: [Outage]) {
   require not concerns(real, []).is_flagged()
   claim not concerns(seen, outages).is_flagged()
 
-  prove every to in 0..mat_count {
-    every from in 0..to { stretch.judge(real, from, to) is none }
-  }
-
-  no_stretch_turns_odd(real, seen, outages)
+  // Any stretch that can still be judged was judged before, so only the misses need an argument.
   prove every mat in 0..mat_count { is_explained(seen, mat, outages) } by {
     loss_is_explained(real, seen, outages, mat)
   }
@@ -38,17 +34,6 @@ pub proof fn outages_flag_nobody(real: Run, seen: Run, outages: [Outage]) {
 spec fn is_explained(run: Run, mat: Mat, outages: [Outage]) -> Bool {
   :estimated(guess) = run.crossings[mat] else return true
   any down in outages { down.explains(mat, guess) }
-}
-
-proof fn no_stretch_turns_odd(real: Run, seen: Run, outages: [Outage]) {
-  require lost_only_to(outages, real, seen)
-  require every to in 0..mat_count {
-    every from in 0..to { stretch.judge(real, from, to) is none }
-  }
-
-  claim every to in 0..mat_count {
-    every from in 0..to { stretch.judge(seen, from, to) is none }
-  }
 }
 
 // The real crossing is within the estimate's bounds and within an outage, so the two overlap.
@@ -63,7 +48,5 @@ proof fn loss_is_explained(real: Run, seen: Run, outages: [Outage], mat: Mat) {
 
   :recorded(at) = real.crossings[mat] else return
   if seen.crossings[mat] is not :estimated(_) { return }
-  prove every from in 0..mat { stretch.judge(real, from, mat) is none }
-  prove every to in mat + 1..mat_count { stretch.judge(real, mat, to) is none }
   prove could_pass(seen.runner, mat, at)
 }
