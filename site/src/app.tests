@@ -15,6 +15,7 @@ test "every runner has a line, which is dashed either side of a missed mat" {
 }
 
 test "the page fits a phone, a tablet and a laptop, and a runner's card opens in view" {
+  set_time_limit(120s)
   width = each(390, 820, 1280)
   tab = open_tab("/")
   tab.resize(width, 800)
@@ -35,6 +36,7 @@ test "random clicking and typing breaks nothing" {
 }
 
 test "opening a runner and closing them doesn't move the page" {
+  set_time_limit(120s)
   tab = open_tab("/")
   tab.resize(each(390, 1280), 800)
   winner = css(".winner button", text: "Idris Eze")

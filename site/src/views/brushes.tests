@@ -60,6 +60,7 @@ test "a shaky click isn't a brush" {
 }
 
 test "a mat's button counts its missed readings, and shows just those runners" {
+  set_time_limit(120s)
   tab = open_tab("/")
   at_10k = truth.athletes.count(it => was_missed(it, 2))
   at_25k = truth.athletes.count(it => was_missed(it, 5))

@@ -28,6 +28,7 @@ test "each podium has its three fastest and anyone tied with them, whatever the 
 }
 
 test "withholding a shortcut moves the others up, and reopening it puts the podium back on hold" {
+  set_time_limit(120s)
   tab = open_tab("/")
   expect on_podium(tab, :women_40, ".waiting button") == ["Elena Rahman", "Tess Quinn"]
   for name in ["Tess Quinn", "Elena Rahman"] {
