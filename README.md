@@ -20,6 +20,7 @@ A timing crew's dashboard for the hour before the awards. It draws 1,200 invente
 - An outage is a silence of at least a minute in which at least five estimates fall.
 - A miss is excused if the runner *could* have been at that mat during an outage, since an estimate can be minutes out. That lets off a few faulty chips, which an outage's card counts as "maybe" if they're over two minutes from it.
 - A run is flagged for a stretch faster than 2:40/km or slower than 20:00/km, a pace that cuts over a quarter off the runner's average so far, a start before the gun, or a miss that isn't excused. A surge beside a missed mat is averaged with an honest segment, and can go unnoticed.
+- Where the start wasn't read, a surge or an early start is judged from the last moment at which the runner could have set off, as if they'd run to their first reading at 2:40/km. Their card then says "at best" or "at least". A mild surge can get past that, and so can most runners who jump a wave.
 - A podium waits on a flagged winner, and on a close rival who has no chip time. That doesn't flag the rival. Ties share a place.
 
 ## The rules, and how they're checked

@@ -1,7 +1,7 @@
 // Puts what the review found about a runner into words.
 import ./format
 import ./rules/awards { Verdict }
-import ./rules/course { mat_name, stretch_name }
+import ./rules/course { mat_name, start, stretch_name }
 import ./rules/review { Entry, Gap }
 import ./rules/run { Crossing, Run, sightings }
 import ./rules/split { Split }
@@ -11,13 +11,16 @@ pub data Finding { key headline: Text, detail: Text }
 
 // Why the runner is flagged, with the gravest reason first.
 pub fn findings(entry: Entry) -> List<Finding> {
+  // Without a start reading, a figure that goes back to the start is only a bound.
+  has_start = entry.run.crossings[start] is :recorded(_)
   var found = List<Finding>()
-  if entry.concerns.stretch is some(stretch) { found.push(odd_stretch(stretch)) }
+  if entry.concerns.stretch is some(stretch) { found.push(odd_stretch(stretch, has_start)) }
   if entry.concerns.seconds_early is some(seconds) {
     wave = entry.run.runner.wave
+    lead = (if has_start { "" } else { "at least " }) + format.duration(seconds)
     found.push(Finding {
       headline: "Started before wave {wave.letter}",
-      detail: "Crossed the start {format.duration(seconds)} ahead of the {format.clock(wave.gun)} gun.",
+      detail: "Crossed the start {lead} ahead of the {format.clock(wave.gun)} gun.",
     })
   }
 
@@ -31,9 +34,10 @@ pub fn findings(entry: Entry) -> List<Finding> {
   found
 }
 
-fn odd_stretch(stretch: OddStretch) -> Finding {
+fn odd_stretch(stretch: OddStretch, has_start: Bool) -> Finding {
   name = stretch_name(stretch.from, stretch.to)
   pace = "{format.pace(stretch.pace)}/km"
+  bound = if has_start { "" } else { " at best" }
   match stretch.oddity {
     :too_fast => Finding {
       headline: "Impossible pace over {name}",
@@ -41,7 +45,7 @@ fn odd_stretch(stretch: OddStretch) -> Finding {
     }
     :surge(average) => Finding {
       headline: "Sudden surge over {name}",
-      detail: "{pace}, after averaging {format.pace(average)}/km until then.",
+      detail: "{pace}, after averaging {format.pace(average)}/km{bound} until then.",
     }
     :stall => Finding {
       headline: "Long stop over {name}",

@@ -6,7 +6,8 @@ import ./stretch { OddStretch }
 
 pub data Concerns {
   stretch: OddStretch?,
-  // How long before their wave's gun the runner crossed the start.
+  // How long before their wave's gun the runner crossed the start. If that wasn't read, it's the
+  // least that their next reading allows.
   seconds_early: Int?,
   // The mats that missed the runner when no outage could be the reason.
   unexplained: List<Mat>,
@@ -35,7 +36,7 @@ pub fn concerns(run: Run, outages: [Outage]) -> Concerns {
 }
 
 fn seconds_early(run: Run) -> Int? {
-  lead = run.runner.wave.gun - (try run.crossings[start].recorded_time())
+  lead = run.runner.wave.gun - (try run.latest_start())
   if lead > 0 { lead } else { none }
 }
 

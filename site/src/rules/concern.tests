@@ -47,3 +47,30 @@ test "starting on the gun is fine, and a second before it isn't" {
   expect concerns(steady_run(1), []).seconds_early is none
   expect concerns(steady_run(1, delay: -1), []).seconds_early == 1
 }
+
+// The start mat is down from the previous wave's gun until two minutes after this one's.
+const start_down = Outage { mat: 0, from: gun - 600, to: gun + 120 }
+
+fn without_start(mat: Mat, seconds: Int) -> Concerns {
+  concerns(Run(shifted(steady(1, delay: 60, missing: [0]), mat, seconds)), [start_down])
+}
+
+test "an outage at the start doesn't hide a surge" {
+  // 30K–35K is at 2:50. Even with an 800 s first 5K, the 30 km before it took 8,300 s.
+  found = without_start(7, -650)
+  expect found.unexplained == []
+  expect found.stretch == OddStretch { from: 6, to: 7, pace: 170, oddity: :surge(277) }
+}
+
+test "with no start reading, a surge has to be one whenever the runner started" {
+  expect not without_start(7, -460).is_flagged()
+  expect without_start(7, -465).stretch?.pace == 207
+}
+
+test "an outage at the start doesn't hide a runner who can't have waited for the gun" {
+  // At 4:10 they take 1,250 s to 5K, and nobody takes under 800.
+  early = each(450, 451, 590)
+  found = concerns(steady_run(1, delay: -early, pace: 250, missing: [0]), [start_down])
+  expect found.unexplained == []
+  expect found.seconds_early == if early == 450 { none } else { some(early - 450) }
+}

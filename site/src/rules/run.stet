@@ -99,6 +99,25 @@ pub fn Run.official_time(self) -> OfficialTime? {
   }
 }
 
+// The start reading, or without one, the last moment at which the runner could have set off and
+// still reached their first reading. It gives them all the benefit of the doubt, and is never
+// official.
+pub fn Run.latest_start(self) -> Int? {
+  claim if @crossings[start] is :recorded(at) { result == some(Int(at)) }
+  claim (result is none) == every mat in 0..mat_count { @crossings[mat] is not :recorded(_) }
+  claim if result is some(latest) {
+    any mat in 0..mat_count {
+      @crossings[mat] is :recorded(at) and at - latest == seconds_at(start, mat, fastest_human_pace)
+    }
+  }
+
+  for mat in 0..mat_count {
+    if @crossings[mat] is :recorded(at) { return at - seconds_at(start, mat, fastest_human_pace) }
+  }
+
+  none
+}
+
 // The likely time of a runner whose finish wasn't read. It's never official.
 pub fn Run.projected_seconds(self) -> Int? {
   :estimated(guess) = @crossings[finish] else return none

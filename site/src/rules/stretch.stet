@@ -25,9 +25,11 @@ pub fn judge(run: Run, from: Mat, to: Mat) -> OddStretch? {
   OddStretch { from, to, pace: stretch_pace, oddity }
 }
 
+// If the start wasn't read, this is the best that the average can have been. So losing the start
+// can't make a surge of an honest stretch.
 fn average_until(run: Run, mat: Mat) -> Int? {
   if mat == start { return none }
-  started = try run.crossings[start].recorded_time()
+  started = try run.latest_start()
   pace(start, mat, (try run.crossings[mat].recorded_time()) - started)
 }
 

@@ -1,0 +1,12 @@
+import ./rules/review { Review }
+import ./rules/runner { Runner }
+import ./rules/samples { shifted, steady }
+
+fn first_detail(runner: Runner) -> Text { findings(Review([runner]).entries[0])[0].detail }
+
+test "a figure that rests on an unread start is given as a bound" {
+  expect first_detail(shifted(steady(1, missing: [0]), 7, -650))
+    == "2:50/km, after averaging 4:37/km at best until then."
+  expect first_detail(steady(1, delay: -590, pace: 250, missing: [0]))
+    == "Crossed the start at least 2:20 ahead of the 08:00 gun."
+}
