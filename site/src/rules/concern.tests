@@ -74,3 +74,17 @@ test "an outage at the start doesn't hide a runner who can't have waited for the
   expect found.unexplained == []
   expect found.seconds_early == if early == 450 { none } else { some(early - 450) }
 }
+
+test "a runner who loses a reading to an outage and drops out later isn't flagged" {
+  // If 10K was the last mat that they crossed, nothing shows that they got there.
+  last = each(2..=7)
+  var runner = steady(1, missing: [2])
+  runner.readings.retain(reading => reading.mat <= last)
+  expect not concerns(Run(runner), [down]).is_flagged()
+  expect concerns(Run(runner), []).is_flagged() == (last > 2)
+}
+
+test "one who drops out after 40K is asked about the finish alone" {
+  expect concerns(steady_run(1, missing: [2, 9]), [down])
+    == Concerns { stretch: none, seconds_early: none, unexplained: [9] }
+}

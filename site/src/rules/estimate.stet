@@ -70,6 +70,10 @@ pub spec fn is_in_reach(seen: Sighting, mat: Mat, at: Int) -> Bool {
 // Returns none if the runner is taken to have stopped before it: no later mat saw them, and they
 // weren't on the last segment.
 pub fn estimate(sightings: [Sighting], gun_time: Time, mat: Mat) -> Estimate? {
+  claim (result is not none)
+    == (sightings.any(seen => seen.mat > mat)
+      or (sightings.last_where(seen => seen.mat < mat) is some(last) and last.mat == finish - 1))
+
   // The bounds take in every time at which the runner could really have passed.
   claim if result is some(found) {
     every at: Time {

@@ -1,34 +1,101 @@
 // Proves, from the runner's side, that nobody is flagged because a mat was down.
 import ./concern { concerns }
-import ./course { Mat, mat_count }
+import ./course { Mat, fastest_human_pace, mat_count, seconds_at, start }
 import ./outage { Outage }
 import ./run { Run, could_pass }
-import ./stretch
+import ./stretch { judge }
 
-// `real` is what perfect mats would have recorded, and `seen` is what these did. They agree, except
-// where the runner really crossed a mat while it was down.
+// `real` is what the mats would have recorded if none had failed, and `seen` is what they did. The
+// two agree, except where the runner really crossed a mat while it was down.
 spec fn lost_only_to(outages: [Outage], real: Run, seen: Run) -> Bool {
   seen.runner.wave == real.runner.wave and every mat in 0..mat_count {
-    real.crossings[mat] is :recorded(at) and match seen.crossings[mat] {
-      :recorded(read_at) => read_at == at
-      else => any down in outages { down.mat == mat and down.from <= at <= down.to }
+    match (real.crossings[mat].recorded_time(), seen.crossings[mat].recorded_time()) {
+      (some(at), none) => any down in outages { down.mat == mat and down.from <= at <= down.to }
+      (crossed_at, read_at) => read_at == crossed_at
     }
   }
 }
 
-// A finisher who wouldn't have been flagged isn't flagged now, however many readings the outages
-// took, and however far out the estimates are.
+// They started on or after the gun, and no stretch of their run is odd.
+spec fn is_plausible(run: Run) -> Bool {
+  run.crossings[start] is :recorded(started)
+    and started >= run.runner.wave.gun
+    and every to in 0..mat_count {
+      every from in 0..to { judge(run, from, to) is none }
+    }
+}
+
+// A runner who wouldn't have been flagged isn't flagged now, whether they finished or dropped out,
+// however many readings the outages took, and however far out the estimates are.
 pub proof fn outages_flag_nobody(real: Run, seen: Run, outages: [Outage]) {
   require lost_only_to(outages, real, seen)
   require not concerns(real, []).is_flagged()
   claim not concerns(seen, outages).is_flagged()
 
-  // Any stretch that can still be judged was judged before, so only the misses need an argument.
-  prove every mat in 0..mat_count { is_explained(seen, mat, outages) } by {
-    loss_is_explained(real, seen, outages, mat)
+  prove every mat in 0..mat_count { real.crossings[mat] is not :estimated(_) }
+  prove every mat in 0..mat_count {
+    if real.crossings[mat] is :not_reached { seen.crossings[mat] is :not_reached }
   }
 
-  prove concerns(seen, outages).unexplained.is_empty()
+  if real.crossings[start] is :recorded(_) {
+    outages_add_no_concern(real, seen, outages)
+  } else {
+    prove every mat in 0..mat_count { seen.crossings[mat] is :not_reached }
+  }
+
+  prove every mat in 0..mat_count { not concerns(seen, outages).unexplained.has(mat) }
+  prove concerns(seen, outages).unexplained.first() is none
+}
+
+// This also covers a runner whose own chip failed somewhere, or who dropped out after 40K. All
+// that can be held against them is a mat that wouldn't have read them anyway.
+pub proof fn outages_add_no_concern(real: Run, seen: Run, outages: [Outage]) {
+  require lost_only_to(outages, real, seen)
+  require is_plausible(real)
+  claim concerns(seen, outages).stretch is none
+  claim concerns(seen, outages).seconds_early is none
+  claim every mat in 0..mat_count {
+    if concerns(seen, outages).unexplained.has(mat) { real.crossings[mat] is not :recorded(_) }
+  }
+
+  start_is_no_earlier(real, seen, outages)
+  prove every to in 0..mat_count {
+    every from in 0..to { judge(seen, from, to) is none }
+  } by {
+    stretch_stays_plausible(real, seen, outages, from, to)
+  }
+
+  prove every mat in 0..mat_count {
+    if real.crossings[mat] is :recorded(_) { is_explained(seen, mat, outages) }
+  } by {
+    loss_is_explained(real, seen, outages, mat)
+  }
+}
+
+proof fn start_is_no_earlier(real: Run, seen: Run, outages: [Outage]) {
+  require lost_only_to(outages, real, seen)
+  require is_plausible(real)
+  claim if seen.latest_start() is some(latest) {
+    real.crossings[start] is :recorded(started) and started <= latest
+  }
+
+  :recorded(started) = real.crossings[start] else return
+  prove every mat in 1..mat_count {
+    if seen.crossings[mat] is :recorded(at) {
+      judge(real, start, mat) is none and at - started >= seconds_at(start, mat, fastest_human_pace)
+    }
+  }
+}
+
+// Any stretch that can still be judged was judged before, against an average that was no better.
+proof fn stretch_stays_plausible(real: Run, seen: Run, outages: [Outage], from: Mat, to: Mat) {
+  require lost_only_to(outages, real, seen)
+  require is_plausible(real)
+  require from < to
+  claim judge(seen, from, to) is none
+
+  start_is_no_earlier(real, seen, outages)
+  prove judge(real, from, to) is none
 }
 
 spec fn is_explained(run: Run, mat: Mat, outages: [Outage]) -> Bool {
@@ -39,11 +106,8 @@ spec fn is_explained(run: Run, mat: Mat, outages: [Outage]) -> Bool {
 // The real crossing is within the estimate's bounds and within an outage, so the two overlap.
 proof fn loss_is_explained(real: Run, seen: Run, outages: [Outage], mat: Mat) {
   require lost_only_to(outages, real, seen)
-  require every to in 0..mat_count {
-    every from in 0..to { stretch.judge(real, from, to) is none }
-  }
-
-  require real.crossings[0] is :recorded(started) and started >= real.runner.wave.gun
+  require is_plausible(real)
+  require real.crossings[mat] is :recorded(_)
   claim is_explained(seen, mat, outages)
 
   :recorded(at) = real.crossings[mat] else return

@@ -33,6 +33,18 @@ pub type Run { pub readonly runner: Runner, pub readonly crossings: List<Crossin
     @crossings[mat].recorded_time() == recorded_at(@runner.readings, mat)
   }
   claim every mat in 0..mat_count { has_fair_bounds(@runner, mat, @crossings[mat]) }
+  // Every other mat that the runner got to has an estimate, and none beyond that does.
+  claim every mat in 0..mat_count {
+    (@crossings[mat] is not :not_reached) == got_to(@runner, mat)
+  }
+
+// Whether the chip was read at this mat or a later one. Anyone read at 40K is taken to have
+// finished.
+pub spec fn got_to(runner: Runner, mat: Mat) -> Bool {
+  any other in 0..mat_count {
+    other >= min(mat, finish - 1) and recorded_at(runner.readings, other) is not none
+  }
+}
 
 // Whether the gun and the chip's readings allow the runner to have passed `mat` at this time.
 pub spec fn could_pass(runner: Runner, mat: Mat, at: Time) -> Bool {
@@ -63,6 +75,7 @@ pub fn Run.new(take runner: Runner) -> Run {
 // The runner's recorded crossings, in course order.
 pub fn sightings(runner: Runner) -> List<Sighting> {
   claim every seen in result { recorded_at(runner.readings, seen.mat) == seen.at }
+  claim has_every_crossing(runner, result)
 
   var seen = List<Sighting>()
   for mat in 0..mat_count {
@@ -72,10 +85,22 @@ pub fn sightings(runner: Runner) -> List<Sighting> {
   seen
 }
 
+spec fn has_every_crossing(runner: Runner, seen: [Sighting]) -> Bool {
+  is_in_order = every j in 0..seen.size {
+    every i in 0..j { seen[i].mat < seen[j].mat }
+  }
+
+  is_in_order and every mat in 0..mat_count {
+    if recorded_at(runner.readings, mat) is some(at) { seen.has(Sighting { mat, at }) }
+  }
+}
+
 fn crossing(runner: Runner, seen: [Sighting], mat: Mat) -> Crossing {
   proved require every other in seen { recorded_at(runner.readings, other.mat) == other.at }
+  proved require has_every_crossing(runner, seen)
   claim result.recorded_time() == recorded_at(runner.readings, mat)
   claim has_fair_bounds(runner, mat, result)
+  claim (result is not :not_reached) == got_to(runner, mat)
 
   if recorded_at(runner.readings, mat) is some(at) { return :recorded(at) }
   guess = estimate.estimate(seen, runner.wave.gun, mat) else return :not_reached
