@@ -1,5 +1,5 @@
 // Decides which runs need a second look, and why.
-import ./course { Mat, mat_count, start }
+import ./course { Mat, mat_count, meters, start }
 import ./outage { Outage }
 import ./run { Run }
 import ./stretch { OddStretch }
@@ -28,11 +28,30 @@ pub fn Concerns.rank(self) -> Int {
 }
 
 pub fn concerns(run: Run, outages: [Outage]) -> Concerns {
+  // No outage lets off two readings that are too close or too far apart, or a start before the gun.
+  claim every to in 0..mat_count {
+    every from in 0..to {
+      if is_beyond_belief(run, from, to) { result.is_flagged() }
+    }
+  }
+
+  claim if run.crossings[start] is :recorded(at) and at < run.runner.wave.gun {
+    result.is_flagged()
+  }
+
   Concerns {
     stretch: stretch.oddest(run),
     seconds_early: seconds_early(run),
     unexplained: unexplained_misses(run, outages),
   }
+}
+
+// Whether the readings at two mats make for under 2:40 or over 20:00 a kilometer.
+pub spec fn is_beyond_belief(run: Run, from: Mat, to: Mat) -> Bool {
+  distance = meters(to) - meters(from)
+  run.crossings[from] is :recorded(left)
+    and run.crossings[to] is :recorded(arrived)
+    and not (distance * 160 / 1000 <= arrived - left <= distance * 1200 / 1000)
 }
 
 fn seconds_early(run: Run) -> Int? {
