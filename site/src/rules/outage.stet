@@ -25,6 +25,7 @@ pub fn Outage.explains(self, mat: Mat, guess: Estimate) -> Bool {
 // The outage that a missed reading is put down to. If several could explain it, it's the nearest.
 pub fn explaining(outages: [Outage], mat: Mat, guess: Estimate) -> Outage? {
   claim (result is none) == every outage in outages { not outage.explains(mat, guess) }
+  claim if result is some(found) { outages.has(found) and found.explains(mat, guess) }
 
   outages.filter(outage => outage.explains(mat, guess)).min_by(outage => outage.distance(guess.at))
 }

@@ -1,6 +1,6 @@
 // A runner's pace over each segment.
-import ./course { Segment, segment_count }
-import ./run { Run }
+import ./course { Segment, meters, segment_count }
+import ./run { Crossing, Run }
 
 pub data Split { pace: Int, is_estimated: Bool }
 
@@ -12,6 +12,9 @@ pub fn split(run: Run, segment: Segment) -> Split? {
         and run.runner.readings.any(reading => reading.mat == segment + 1))
   }
 
+  claim if result is some(found) { is_split_of(run.crossings, segment, found) }
+  claim (result is none) == (run.crossings[segment + 1] is :not_reached)
+
   (from, to) = (run.crossings[segment], run.crossings[segment + 1])
   seconds = (try to.best_time()) - (try from.best_time())
   Split {
@@ -20,9 +23,41 @@ pub fn split(run: Run, segment: Segment) -> Split? {
   }
 }
 
+// There's a split for each segment that the runner completed, in its own place.
+pub spec fn are_splits_of(crossings: [Crossing], found: [Split]) -> Bool {
+  crossings.size == segment_count + 1
+    and found.size <= segment_count
+    and (found.size == segment_count or crossings[found.size + 1] is :not_reached)
+    and every segment in 0..found.size { is_split_of(crossings, segment, found[segment]) }
+}
+
+// It has the pace between the segment's two crossings, and is measured just when both were
+// recorded.
+pub spec fn is_split_of(crossings: [Crossing], segment: Segment, found: Split) -> Bool {
+  require segment + 1 < crossings.size
+
+  (from, to) = (crossings[segment], crossings[segment + 1])
+  found.is_estimated != (from is :recorded(_) and to is :recorded(_))
+    and from.best_time() is some(left)
+    and to.best_time() is some(arrived)
+    and found.pace == rounded_pace(arrived - left, meters(segment + 1) - meters(segment))
+}
+
+pub spec fn rounded_pace(seconds: Int, distance: Int) -> Int {
+  if distance > 0 { (seconds * 1000 + distance / 2) / distance } else { 0 }
+}
+
 // The splits in course order. The list is short if the runner stopped.
 pub fn splits(run: Run) -> List<Split> {
+  claim are_splits_of(run.crossings, result)
+
   var found = List<Split>()
-  for segment in 0..segment_count { found.push(split(run, segment) else break) }
+  for segment in 0..segment_count {
+    invariant found.size == segment
+    invariant every done in 0..segment { is_split_of(run.crossings, done, found[done]) }
+
+    found.push(split(run, segment) else break)
+  }
+
   found
 }
