@@ -17,7 +17,8 @@ A timing crew's dashboard for the hour before the awards. It draws 1,200 invente
 - The course passes each mat once, so all of a chip's readings at a mat are one crossing, timed by the earliest.
 - A runner whose start wasn't read is timed from their wave's gun. One whose finish wasn't read has no official time, and the page has no way to enter one by hand.
 - A missed crossing is estimated at an even pace from the nearest readings. A runner last seen before 40K is taken to have stopped, which isn't flagged.
-- An outage is a silence of at least a minute in which at least five estimates fall.
+- An outage is a silence of at least a minute in which at least five estimates fall. If the mat came on late or never came back, the outermost estimate ends the silence.
+- Estimates spill over an outage's edges, so a silence beside one is dropped as its echo if it has fewer estimates a minute, they're all within two minutes of the outage, and the outage excuses them all.
 - A miss is excused if the runner *could* have been at that mat during an outage, since an estimate can be minutes out. That lets off a few faulty chips, which an outage's card counts as "maybe" if they're over two minutes from it.
 - A run is flagged for a stretch faster than 2:40/km or slower than 20:00/km, a pace that cuts over a quarter off the runner's average so far, a start before the gun, or a miss that isn't excused. A surge beside a missed mat is averaged with an honest segment, and can go unnoticed.
 - Where the start wasn't read, a surge or an early start is judged from the last moment at which the runner could have set off, as if they'd run to their first reading at 2:40/km. Their card then says "at best" or "at least". A mild surge can get past that, and so can most runners who jump a wave.

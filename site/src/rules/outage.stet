@@ -35,18 +35,29 @@ pub fn detect(runs: [Run]) -> List<Outage> {
   var outages = List<Outage>()
   for mat in 0..mat_count {
     recorded = runs.filter_map(run => run.crossings[mat].recorded_time().map(at => Int(at)))
-    estimated = runs.filter_map(run => run.crossings[mat].estimate()?.at)
-    found = detect_at(mat, recorded, estimated)
-    outages.append(found.filter(silence => not found.any(other => silence.is_echo_of(other))))
+    guesses = runs.filter_map(run => run.crossings[mat].estimate())
+    found = detect_at(mat, recorded, guesses.map(guess => guess.at))
+    outages.append(without_echoes(found, guesses))
   }
 
   outages
 }
 
-// Estimates spill over an outage's edges, and can make a quiet minute beside it look like another.
-fn Outage.is_echo_of(self, other: Outage) -> Bool {
-  is_shorter = @to - @from < other.to - other.from
-  is_shorter and max(other.distance(@from), other.distance(@to)) <= usual_error
+// An echo is dropped only for a silence that stays, so that its runners still have their excuse.
+fn without_echoes(silences: [Outage], guesses: [Estimate]) -> List<Outage> {
+  sources = silences.filter(it => not silences.any(other => it.is_echo_of(other, guesses)))
+  silences.filter(it => not sources.any(source => it.is_echo_of(source, guesses)))
+}
+
+// Estimates spill over an outage's edges, and can make a lull beside it look like another. The lull
+// has fewer estimates a minute, but it needn't be shorter: the one between two waves often isn't.
+fn Outage.is_echo_of(self, other: Outage, guesses: [Estimate]) -> Bool {
+  (own, others) = (guesses.count(it => @spans(it.at)), guesses.count(it => other.spans(it.at)))
+  is_quieter = own * (other.to - other.from) < others * (@to - @from)
+  is_quieter
+    and guesses.all(
+      it => not @spans(it.at) or (other.distance(it.at) <= usual_error and other.explains(@mat, it))
+    )
 }
 
 fn detect_at(mat: Mat, recorded: [Int], estimated: [Int]) -> List<Outage> {

@@ -42,3 +42,56 @@ test "a gap goes to the nearest outage that the runner could have met" {
   expect explaining(outages, 2, Estimate { at, earliest: at - 199, latest: at + 99 }) is none
   expect explaining(outages, 3, Estimate { at, earliest: at - 700, latest: at + 700 }) is none
 }
+
+// Runners who pass 10K at these offsets. It reads the first group and misses the second.
+fn passing(read: List<Int>, missed: List<Int>, pace: Int = 300) -> List<Run> {
+  head_start = 3000 - pace * 10
+  read.map(at => steady_run(at, delay: at))
+    + missed.map(at => steady_run(at, delay: at + head_start, pace: pace, missing: [2]))
+}
+
+fn bunch(first: Int, count: Int = 5) -> List<Int> { List.filled_by(count, i => first + i) }
+
+test "59 seconds aren't an outage, and an estimate on a reading isn't in the silence" {
+  expect detect(passing([0, 60], bunch(1))) == [at_10k(0, 60)]
+  expect detect(passing([0, 59], bunch(1))) == []
+  expect detect(passing([0, 60], bunch(each(0, 56)))) == []
+}
+
+test "a lull is an outage's echo while all its estimates are within two minutes of it" {
+  (readings, lost, down) = ([0, 400, 500, 900], bunch(410, count: 20), at_10k(400, 500))
+  expect detect(passing(readings, lost + bunch(616))) == [down]
+  expect detect(passing(readings, lost + bunch(617))) == [down, at_10k(500, 900)]
+  expect detect(passing(readings, lost + bunch(280))) == [down]
+  expect detect(passing(readings, lost + bunch(279))) == [at_10k(0, 400), down]
+}
+
+test "the echo is the one with fewer estimates a minute, and a tie keeps both" {
+  (long, short) = (at_10k(0, 120), at_10k(120, 180))
+  expect detect(passing([0, 120, 180], bunch(50, count: 11) + bunch(130))) == [long]
+  expect detect(passing([0, 120, 180], bunch(50, count: 10) + bunch(130))) == [long, short]
+  expect detect(passing([0, 120, 180], bunch(50, count: 9) + bunch(130))) == [short]
+}
+
+test "a silence stays if its runners were too fast to have met the outage beside it" {
+  // At 3:00 a kilometer, they can be at most 100 s ahead of their estimates.
+  (readings, lost) = ([0, 300, 420], bunch(100, count: 20))
+  expect detect(passing(readings, lost + bunch(396), pace: 180)) == [at_10k(0, 300)]
+  expect detect(passing(readings, lost + bunch(397), pace: 180))
+    == [at_10k(0, 300), at_10k(300, 420)]
+}
+
+test "a silence stays if it's only the echo of an echo" {
+  missed = bunch(100, count: 40) + bunch(250, count: 10) + bunch(350)
+  expect detect(passing([0, 200, 310, 400], missed)) == [at_10k(0, 200), at_10k(310, 400)]
+}
+
+test "each mat's outage is found at that mat alone" {
+  mat = each(0..=9)
+  runs = List.filled_by(
+    7,
+    i => steady_run(i, delay: i * 20, missing: if 1 <= i <= 5 { [mat] } else { [] }),
+  )
+  from = gun + course.meters(mat) * 300 / 1000
+  expect detect(runs) == [Outage { mat, from, to: from + 120 }]
+}
