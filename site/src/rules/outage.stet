@@ -30,34 +30,169 @@ pub fn explaining(outages: [Outage], mat: Mat, guess: Estimate) -> Outage? {
   outages.filter(outage => outage.explains(mat, guess)).min_by(outage => outage.distance(guess.at))
 }
 
-// Returns the likely outages, in course order and then by time.
-pub fn detect(runs: [Run]) -> List<Outage> {
-  var outages = List<Outage>()
-  for mat in 0..mat_count {
-    recorded = runs.filter_map(run => run.crossings[mat].recorded_time().map(at => Int(at)))
-    guesses = runs.filter_map(run => run.crossings[mat].estimate())
-    found = detect_at(mat, recorded, guesses.map(guess => guess.at))
-    outages.append(without_echoes(found, guesses))
+pub spec fn falls_in(run: Run, silence: Outage) -> Bool {
+  run.crossings[silence.mat] is :estimated(guess) and silence.from < guess.at < silence.to
+}
+
+// For a minute or more the mat recorded nobody, while five or more runners should have passed.
+pub spec fn is_suspect(runs: [Run], silence: Outage) -> Bool {
+  silence.to - silence.from >= 60
+    and runs.count(run => falls_in(run, silence)) >= 5
+    and every run in runs {
+      if run.crossings[silence.mat] is :recorded(at) { at <= silence.from or silence.to <= at }
+    }
+}
+
+// The silence isn't padded out with time before the mat's first runner or after its last.
+pub spec fn is_amid_traffic(runs: [Run], silence: Outage) -> Bool {
+  has_begun = any run in runs {
+    run.crossings[silence.mat].best_time() is some(at) and at <= silence.from + 1
   }
 
+  has_begun and any run in runs {
+    run.crossings[silence.mat].best_time() is some(at) and at >= silence.to - 1
+  }
+}
+
+// Everyone who's estimated to have passed in the silence is excused by `down`, and is within two
+// minutes of it.
+pub spec fn accounts_for(down: Outage, runs: [Run], silence: Outage) -> Bool {
+  every run in runs {
+    if run.crossings[silence.mat] is :estimated(guess) and silence.from < guess.at < silence.to {
+      down.explains(silence.mat, guess) and down.from - 120 <= guess.at <= down.to + 120
+    }
+  }
+}
+
+// Returns the likely outages, in course order and then by time.
+pub fn detect(runs: [Run]) -> List<Outage> {
+  // No mat is blamed without cause, and no cause is overlooked.
+  claim every down in result { is_suspect(runs, down) }
+  claim every silence: Outage {
+    if is_suspect(runs, silence) and is_amid_traffic(runs, silence) {
+      any down in result { accounts_for(down, runs, silence) }
+    }
+  }
+
+  var outages = List<Outage>()
+  for mat in 0..mat_count { outages.append(outages_at(runs, mat)) }
   outages
+}
+
+fn outages_at(runs: [Run], mat: Mat) -> List<Outage> {
+  claim every down in result { is_suspect(runs, down) }
+  claim every silence: Outage {
+    if silence.mat == mat and is_suspect(runs, silence) and is_amid_traffic(runs, silence) {
+      any down in result { accounts_for(down, runs, silence) }
+    }
+  }
+
+  recorded = runs.filter_map(run => run.crossings[mat].recorded_time().map(at => Int(at)))
+  guesses = runs.filter_map(run => run.crossings[mat].estimate())
+  estimated = estimated_times(runs, mat)
+  prove every silence: Outage {
+    if silence.mat == mat {
+      is_suspect(runs, silence) == is_unbroken(silence, recorded, estimated)
+    }
+  }
+
+  prove every silence: Outage {
+    if silence.mat == mat and is_amid_traffic(runs, silence) {
+      is_amid(silence, recorded, estimated)
+    }
+  }
+
+  prove every run in runs {
+    if run.crossings[mat] is :estimated(guess) { guesses.has(guess) }
+  }
+
+  without_echoes(detect_at(mat, recorded, estimated), guesses)
+}
+
+fn estimated_times(runs: [Run], mat: Mat) -> List<Int> {
+  claim every run in runs {
+    if run.crossings[mat] is :estimated(guess) { result.has(guess.at) }
+  }
+
+  claim every silence: Outage {
+    if silence.mat == mat {
+      result.count(at => silence.spans(at)) == runs.count(run => falls_in(run, silence))
+    }
+  }
+
+  var times = List<Int>()
+  for run in runs {
+    if run.crossings[mat] is :estimated(guess) { times.push(guess.at) }
+  }
+
+  times
 }
 
 // An echo is dropped only for a silence that stays, so that its runners still have their excuse.
 fn without_echoes(silences: [Outage], guesses: [Estimate]) -> List<Outage> {
-  sources = silences.filter(it => not silences.any(other => it.is_echo_of(other, guesses)))
-  silences.filter(it => not sources.any(source => it.is_echo_of(source, guesses)))
+  claim every down in result { silences.has(down) }
+  claim every silence in silences {
+    result.has(silence) or any down in result { takes_over(down, silence, guesses) }
+  }
+
+  sources = silences.filter(it => not it.echoes_any(silences, guesses))
+  var kept = List<Outage>()
+  for place, silence in silences {
+    invariant every done in silences[..place] {
+      kept.has(done)
+        or (not sources.has(done) and any source in sources { takes_over(source, done, guesses) })
+    }
+
+    if sources.has(silence) or not silence.echoes_any(sources, guesses) { kept.push(silence) }
+  }
+
+  prove every source in sources { silences.has(source) and kept.has(source) }
+  kept
+}
+
+fn Outage.echoes_any(self, others: [Outage], guesses: [Estimate]) -> Bool {
+  claim if result {
+    any other in others { takes_over(other, self, guesses) }
+  }
+
+  for other in others {
+    if @is_echo_of(other, guesses) { return true }
+  }
+
+  false
+}
+
+spec fn takes_over(kept: Outage, echo: Outage, guesses: [Estimate]) -> Bool {
+  every guess in guesses {
+    if echo.spans(guess.at) {
+      kept.explains(echo.mat, guess) and kept.from - 120 <= guess.at <= kept.to + 120
+    }
+  }
 }
 
 // Estimates spill over an outage's edges, and can make a lull beside it look like another. The lull
 // has fewer estimates a minute, but it needn't be shorter: the one between two waves often isn't.
 fn Outage.is_echo_of(self, other: Outage, guesses: [Estimate]) -> Bool {
+  claim if result { takes_over(other, self, guesses) }
+
   (own, others) = (guesses.count(it => @spans(it.at)), guesses.count(it => other.spans(it.at)))
   is_quieter = own * (other.to - other.from) < others * (@to - @from)
   is_quieter
     and guesses.all(
       it => not @spans(it.at) or (other.distance(it.at) <= usual_error and other.explains(@mat, it))
     )
+}
+
+// These two are `is_suspect` and `is_amid_traffic`, for one mat's times.
+spec fn is_unbroken(silence: Outage, recorded: [Int], estimated: [Int]) -> Bool {
+  silence.to - silence.from >= 60
+    and estimated.count(at => silence.spans(at)) >= 5
+    and every at in recorded { not silence.spans(at) }
+}
+
+spec fn is_amid(silence: Outage, recorded: [Int], estimated: [Int]) -> Bool {
+  (recorded.any(at => at <= silence.from + 1) or estimated.any(at => at <= silence.from + 1))
+    and (recorded.any(at => at >= silence.to - 1) or estimated.any(at => at >= silence.to - 1))
 }
 
 fn detect_at(mat: Mat, recorded: [Int], estimated: [Int]) -> List<Outage> {
@@ -70,10 +205,32 @@ fn detect_at(mat: Mat, recorded: [Int], estimated: [Int]) -> List<Outage> {
     outage.to - outage.from >= 60 and estimated.count(at => outage.spans(at)) >= 5
   }
 
+  claim every silence: Outage {
+    if is_unbroken(silence, recorded, estimated) and is_amid(silence, recorded, estimated) {
+      any outage in result { outage.from <= silence.from and silence.to <= outage.to }
+    }
+  }
+
+  claim every outage in result { outage.mat == mat }
+
   edges = silence_edges(recorded, estimated)
   var outages = List<Outage>()
   for i in 1..edges.size {
+    invariant every part: Outage {
+      if is_unbroken(part, recorded, estimated)
+          and is_amid(part, recorded, estimated)
+          and part.to <= edges[i - 1] {
+        any outage in outages { outage.from <= part.from and part.to <= outage.to }
+      }
+    }
+
     silence = Outage { mat, from: edges[i - 1], to: edges[i] }
+    prove every part: Outage {
+      if silence.from <= part.from and part.to <= silence.to {
+        estimated.count(at => part.spans(at)) <= estimated.count(at => silence.spans(at))
+      }
+    }
+
     if silence.to - silence.from < least_silence { continue }
     if estimated.count(at => silence.spans(at)) >= least_gaps { outages.push(silence) }
   }
@@ -87,6 +244,15 @@ fn silence_edges(recorded: [Int], estimated: [Int]) -> List<Int> {
   claim every at in recorded { result.has(at) }
   claim every i in 0..result.size {
     every j in i..result.size { result[i] <= result[j] }
+  }
+
+  claim every silence: Outage {
+    if is_unbroken(silence, recorded, estimated) and is_amid(silence, recorded, estimated) {
+      result.size > 0
+        and result[0] <= silence.from
+        and silence.to <= result[result.size - 1]
+        and every edge in result { not silence.spans(edge) }
+    }
   }
 
   var edges: List<Int> = recorded

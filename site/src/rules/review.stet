@@ -23,16 +23,17 @@ pub type Entry {
   pub readonly splits: List<Split>,
 }
   claim @bib == @run.runner.bib
-  claim are_splits_of(@run.crossings, @splits)
 
 pub fn Entry.is_flagged(self) -> Bool { @concerns.is_flagged() }
 
 pub fn Entry.gap_at(self, mat: Mat) -> Gap? { @gaps.first_where(gap => gap.mat == mat) }
 
 pub type Review { pub readonly entries: List<Entry>, pub readonly outages: List<Outage> }
+  claim @outages == outage.detect(@entries.map(entry => entry.run))
   // Runners are judged by the same outages that the page lists.
   claim every entry in @entries { entry.concerns == concerns(entry.run, @outages) }
   claim every entry in @entries { are_gaps_of(entry.run, @outages, entry.gaps) }
+  claim every entry in @entries { are_splits_of(entry.run.crossings, entry.splits) }
   // A miss is either excused or held against the runner, and never both.
   claim every entry in @entries {
     every gap in entry.gaps {
@@ -66,7 +67,6 @@ pub spec fn is_gap_of(run: Run, outages: [Outage], gap: Gap) -> Bool {
 pub fn Review.new(runners: [Runner]) -> Review {
   // Nobody is left out, added, or given another runner's readings.
   claim result.entries.map(entry => entry.run.runner) == runners
-  claim result.outages == outage.detect(result.entries.map(entry => entry.run))
 
   runs = runners.map(runner => Run(runner))
   outages = outage.detect(runs)
