@@ -1,6 +1,6 @@
 // What the page tests share. They work out their answers from what the invented runners really
 // did, which the page never sees, and not with the page's own rules.
-import test_tabs { BrowserTab, css }
+import test_tabs { BrowserTab, css, open_blank_tab }
 import ./invent/athletes { Athlete }
 import ./invent/race
 
@@ -14,8 +14,22 @@ pub fn was_lost_to_fault(athlete: Athlete, mat: Int) -> Bool {
   truth.faults.any(fault => fault.mat == mat and fault.from <= at <= fault.to)
 }
 
+// The runners who crossed `mat` while it was down, in any race.
+pub fn lost_at(number: Int, mat: Int) -> List<Athlete> {
+  invented = race.invent(number)
+  fault = invented.faults.first_where(it => it.mat == mat) else panic("that mat never failed")
+  invented.athletes.filter(it => it.times.get(mat) is some(at) and fault.from <= at <= fault.to)
+}
+
 pub fn was_missed(athlete: Athlete, mat: Int) -> Bool {
   athlete.unread_mats.has(mat) or was_lost_to_fault(athlete, mat)
+}
+
+pub fn open_race(number: Int) -> BrowserTab {
+  tab = open_blank_tab()
+  tab.store(:session, "race", "{number}")
+  tab.visit("/")
+  tab
 }
 
 pub fn is_showing(tab: BrowserTab, count: Int) -> Bool {

@@ -1,7 +1,7 @@
 // Invents a race, and what its imperfect mats read. The page is given only those readings. The
 // truth is kept so that tests can hold the review up against it.
 import random { Rng }
-import ../rules/course { Mat, finish }
+import ../rules/course { Mat, finish, start }
 import ../rules/runner { Reading, Runner, Wave }
 import ./athletes { Athlete }
 
@@ -9,7 +9,8 @@ pub data Fault { mat: Mat, from: Int, to: Int }
 
 pub data Race { runners: List<Runner>, athletes: List<Athlete>, faults: List<Fault> }
 
-// The same number always gives the same race.
+// The same number always gives the same race. Two mats along the way always fail, and the number
+// decides whether the start, 40K and the finish do too.
 pub fn invent(number: Int) -> Race {
   var rng = random.new(number), field = List<Athlete>(), names = Set<Text>()
   for wave in Wave.all {
@@ -17,11 +18,13 @@ pub fn invent(number: Int) -> Race {
   }
 
   var faults = List<Fault>()
+  if number % 4 == 0 { faults.push(invent_fault(edit rng, field, start, 90)) }
   for mat in [rng.between(2, 4), rng.between(5, 7)] {
     seconds = rng.between(300, 600)
     faults.push(invent_fault(edit rng, field, mat, seconds))
   }
 
+  if number % 5 == 0 { faults.push(invent_fault(edit rng, field, finish - 1, 300)) }
   if number % 2 == 1 { faults.push(invent_fault(edit rng, field, finish, 150)) }
 
   var runners = List<Runner>()

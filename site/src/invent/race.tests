@@ -15,6 +15,32 @@ test "estimates that spill into a quiet minute after a fault aren't a second out
   expect Review(invent(174).runners).outages.map(outage => outage.mat) == [3, 7]
 }
 
+test "a failed start mat is listed, and not the lull before the next wave" {
+  race = invent(each(16, 24, 92))
+  found = Review(race.runners).outages.filter(outage => outage.mat == start)
+  expect found.size == 1
+  expect found[0].spans(race.faults[0].from) and found[0].spans(race.faults[0].to)
+}
+
+test "with five mats down in one race, each is found and no honest runner is flagged" {
+  var race = invent(15), rng = random.new(each(1..=6))
+  race.faults.insert(0, invent_fault(edit rng, race.athletes, start, 90))
+  var runners = List<Runner>()
+  for athlete in race.athletes { runners.push(read_chip(edit rng, athlete, race.faults)) }
+  found = Review(runners)
+
+  expect race.faults.size == 5
+  for fault in race.faults {
+    expect found.outages.any(
+      it => it.mat == fault.mat and it.spans(fault.from) and it.spans(fault.to)
+    )
+  }
+
+  for i, athlete in race.athletes {
+    if athlete.story is (:ordinary | :stops) { expect not found.entries[i].is_flagged() }
+  }
+}
+
 test "the review finds the planted faults and stories, and nothing else" {
   race = invent(each(1..=12))
   found = Review(race.runners)
@@ -23,7 +49,16 @@ test "the review finds the planted faults and stories, and nothing else" {
   for i, fault in race.faults {
     outage = found.outages[i]
     expect outage.mat == fault.mat
-    expect fault.from - 60 <= outage.from < fault.from and fault.to < outage.to <= fault.to + 60
+    passed = race.athletes
+      .filter(it => not it.unread_mats.has(fault.mat))
+      .filter_map(it => it.times.get(fault.mat).map(at => Int(at)))
+    expect passed.filter(at => at < fault.from).max() == outage.from
+    expect passed.filter(at => at > fault.to).min() == outage.to
+
+    // A fault at the start can outlast its wave, and then nobody ends the silence until the next.
+    if fault.mat != start {
+      expect fault.from - 60 <= outage.from and outage.to <= fault.to + 60
+    }
   }
 
   for i, athlete in race.athletes {
@@ -41,6 +76,11 @@ test "the review finds the planted faults and stories, and nothing else" {
           and (lift.oddity is :surge(_)) == (lift.pace >= 160)
       }
       :lingers => expect entry.concerns.stretch?.oddity == :stall
+      // With no start reading, it only shows if they were at 5K sooner than 800 s after the gun.
+      :jumps_wave if entry.gap_at(start) is not none => {
+        lead = athlete.wave.gun + 800 - athlete.times[1]
+        expect entry.concerns.seconds_early == if lead > 0 { some(lead) } else { none }
+      }
       :jumps_wave => expect entry.concerns.seconds_early == athlete.wave.gun - athlete.times[0]
       :has_weak_chip => expect entry.is_flagged() == entry.gaps.any(gap => gap.outage is none)
     }

@@ -1,5 +1,7 @@
 import test_tabs { css, open_tab }
-import ../helpers { bar_heights, is_showing, tally, truth, was_lost_to_fault }
+import ../helpers {
+  bar_heights, is_showing, lost_at, open_case, open_race, tally, truth, was_lost_to_fault,
+}
 
 with test_tabs
 
@@ -38,4 +40,52 @@ test "a card's close-up has that mat's traffic, from eight minutes before to eig
   finishers = truth.athletes.filter(it => it.times.size == 10 and not was_lost_to_fault(it, 9))
   times = finishers.map(it => it.times[9]).filter(at => from <= at < to)
   expect bar_heights(tab, ".outage[data-mat='9'] .recorded") == tally(times, from)
+}
+
+test "those whom a failed start mat missed are excused, timed from the gun, and drawn as estimates" {
+  set_time_limit(120s)
+  (tab, lost) = (open_race(4), lost_at(4, 0))
+
+  // The one more is bib 2065, whose own chip failed 39 seconds before the mat did.
+  missed = lost.size + 1
+  expect tab.texts(css(".outage[data-mat='0'] > small"))
+    == ["{missed} missed", "They're timed from the gun"]
+  expect tab.count(css(".lane[data-mat='0'] .ring")) == 0
+  expect bar_heights(tab, ".wave.wave-b .estimated").values().sum() == missed
+
+  tab.click(css(".outage[data-mat='0']"))
+  expect is_showing(tab, missed)
+  expect tab.texts(css(".case .bib"))
+    == lost.filter(it => it.story is not (:ordinary | :stops)).map(it => "{it.bib}")
+
+  honest = lost.first_where(it => it.story == :ordinary) else panic("most runners are honest")
+  tab.type("Search", "{honest.bib}")
+  expect tab.texts(css("#results tbody tr > *"))[4..]
+    == ["{format.duration(honest.times[9] - honest.wave.gun)} (gun)", "Start", "Excused"]
+}
+
+test "a runner who got a lift is listed, though the start mat was down for them" {
+  tab = open_race(12)
+  expect lost_at(12, 0).any(it => it.bib == 2239 and it.story == :gets_a_lift)
+  open_case(tab, 2239)
+  expect tab.texts(css(".concern b, .excuse b"))
+    == ["Sudden surge over Half–25K", "Excused at Start", "Excused at 30K"]
+  expect tab.has_text(css(".concern"), "3:18/km, after averaging 4:49/km at best until then.")
+}
+
+test "those whom a failed 40K mat missed are excused, and keep their chip times" {
+  set_time_limit(120s)
+  (tab, lost) = (open_race(5), lost_at(5, 8))
+  expect tab.texts(css(".outage[data-mat='8'] > small"))
+    == ["{lost.size} missed", "Official times stand"]
+
+  tab.click(css(".outage[data-mat='8']"))
+  expect is_showing(tab, lost.size)
+  expect tab.texts(css(".case .bib")).sorted()
+    == lost.filter(it => it.story != :ordinary).map(it => "{it.bib}")
+
+  honest = lost.first_where(it => it.story == :ordinary) else panic("most runners are honest")
+  tab.type("Search", "{honest.bib}")
+  expect tab.texts(css("#results tbody tr > *"))[4..]
+    == [format.duration(honest.times[9] - honest.times[0]), "40K", "Excused"]
 }

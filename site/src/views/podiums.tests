@@ -77,6 +77,16 @@ test "a verdict leaves the same bib in another race alone" {
     == "[{other_race}," + `{"race":1,"bib":1061,"verdict":"withheld"}]`
 }
 
+test "a saved verdict on a run that's no longer flagged can still be reopened" {
+  tab = open_tab("/")
+  tab.store(:local, "rulings", `[{"race":1,"bib":1034,"verdict":"withheld"}]`)
+  tab.type("Search", "1034")
+  tab.click(css("#results tbody button"))
+  expect tab.is_visible("Not flagged") and tab.texts(css("#results tbody .badge")) == ["Withheld"]
+  tab.click("Reopen")
+  expect tab.texts(css("#results tbody .badge")) == ["Clear"]
+}
+
 test "saved verdicts that can't be read leave every run open" {
   tab = open_tab("/")
   tab.store(:local, "rulings", `[{"race":1,"bib":1061,"verdict":"maybe"}]`)

@@ -4,6 +4,7 @@ import ../desk
 import ../format
 import ../rules/awards
 import ../rules/review { Entry }
+import ../rulings
 import ../wording { Finding }
 import ./splits_table { SplitsTable }
 import ./verdict { VerdictBadge, VerdictButtons }
@@ -34,7 +35,9 @@ pub view RunnerCard(entry: Entry) {
       <Note finding={finding} class="excuse"/>
     }
     if not entry.is_flagged() { <p class="status success">"Not flagged"</p> }
-    if awards.takes_verdict(entry) { <VerdictButtons entry={entry}/> }
+    if awards.takes_verdict(entry) or rulings.verdicts.has(entry.bib) {
+      <VerdictButtons entry={entry}/>
+    }
     <SplitsTable entry={entry}/>
   </section>
 }
