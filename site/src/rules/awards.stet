@@ -26,6 +26,24 @@ pub fn place_among(finishers: [Finisher], seconds: Int) -> Int {
   1 + finishers.count(other => other.seconds < seconds)
 }
 
+pub spec fn competes(entry: Entry, verdicts: Verdicts, division: Division) -> Bool {
+  entry.run.runner.division == division and verdicts.get(entry.bib) != :withheld
+}
+
+// How many of the division's results that aren't withheld have a better official time than this.
+pub spec fn count_ahead(
+  entries: [Entry],
+  verdicts: Verdicts,
+  division: Division,
+  seconds: Int,
+) -> Int {
+  entries.count(entry => competes(entry, verdicts, division) and is_faster(entry, seconds))
+}
+
+pub spec fn is_faster(entry: Entry, seconds: Int) -> Bool {
+  entry.run.official_time() is some(time) and time.seconds < seconds
+}
+
 pub fn podium(entries: [Entry], verdicts: Verdicts, division: Division) -> Podium {
   // Nobody wins with an estimated time, with a withheld result, or in another division. And the
   // podium isn't ready while a winner's flag is still open.
@@ -39,10 +57,40 @@ pub fn podium(entries: [Entry], verdicts: Verdicts, division: Division) -> Podiu
     }
   }
 
+  // Everyone with fewer than three ahead of them wins, and gets the medal for that place.
+  claim every entry in entries {
+    if competes(entry, verdicts, division)
+        and entry.run.official_time() is some(time)
+        and count_ahead(entries, verdicts, division, time.seconds) < 3 {
+      result.winners.has(Finisher { bib: entry.bib, seconds: time.seconds })
+    }
+  }
+
+  claim every winner in result.winners {
+    ahead = count_ahead(entries, verdicts, division, winner.seconds)
+    ahead < 3 and place_among(result.winners, winner.seconds) == ahead + 1
+  }
+
+  claim every i in 1..result.winners.size {
+    result.winners[i - 1].seconds <= result.winners[i].seconds
+  }
+
+  // It only waits on runs that the crew can still rule on, so they can always get it ready.
+  claim every bib in result.waiting_on {
+    not verdicts.has(bib) and any entry in entries {
+      entry.bib == bib and competes(entry, verdicts, division) and takes_verdict(entry)
+    }
+  }
+
   field = entries.filter(
     entry => entry.run.runner.division == division and verdicts.get(entry.bib) != :withheld
   )
   finishers = timed(field)
+  prove every seconds: Int {
+    field.count(entry => is_faster(entry, seconds))
+      == count_ahead(entries, verdicts, division, seconds)
+  }
+
   Podium {
     division,
     winners: fastest(finishers),
@@ -55,6 +103,17 @@ fn timed(field: [Entry]) -> List<Finisher> {
     any entry in field {
       entry.bib == finisher.bib and entry.run.official_time()?.seconds == finisher.seconds
     }
+  }
+
+  claim every entry in field {
+    if entry.run.official_time() is some(time) {
+      result.has(Finisher { bib: entry.bib, seconds: time.seconds })
+    }
+  }
+
+  claim every seconds: Int {
+    result.count(other => other.seconds < seconds)
+      == field.count(entry => is_faster(entry, seconds))
   }
 
   var finishers = List<Finisher>()
@@ -71,12 +130,26 @@ fn fastest(finishers: [Finisher]) -> List<Finisher> {
     finishers.has(winner) and place_among(finishers, winner.seconds) <= places
   }
 
+  claim every it in finishers {
+    if place_among(finishers, it.seconds) <= places { result.has(it) }
+  }
+
+  claim every winner in result {
+    place_among(result, winner.seconds) == place_among(finishers, winner.seconds)
+  }
+
+  claim every i in 1..result.size { result[i - 1].seconds <= result[i].seconds }
+
   finishers.filter(it => place_among(finishers, it.seconds) <= places).sorted_by(it => it.seconds)
 }
 
 fn undecided(field: [Entry], verdicts: Verdicts, finishers: [Finisher]) -> List<Int> {
   claim every entry in field {
     if not verdicts.has(entry.bib) and could_upset(entry, finishers) { result.has(entry.bib) }
+  }
+
+  claim every bib in result {
+    not verdicts.has(bib) and any entry in field { entry.bib == bib and takes_verdict(entry) }
   }
 
   var bibs = List<Int>()

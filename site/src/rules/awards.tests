@@ -44,3 +44,25 @@ test "so does a runner who loses a place by being timed from the gun" {
   late = podium_with(steady(9, delay: 400, pace: 265, missing: [0]))
   expect late.bibs() == [1, 2, 3] and late.waiting_on == [9]
 }
+
+// With four paces to choose from, ties are common.
+type ClosePace = Int where 250 <= it <= 253
+data Rival { pace: ClosePace, is_man: Bool, is_untimed: Bool, verdict: Verdict? }
+
+test "the winners are the first three in order of time, and anyone level with them" (
+  rivals: List<Rival>,
+) {
+  var runners = List<Runner>(), verdicts = Map<Int, Verdict>(), order = List<(Int, Int)>()
+  for bib, rival in rivals {
+    runner = steady(bib, pace: rival.pace, missing: if rival.is_untimed { [9] } else { [] })
+    runners.push(Runner { ..runner, division: if rival.is_man { :men } else { :women } })
+    if rival.verdict is some(given) { verdicts[bib] = given }
+    if rival.is_man or rival.is_untimed or rival.verdict == :withheld { continue }
+    order.push((rival.pace, bib))
+  }
+
+  order.sort()
+  cutoff = order.get(2)?.0 else 253
+  expect podium(Review(runners).entries, verdicts, :women).bibs()
+    == order.filter(it => it.0 <= cutoff).map(it => it.1)
+}
