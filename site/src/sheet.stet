@@ -21,6 +21,12 @@ pub data ResultRow {
 pub ResultRow is fields.Fields
 
 pub fn row(entry: Entry, verdicts: Verdicts) -> ResultRow {
+  claim result.bib == entry.run.runner.bib and result.name == entry.run.runner.name
+  claim wording.tells_official_time(result.time, entry.run.runner)
+  claim result.seconds == entry.run.official_time()?.seconds
+  claim (result.status == "Flagged") == (entry.is_flagged() and not verdicts.has(entry.bib))
+  claim (result.status == "Withheld") == (verdicts.get(entry.bib) == :withheld)
+
   runner = entry.run.runner
   ResultRow {
     bib: entry.bib,
@@ -39,16 +45,25 @@ fn status(entry: Entry, verdicts: Verdicts) -> Text {
   if entry.is_flagged() { "Flagged" } else if entry.gaps.is_empty() { "Clear" } else { "Excused" }
 }
 
+// One runner's line of the spreadsheet.
+fn cells(entry: Entry, verdicts: Verdicts) -> List<Text> {
+  claim result.size == 7 + mat_count and result[0] == "{entry.run.runner.bib}"
+  claim wording.tells_official_time(result[4], entry.run.runner)
+  claim every mat in 0..mat_count {
+    result[7 + mat].starts_with("≈") == (entry.run.crossings[mat] is :estimated(_))
+  }
+
+  ResultRow { bib, name, division, wave, time, status: state, .. } = row(entry, verdicts)
+  concerns = wording.findings(entry).map(finding => finding.headline).join("; ")
+  summary: List<Text> = ["{bib}", name, division, wave, time, state, concerns]
+  summary + entry.run.crossings.map(wording.crossing_time)
+}
+
 pub fn to_csv(entries: [Entry], verdicts: Verdicts) -> Text {
   var out = csv.Writer.for_people(',')
   headings: List<Text> = ["Bib", "Name", "Division", "Wave", "Official time", "Status", "Concerns"]
   out.write_row(headings + List.filled_by(mat_count, mat => mat_name(mat)))
-  for entry in entries {
-    ResultRow { bib, name, division, wave, time, status: state, .. } = row(entry, verdicts)
-    concerns = wording.findings(entry).map(finding => finding.headline).join("; ")
-    cells: List<Text> = ["{bib}", name, division, wave, time, state, concerns]
-    out.write_row(cells + entry.run.crossings.map(wording.crossing_time))
-  }
+  for entry in entries { out.write_row(cells(entry, verdicts)) }
 
   // Without a byte order mark, Excel would garble the sign that marks an estimate.
   "\u{feff}" + out.take_text()

@@ -1,9 +1,10 @@
 // Puts what the review found about a runner into words.
 import ./format
 import ./rules/awards { Verdict }
-import ./rules/course { mat_name, start, stretch_name }
+import ./rules/course { Mat, finish, mat_name, start, stretch_name }
 import ./rules/review { Entry, Gap }
 import ./rules/run { Crossing, Run, sightings }
+import ./rules/runner { Runner, recorded_at }
 import ./rules/split { Split }
 import ./rules/stretch { OddStretch }
 
@@ -11,6 +12,8 @@ pub data Finding { key headline: Text, detail: Text }
 
 // Why the runner is flagged, with the gravest reason first.
 pub fn findings(entry: Entry) -> List<Finding> {
+  claim result.is_empty() != entry.is_flagged()
+
   // Without a start reading, a figure that goes back to the start is only a bound.
   has_start = entry.run.crossings[start] is :recorded(_)
   var found = List<Finding>()
@@ -56,6 +59,8 @@ fn odd_stretch(stretch: OddStretch, has_start: Bool) -> Finding {
 
 // Why a missed reading isn't held against the runner, or none if it is.
 pub fn excuse(gap: Gap) -> Finding? {
+  claim (result is none) == (gap.outage is none)
+
   outage = try gap.outage
   down = "The mat was down {format.clock(outage.from)}–{format.clock(outage.to)}"
   Finding {
@@ -68,8 +73,23 @@ pub fn excuse(gap: Gap) -> Finding? {
   }
 }
 
+// Whether the text gives the time that the chip's own readings and the gun settle. With no finish
+// reading, it has to be a reason and not a time.
+pub spec fn tells_official_time(text: Str, runner: Runner) -> Bool {
+  match (recorded_at(runner.readings, start), recorded_at(runner.readings, finish)) {
+    (some(started), some(finished)) => text.bytes == format.on_stopwatch(finished - started)
+    (none, some(finished)) =>
+      text.bytes == format.on_stopwatch(finished - runner.wave.gun) + " (gun)".bytes
+    (_, none) => text == "Finish not read"
+      or text == "Never seen"
+      or any mat: Mat { text == "Last seen at {mat_name(mat)}" }
+  }
+}
+
 // The official time, or else why there isn't one.
 pub fn outcome(run: Run) -> Text {
+  claim tells_official_time(result, run.runner)
+
   if run.official_time() is some(time) {
     return format.duration(time.seconds) + (if time.is_from_gun { " (gun)" } else { "" })
   }
@@ -80,7 +100,7 @@ pub fn outcome(run: Run) -> Text {
 }
 
 pub fn crossing_time(crossing: Crossing) -> Text {
-  claim if crossing is :estimated(_) { result.starts_with("≈") }
+  claim result.starts_with("≈") == (crossing is :estimated(_))
 
   match crossing {
     :recorded(at) => format.exact_clock(at)
@@ -90,7 +110,7 @@ pub fn crossing_time(crossing: Crossing) -> Text {
 }
 
 pub fn split_pace(split: Split) -> Text {
-  claim if split.is_estimated { result.starts_with("≈") }
+  claim result.starts_with("≈") == split.is_estimated
 
   pace = format.pace(split.pace)
   if split.is_estimated { format.approximate(pace) } else { pace }

@@ -1,6 +1,6 @@
 import ./rules/review { Review }
 import ./rules/runner { Runner }
-import ./rules/samples { shifted, steady }
+import ./rules/samples { shifted, steady, steady_run }
 
 fn first_detail(runner: Runner) -> Text { findings(Review([runner]).entries[0])[0].detail }
 
@@ -9,4 +9,12 @@ test "a figure that rests on an unread start is given as a bound" {
     == "2:50/km, after averaging 4:37/km at best until then."
   expect first_detail(steady(1, delay: -590, pace: 250, missing: [0]))
     == "Crossed the start at least 2:20 ahead of the 08:00 gun."
+}
+
+test "an outcome is the official time, or the reason that there's none" {
+  expect outcome(steady_run(1, delay: 90, missing: [4])) == "3:30:58"
+  expect outcome(steady_run(1, delay: 90, missing: [0])) == "3:32:28 (gun)"
+  expect outcome(steady_run(1, missing: [0, 9])) == "Finish not read"
+  expect outcome(steady_run(1, missing: [8, 9])) == "Last seen at 35K"
+  expect outcome(Run(Runner { ..steady(1), readings: [] })) == "Never seen"
 }

@@ -1,6 +1,7 @@
 import csv
 import test_tabs { css, open_tab }
-import ../helpers { open_case, truth }
+import ../helpers { open_case, open_race, truth }
+import ../invent/race
 
 with test_tabs
 
@@ -46,4 +47,43 @@ test "the download has everyone, with verdicts, and with estimates marked" {
     == "1061,Elena Rahman,Women 40–54,A,2:57:42,Withheld,"
       + "Impossible pace over 25K–35K; Not read at 30K,"
       + "08:01:05,08:25:17,08:48:45,09:12:41,09:43:36,10:01:59,≈ 10:12:39,10:23:19,10:48:12,10:58:47"
+}
+
+// Reads H:MM:SS as seconds, and nothing else.
+fn read_time(text: Str) -> Int? {
+  [hours, minutes, seconds] = text.split(':').list() else return none
+  (try hours.to_int()) * 3600 + (try minutes.to_int()) * 60 + (try seconds.to_int())
+}
+
+test "every time in the download is the true one or is marked, whichever mats failed" {
+  set_time_limit(120s)
+  number = each(4, 5)
+  (tab, invented) = (open_race(number), race.invent(number))
+  tab.click("Download all")
+  rows = csv.rows(tab.downloads()[0].text(), ',')
+
+  for i, athlete in invented.athletes {
+    cells = rows[i + 1]
+    read = invented.runners[i].readings.map(reading => Int(reading.mat))
+    last = read.max() else panic("everyone is read somewhere")
+    expect cells[0] == "{athlete.bib}"
+    if not read.has(9) {
+      expect not cells[4].has(':')
+    } else if read.has(0) {
+      expect read_time(cells[4]) == athlete.times[9] - athlete.times[0]
+    } else {
+      expect read_time(cells[4].strip_suffix(" (gun)") else "")
+        == athlete.times[9] - athlete.wave.gun
+    }
+
+    for mat, cell in cells[7..] {
+      if read.has(mat) {
+        expect read_time(cell) == athlete.times[mat]
+      } else if mat < last or last == 8 {
+        expect cell.starts_with("≈ ")
+      } else {
+        expect cell == ""
+      }
+    }
+  }
 }
