@@ -1,4 +1,5 @@
 // Counts a mat's crossings minute by minute.
+import ../format
 import ../rules/course { Mat }
 import ../rules/review { Entry }
 import ../rules/runner { recorded_at }
@@ -74,6 +75,12 @@ pub fn Traffic.new(entries: [Entry], bibs: Set<Int>, mat: Mat, minutes: Minutes)
 
 pub fn Traffic.tallest_bar(self) -> Int {
   List.filled_by(@recorded.size, i => @recorded[i] + @estimated[i]).max() else 0
+}
+
+// The height of the tallest bar in words, which is marked if the readings alone don't reach it.
+pub fn Traffic.peak(self) -> Text {
+  tallest = @tallest_bar()
+  if tallest > (@recorded.max() else 0) { format.approximate("{tallest}") } else { "{tallest}" }
 }
 
 // The SVG path of a bar for each count, standing on the bar `below` it. A unit is one minute across

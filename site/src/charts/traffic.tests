@@ -25,3 +25,9 @@ test "times are placed along the minutes" {
   expect minutes.ticks(60) == [8 * 3600, 9 * 3600]
   expect minutes.percent_along(9 * 3600 + 30) == 65.5
 }
+
+test "a peak is marked just when it takes estimates to reach it" {
+  expect Traffic { recorded: [5, 3], estimated: [0, 2] }.peak() == "5"
+  expect Traffic { recorded: [5, 3], estimated: [0, 3] }.peak() == "≈ 6"
+  expect Traffic { recorded: [], estimated: [] }.peak() == "0"
+}

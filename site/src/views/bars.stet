@@ -13,7 +13,7 @@ pub view Bars(mat: Mat, minutes: Minutes) {
     part={Traffic(desk.review.entries, desk.shown, mat, minutes)}
     tallest={@tallest}
   />
-  <small class="scale">"peak {@tallest}"</small>
+  <small class="scale">"peak {@whole.peak()}"</small>
 }
 
 // `part` is drawn in color, in front of the faded `whole`.

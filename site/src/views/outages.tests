@@ -52,6 +52,7 @@ test "those whom a failed start mat missed are excused, timed from the gun, and 
     == ["{missed} missed", "They're timed from the gun"]
   expect tab.count(css(".lane[data-mat='0'] .ring")) == 0
   expect bar_heights(tab, ".wave.wave-b .estimated").values().sum() == missed
+  expect tab.texts(css(".lane[data-mat='0'] .scale")) == ["peak ≈ 128"]
 
   tab.click(css(".outage[data-mat='0']"))
   expect is_showing(tab, missed)

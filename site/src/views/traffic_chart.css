@@ -1,5 +1,5 @@
 .traffic { display: flex; flex-direction: column }
-.lanes { position: relative; display: grid; flex: 1; grid-auto-rows: minmax(1.8rem, 1fr); margin: 0 2.6rem 1.3rem 3rem }
+.lanes { position: relative; display: grid; flex: 1; grid-auto-rows: minmax(1.8rem, 1fr); margin: 0 3.4rem 1.3rem 3rem }
 .lane { position: relative; border-bottom: 1px solid var(--grid) }
 .lane > b { position: absolute; right: calc(100% + 0.5rem); bottom: 0; font-size: 0.8rem }
 

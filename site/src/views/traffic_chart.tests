@@ -18,6 +18,12 @@ test "each mat's bars count every runner who was read there once, and the estima
 
     estimated = bar_heights(tab, ".lane[data-mat='{mat}'] .estimated")
     expect estimated.values().sum() == truth.athletes.count(it => was_missed(it, mat))
+
+    recorded = tally(times, chart_start)
+    most_read = recorded.values().max() else 0
+    stacked = estimated.map((place, count) => count + (recorded.get(place) else 0)).max() else 0
+    expect tab.texts(css(".lane[data-mat='{mat}'] .scale"))
+      == [if stacked > most_read { "peak ≈ {stacked}" } else { "peak {most_read}" }]
   }
 }
 
