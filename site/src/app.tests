@@ -1,9 +1,10 @@
 import test_tabs { css, open_tab }
-import ./helpers { open_case }
+import ./helpers { open_case, open_race }
+import ./invent/race
 
 with test_tabs
 
-test "every runner has a line, which is dashed either side of a missed mat" {
+test "every runner has a line, whose part either side of a missed mat is a path of its own" {
   tab = open_tab("/")
   expect tab.count(css(".field g")) == 1200
 
@@ -12,6 +13,29 @@ test "every runner has a line, which is dashed either side of a missed mat" {
   expect measured.starts_with("M0 282L50 282L100 276M300 283L350 295")
   expect tab.attribute(css(".field [data-bib='1033'] .estimated"), "d")
     == "M100 276L150 271L200 271L250 271L300 283"
+}
+
+test "a segment is drawn as measured just when both its mats read the chip" {
+  set_time_limit(120s)
+  number = each(4, 5)
+  (tab, runners) = (open_race(number), race.invent(number).runners)
+  for segment in 0..9 {
+    through = "[d*='L{segment * 100 + 50} ']"
+    var measured = 0, estimated = List<Text>()
+    for runner in runners {
+      read = runner.readings.map(reading => Int(reading.mat))
+      if read.has(segment) and read.has(segment + 1) {
+        measured += 1
+      } else if read.any(mat => mat > segment or mat == 8) {
+        estimated.push("[data-bib='{runner.bib}']")
+      }
+    }
+
+    theirs = ".field :is({estimated.join(", ")})"
+    expect tab.count(css(".field .measured{through}")) == measured
+    expect tab.count(css(".field .estimated{through}")) == estimated.size
+    expect tab.count(css("{theirs} > .estimated{through}")) == estimated.size
+  }
 }
 
 test "the page fits a phone, a tablet and a laptop, and a runner's card opens in view" {
