@@ -165,8 +165,8 @@ def open_chromium():
     with tempfile.TemporaryDirectory(ignore_cleanup_errors=True) as profile:
         flags = ["--headless", "--remote-debugging-pipe", "--disable-gpu",
                  "--disable-background-networking", f"--user-data-dir={profile}"]
-        # Chromium's own sandbox doesn't work for root, and it only loads our page.
-        if os.geteuid() == 0:
+        # Chromium keeps its sandbox unless whoever runs the tests has turned it off for Stet.
+        if os.environ.get("STET_NO_BROWSER_SANDBOX") == "1":
             flags.append("--no-sandbox")
         chromium = subprocess.Popen(
             [program, *flags], stdin=subprocess.PIPE, stdout=subprocess.PIPE,
