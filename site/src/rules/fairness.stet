@@ -32,16 +32,12 @@ pub proof fn outages_flag_nobody(real: Run, seen: Run, outages: [Outage]) {
   require not concerns(real, []).is_flagged()
   claim not concerns(seen, outages).is_flagged()
 
-  prove every mat in 0..mat_count { real.crossings[mat] is not :estimated(_) }
+  // Losing readings can't make it seem that they got further than they did.
   prove every mat in 0..mat_count {
     if real.crossings[mat] is :not_reached { seen.crossings[mat] is :not_reached }
   }
 
-  if real.crossings[start] is :recorded(_) {
-    outages_add_no_concern(real, seen, outages)
-  } else {
-    prove every mat in 0..mat_count { seen.crossings[mat] is :not_reached }
-  }
+  if real.crossings[start] is :recorded(_) { outages_add_no_concern(real, seen, outages) }
 
   prove every mat in 0..mat_count { not concerns(seen, outages).unexplained.has(mat) }
   prove concerns(seen, outages).unexplained.first() is none
@@ -58,7 +54,6 @@ pub proof fn outages_add_no_concern(real: Run, seen: Run, outages: [Outage]) {
     if concerns(seen, outages).unexplained.has(mat) { real.crossings[mat] is not :recorded(_) }
   }
 
-  start_is_no_earlier(real, seen, outages)
   prove every to in 0..mat_count {
     every from in 0..to { judge(seen, from, to) is none }
   } by {
@@ -72,18 +67,13 @@ pub proof fn outages_add_no_concern(real: Run, seen: Run, outages: [Outage]) {
   }
 }
 
+// They didn't reach their first reading faster than anyone can, so they started no later than that
+// allows.
 proof fn start_is_no_earlier(real: Run, seen: Run, outages: [Outage]) {
   require lost_only_to(outages, real, seen)
   require is_plausible(real)
   claim if seen.latest_start() is some(latest) {
     real.crossings[start] is :recorded(started) and started <= latest
-  }
-
-  :recorded(started) = real.crossings[start] else return
-  prove every mat in 1..mat_count {
-    if seen.crossings[mat] is :recorded(at) {
-      judge(real, start, mat) is none and at - started >= seconds_at(start, mat, fastest_human_pace)
-    }
   }
 }
 

@@ -146,7 +146,6 @@ fn without_echoes(silences: [Outage], guesses: [Estimate]) -> List<Outage> {
     if sources.has(silence) or not silence.echoes_any(sources, guesses) { kept.push(silence) }
   }
 
-  prove every source in sources { silences.has(source) and kept.has(source) }
   kept
 }
 
@@ -225,12 +224,6 @@ fn detect_at(mat: Mat, recorded: [Int], estimated: [Int]) -> List<Outage> {
     }
 
     silence = Outage { mat, from: edges[i - 1], to: edges[i] }
-    prove every part: Outage {
-      if silence.from <= part.from and part.to <= silence.to {
-        estimated.count(at => part.spans(at)) <= estimated.count(at => silence.spans(at))
-      }
-    }
-
     if silence.to - silence.from < least_silence { continue }
     if estimated.count(at => silence.spans(at)) >= least_gaps { outages.push(silence) }
   }

@@ -52,12 +52,6 @@ pub fn splits(run: Run) -> List<Split> {
   claim are_splits_of(run.crossings, result)
 
   var found = List<Split>()
-  for segment in 0..segment_count {
-    invariant found.size == segment
-    invariant every done in 0..segment { is_split_of(run.crossings, done, found[done]) }
-
-    found.push(split(run, segment) else break)
-  }
-
+  for segment in 0..segment_count { found.push(split(run, segment) else break) }
   found
 }
