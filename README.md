@@ -3,14 +3,14 @@
 A timing crew's dashboard for the hour before the awards. It draws 1,200 invented runners as pace lines beside each mat's traffic, and separates the mats that failed from the results that need a second look. It runs in the browser, with no server. It's written in Stet, whose pages are experimental, and has only been tried in Chromium.
 
     stet run --watch    # serves the page
-    stet prove --thorough && stet test --thorough --scripts
+    stet prove --thorough && stet test --thorough --scripts    # needs Chromium and Python 3
 
 ## Using it
 
 - **Filter.** Drag up or down a segment to brush its pace, or use "Set a brush". Click a mat's missed count, an outage, a red ring or a wave. The charts, the list and the results follow. Escape backs out.
 - **Look.** Click a line or a name to see that runner's evidence, and their way through the mats' traffic.
 - **Decide.** Let each flagged run stand or withhold it, until every podium is ready. The browser keeps the verdicts, and the results download as a spreadsheet.
-- The arrows under the title invent other races.
+- The arrows under the title invent other races. Two mats along the way fail in each. So does the finish in every odd race, the start in every fourth, and 40K in every fifth.
 
 ## What the brief left open
 
@@ -20,23 +20,57 @@ A timing crew's dashboard for the hour before the awards. It draws 1,200 invente
 - An outage is a silence of at least a minute in which at least five estimates fall. If the mat came on late or never came back, the outermost estimate ends the silence.
 - Estimates spill over an outage's edges, so a silence beside one is dropped as its echo if it has fewer estimates a minute, they're all within two minutes of the outage, and the outage excuses them all.
 - A miss is excused if the runner *could* have been at that mat during an outage, since an estimate can be minutes out. That lets off a few faulty chips, which an outage's card counts as "maybe" if they're over two minutes from it.
-- A run is flagged for a stretch faster than 2:40/km or slower than 20:00/km, a pace that cuts over a quarter off the runner's average so far, a start before the gun, or a miss that isn't excused. A surge beside a missed mat is averaged with an honest segment, and can go unnoticed.
+- A run is flagged for a stretch faster than 2:40/km or slower than 20:00/km, a pace that cuts over a quarter off the runner's average so far, a start before the gun, or a miss that isn't excused. A surge or a long stop beside a missed mat is averaged with an honest segment, and can go unnoticed.
 - Where the start wasn't read, a surge or an early start is judged from the last moment at which the runner could have set off, as if they'd run to their first reading at 2:40/km. Their card then says "at best" or "at least". A mild surge can get past that, and so can most runners who jump a wave.
 - A podium waits on a flagged winner, and on a close rival who has no chip time. That doesn't flag the rival. Ties share a place.
 
+## Known limits
+
+- A finisher who's missed at both 40K and the finish looks like someone who stopped at 35K, so they aren't flagged and no podium waits for them. Should a podium wait for every contender last seen at 35K?
+- Nobody crosses the start between waves, so a failure that outlasts its wave is listed as lasting until the next. That lull can also be listed as a second outage, when the real one can't account for every estimate in it. That happened in 13 of 75 races with a failed start mat, and in 12 of those a wave jumper whose start was lost went unflagged.
+
 ## The rules, and how they're checked
 
-**Repeated readings count once.** It's proved that adding repeats, in any order, changes no recorded crossing, and that each recorded count for the traffic bars is the number of runners first read in that minute.
+The proofs are about values, for calls that return. No proof says what a view draws.
 
-**Estimates never change an official time.** It's proved that the official time is the finish reading less the start reading or the gun, that there's none without a finish reading, and that every winner's time is an official one.
+**Repeated readings count once.**
 
-**Estimates are always marked.** It's proved that a crossing counts as recorded only if the chip was read there, that a segment's pace counts as measured only if it was read at both ends, and that the text of an estimated crossing or segment's pace begins with ≈. That the views and the spreadsheet use that text is only tested, as are the ≈ on a ring's tooltip and on a projected finish, and that the charts draw estimates as shapes of their own. The dashes and the amber on those shapes were checked by eye.
+- *Proved:* adding repeats, in any order, changes no recorded crossing. Each recorded count for the traffic bars is the number of runners first read in that minute.
+- *Only tested:* that repeats change nothing else in a race's review, and the masthead's count of crossings.
 
-**Nobody is flagged solely for a miss during a detected outage.** It's proved that a finisher who wouldn't be flagged with every reading isn't flagged when any of them are lost in detected outages, however far out the estimates are (`rules/fairness.stet`). For any runner, it's proved that a miss is held against them just when its estimate's bounds meet no outage at that mat.
+**Estimates never change an official time.**
 
-It's also proved that a withheld result never wins, and that no podium is ready while a winner's flag is open.
+- *Proved:* the official time is the finish reading less the start reading or the gun, and there's none without a finish reading. The text for a runner's card, their row of results and their spreadsheet cell is exactly that time, with "(gun)" just when the start wasn't read. Without a finish reading it's a reason, and never a time. Every winner's time is an official one.
+- *Only tested:* that the views show that text, which reason is given, the time on a podium's card, and turning the cells into a file. Every time in two races' downloads is read back.
 
-The rest is only tested, including finding the outages, the estimated times, the thresholds for a flag, the choice and order of winners, and the filters. Twelve invented races are checked against the faults and cheats that were planted in them. Page tests read back the figures, lists and drawings, and compare them with what the invented runners really did.
+**Estimates are always marked.**
+
+- *Proved:* a crossing counts as recorded just when the chip was read there. Any other mat before a runner's last reading has an estimate, as does the finish for someone read at 40K, and no other mat does. A runner's gaps, which the rings and the excuses come from, are just their estimated crossings. They have a split for each segment that they completed, which counts as measured just when both ends were read. The text of a crossing or a split, and a crossing's spreadsheet cell, begins with ≈ just when it's estimated.
+- *Only tested:* the estimated times, that the views use that text, and the ≈ on a ring's tooltip, a projected finish and a mat's peak. So is which shapes are drawn as estimates, for every line of two races.
+- *Only tested, by `test/estimate_marks.py`:* that Chromium styles those shapes dashed or amber, and the measured ones neither, in light and dark and at two widths. It reads styles and not pixels, so it wouldn't see one shape hide another. A flagged runner's estimates are dashed in red.
+
+**Nobody is flagged solely for a miss during a detected outage.**
+
+- *Proved (`rules/fairness.stet`):* a runner who wouldn't be flagged if every mat worked isn't flagged when detected outages take any of their readings, whether they finished or dropped out. If their own chip also failed after the start, or they dropped out after 40K, only those misses can be held against them. For any runner, a miss is either excused by a listed outage that its estimate's bounds meet, or held against them because there's none.
+- *Where that stops:* it leaves out someone who started early or ran an odd stretch. If an outage hides the evidence, they may be flagged for the miss instead. It also leaves out a chip that failed by itself at the start.
+- *Only tested:* that the bounds aren't too generous, and the edges of meeting an outage.
+
+**Outages are found.**
+
+- *Proved:* each listed outage is a minute or more in which that mat recorded nobody and five or more estimates fall. For every such silence between the mat's first and last runners, there's a listed outage that excuses everyone estimated in it, and is within two minutes of them all. Runners are judged by those same outages.
+- *Only tested:* an outage's exact ends, their order, that echoes are dropped, and that the outages match the mats that really failed.
+
+**Implausible runs are listed.**
+
+- *Proved:* whatever the outages, a run is flagged if two of its crossings were recorded faster than 2:40/km or slower than 20:00/km apart, or its start was recorded before the gun. Every flagged run has a reason in words, and a row says "Flagged" just when the run is flagged and has no verdict.
+- *Only tested:* that surges are flagged, and early starts that weren't read.
+
+**The podiums are right.**
+
+- *Proved:* the winners are just those in the division who have an official time, aren't withheld, and have fewer than three such runners ahead of them. They're in order of time, and each medal is one more than the number ahead. No podium is ready while a winner's flag is open, and one only waits on runs that the crew can still rule on.
+- *Only tested:* that nobody is listed twice, and which other rivals a podium waits for.
+
+The filters and the saved verdicts are only tested too. Twelve invented races are checked against the faults and cheats that were planted in them. Page tests read back the figures, lists and drawings, and compare them with what the invented runners really did. None of these rules rests on a check at run time.
 
 ## The code
 
