@@ -1,6 +1,6 @@
 import csv
 import test_tabs { css, open_tab }
-import ../helpers { open_case, open_race, truth }
+import ../helpers { is_showing, open_case, open_race, truth }
 import ../invent/race
 
 with test_tabs
@@ -86,4 +86,18 @@ test "every time in the download is the true one or is marked, whichever mats fa
       }
     }
   }
+}
+
+test "Escape closes the table's menu, and leaves the filter alone" {
+  set_time_limit(120s)
+  tab = open_tab("/")
+  tab.click("Wave A")
+
+  // Measuring moves the test to Chromium, which opens a menu on this page much sooner.
+  expect tab.bounding_box("Columns").width > 0.0
+  tab.click("Columns")
+  expect tab.count(css(":popover-open")) == 1
+  tab.press("escape")
+  expect tab.count(css(":popover-open")) == 0
+  expect is_showing(tab, 240)
 }
