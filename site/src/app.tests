@@ -1,5 +1,5 @@
 import test_tabs { css, open_tab }
-import ./helpers { open_case, open_race }
+import ./helpers { chips, open_case, open_race }
 import ./invent/race
 
 with test_tabs
@@ -70,4 +70,27 @@ test "opening a runner and closing them doesn't move the page" {
   expect tab.bounding_box(winner) == before
   tab.click("Back to the list")
   expect tab.bounding_box(winner) == before
+}
+
+test "whichever popup is open, Escape closes it and nothing else" {
+  set_time_limit(180s)
+  tab = open_tab("/")
+  tab.resize(1280, 800)
+  tab.click("Wave A")
+  open_case(tab, 1061)
+  expect tab.bounding_box(css("#runner")).width > 0.0
+
+  openers = "[popovertarget], [aria-haspopup]"
+  labels = tab.texts(css(openers))
+  expect labels.size >= 3
+  for label in labels {
+    tab.click(css(openers, text: label))
+    expect tab.count(css(":popover-open")) > 0
+    tab.press("escape")
+    expect tab.count(css(":popover-open")) == 0
+    expect tab.count(css("#runner")) == 1 and chips(tab) == ["Wave A"]
+  }
+
+  tab.press("escape")
+  expect tab.count(css("#runner")) == 0 and chips(tab) == ["Wave A"]
 }
