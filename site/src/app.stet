@@ -14,6 +14,8 @@ import ./views/waves { Waves }
 
 // Escape backs out of one thing at a time.
 fn back_out() {
+  // The browser closes the table's menus by itself, once the page has heard the key.
+  if not Window.find("[popover=auto]:popover-open", "id").is_empty() { return }
   if brushes.cancel_drag() { return }
   if desk.selected is not none { desk.select(none) } else { desk.clear_filter() }
 }
