@@ -5,23 +5,11 @@ The page tests check which shapes are estimates, but they can't read a style. So
 what each shape's style works out to, in light and dark, on a laptop and a phone.
 """
 import colorsys
-import contextlib
-import fcntl
-import functools
-import http.server
 import itertools
-import json
-import os
 import re
-import shutil
-import signal
-import subprocess
 import sys
-import tempfile
-import threading
-import time
 
-TIME_LIMIT_SECONDS = 180
+from lib.chromium import new_profile, open_chromium, serve_site, set_time_limit
 
 # The distinct styles of a selector's matches. A canvas turns any way of writing a color into RGBA.
 READ_STYLES = """selector => {
@@ -110,86 +98,6 @@ RULES = [
 ]
 
 
-class Tab:
-    """A tab in Chromium, driven by the DevTools protocol over a pair of pipes."""
-
-    def __init__(self, requests, replies):
-        self.requests, self.replies = requests, replies
-        self.ids, self.session = itertools.count(1), {}
-        target = self.call("Target.createTarget", url="about:blank")
-        self.session = self.call("Target.attachToTarget", flatten=True, **target)
-
-    def call(self, method, **params):
-        request = {"id": next(self.ids), "method": method, "params": params, **self.session}
-        self.requests.write(json.dumps(request).encode() + b"\0")
-        self.requests.flush()
-        while (reply := self.next_message()).get("id") != request["id"]:
-            pass
-        if "error" in reply or "exceptionDetails" in reply["result"]:
-            sys.exit(f"{method} failed: {reply}")
-        return reply["result"]
-
-    def next_message(self):
-        message = bytearray()
-        while (byte := self.replies.read(1)) != b"\0":
-            message += byte or sys.exit("Chromium stopped")
-        return json.loads(message)
-
-    def run(self, function, selector):
-        code = f"({function})({json.dumps(selector)})"
-        return self.call("Runtime.evaluate", expression=code, returnByValue=True)["result"].get("value")
-
-    def wait_for(self, selector):
-        while not self.run("selector => document.querySelector(selector) != null", selector):
-            time.sleep(0.1)
-
-    def click(self, selector):
-        self.wait_for(selector)
-        self.run("selector => document.querySelector(selector).click()", selector)
-
-
-def move_pipes():
-    # Chromium reads requests from descriptor 3, and replies on 4.
-    for standard, wanted in [(0, 3), (1, 4)]:
-        os.dup2(fcntl.fcntl(standard, fcntl.F_DUPFD_CLOEXEC, 10), wanted)
-    os.dup2(2, 1)
-
-
-@contextlib.contextmanager
-def open_chromium():
-    names = [os.environ.get("CHROME"), os.environ.get("CHROME_PATH"), "chromium", "google-chrome"]
-    program = next((name for name in names if name and shutil.which(name)), None)
-    if program is None:
-        sys.exit("This needs Chromium, on PATH or in CHROME_PATH")
-
-    with tempfile.TemporaryDirectory(ignore_cleanup_errors=True) as profile:
-        flags = ["--headless", "--remote-debugging-pipe", "--disable-gpu",
-                 "--disable-background-networking", f"--user-data-dir={profile}"]
-        # Chromium keeps its sandbox unless whoever runs the tests has turned it off for Stet.
-        if os.environ.get("STET_NO_BROWSER_SANDBOX") == "1":
-            flags.append("--no-sandbox")
-        chromium = subprocess.Popen(
-            [program, *flags], stdin=subprocess.PIPE, stdout=subprocess.PIPE,
-            stderr=subprocess.DEVNULL, close_fds=False, preexec_fn=move_pipes)
-        try:
-            yield Tab(chromium.stdin, chromium.stdout)
-        finally:
-            chromium.terminate()
-            chromium.wait()
-
-
-class QuietFiles(http.server.SimpleHTTPRequestHandler):
-    def log_message(self, *_):
-        pass
-
-
-def serve_site():
-    files = functools.partial(QuietFiles, directory=os.environ["SITE"])
-    server = http.server.ThreadingHTTPServer(("127.0.0.1", 0), files)
-    threading.Thread(target=server.serve_forever, daemon=True).start()
-    return f"http://127.0.0.1:{server.server_port}/"
-
-
 def broken_rules(tab):
     for selector, look, has_look in RULES:
         styles = tab.run(READ_STYLES, selector)
@@ -201,10 +109,9 @@ def broken_rules(tab):
 
 
 def main():
-    signal.signal(signal.SIGALRM, lambda *_: sys.exit("Timed out waiting for the page"))
-    signal.alarm(TIME_LIMIT_SECONDS)
+    set_time_limit(180)
     problems = []
-    with open_chromium() as tab:
+    with new_profile() as profile, open_chromium(profile) as tab:
         tab.call("Page.navigate", url=serve_site())
 
         # With a filter on, and a runner open who was missed at 15K and the finish, every mark shows.
