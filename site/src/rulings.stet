@@ -8,7 +8,9 @@ import ./rules/runner { Division }
 data Ruling { race: Int, bib: Int, verdict: Verdict }
 Ruling is Json
 
-live saved = storage.slot("rulings", List<Ruling>())
+// Only :unsent outlasts a crash. Earlier versions saved in :local, so it starts from what's there.
+live saved_earlier = storage.slot("rulings", List<Ruling>())
+live saved = storage.slot("rulings", @saved_earlier.value, area: :unsent)
 
 pub live verdicts =
   Map.of(@saved.value.filter(it => it.race == desk.race_number), it => (it.bib, it.verdict))
