@@ -1,5 +1,6 @@
 import test_tabs { BrowserTab, css, open_tab }
-import ../helpers { open_case, truth, was_missed }
+import ../helpers { open_case, open_race, truth, was_missed }
+import ../invent/race
 import ../rules/runner { Division }
 
 with test_tabs
@@ -54,6 +55,15 @@ test "a contender whose finish was lost in the outage is waited for, but isn't f
   expect tab.texts(css("#official")) == ["Finish not read"] and tab.is_visible("Not flagged")
   tab.click("Leave untimed")
   expect on_podium(tab, :women_55, ".waiting button") == ["Sana Novak", "Yara Zielinski"]
+}
+
+test "a contender who was missed at both 40K and the finish is waited for" {
+  set_time_limit(120s)
+  athlete = race.invent(1479).athletes.first_where(it => it.bib == 1077) else panic("he ran")
+  expect athlete.times.size == 10 and athlete.unread_mats.sorted() == [8, 9]
+
+  tab = open_race(1479)
+  expect on_podium(tab, :men, ".waiting button") == [athlete.name]
 }
 
 test "verdicts from two tabs are both kept, and outlast a reload" {
