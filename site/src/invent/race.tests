@@ -1,4 +1,6 @@
+import ../rules/awards
 import ../rules/review { Review }
+import ../rules/runner { Division }
 
 test "a number always gives the same race, and another gives another" {
   expect invent(1) == invent(1)
@@ -87,6 +89,27 @@ test "the review finds the planted faults and stories, and nothing else" {
 
     if entry.run.official_time() is some(time) and not time.is_from_gun {
       expect time.seconds == athlete.times[finish] - athlete.times[0]
+    }
+  }
+}
+
+test "a true winner who loses their chip time is waited for, however they paced the race" {
+  honest = invent(each(1..=4)).athletes.filter(it => it.story == :ordinary)
+  lost: List<List<Int>> = [[0], [9], [0, 9], [8, 9], [0, 8, 9], [7, 8, 9]]
+  var rng = random.new(1)
+  for division in Division.all {
+    leaders = honest
+      .filter(it => it.division == division)
+      .sorted_by(it => it.times[finish] - it.times[start])
+    for winner in leaders[..3] {
+      for unread_mats in lost {
+        var runners: List<Runner> = [read_chip(edit rng, Athlete { ..winner, unread_mats }, [])]
+        for rival in leaders[..5] {
+          if rival.bib != winner.bib { runners.push(read_chip(edit rng, rival, [])) }
+        }
+
+        expect awards.podium(Review(runners).entries, Map(), division).waiting_on == [winner.bib]
+      }
     }
   }
 }

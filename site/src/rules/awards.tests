@@ -1,3 +1,4 @@
+import ./course { Mat }
 import ./review { Review }
 import ./runner { Runner }
 import ./samples { steady }
@@ -43,6 +44,15 @@ test "an estimated finish wins nothing, but holds up a podium that it's close to
 test "so does a runner who loses a place by being timed from the gun" {
   late = podium_with(steady(9, delay: 400, pace: 265, missing: [0]))
   expect late.bibs() == [1, 2, 3] and late.waiting_on == [9]
+}
+
+test "a winner who's read anywhere from 30K on is waited for, whichever other mats miss them" {
+  pattern = each(1..1024)
+  missing = List.filled_by(10, mat => Mat(mat)).filter(mat => (pattern >> mat) & 1 == 1)
+  if missing.count(mat => mat >= 6) == 4 { return }
+
+  // They really beat the third of the others by 42 seconds.
+  expect podium_with(steady(9, delay: 60, pace: 269, missing: missing)).waiting_on == [9]
 }
 
 // With four paces to choose from, ties are common.
