@@ -73,6 +73,19 @@ pub fn excuse(gap: Gap) -> Finding? {
   }
 }
 
+// What the crew may have to rule on, though it's no reason to flag the runner.
+pub fn doubts(run: Run) -> List<Finding> {
+  var found = List<Finding>()
+  if run.crossings[finish] is :not_reached and run.due_at(finish) is some(due) {
+    found.push(Finding {
+      headline: "Stopped, or missed from there on",
+      detail: "If they carried on, they finished at {format.approximate(format.clock(due.at))}.",
+    })
+  }
+
+  found
+}
+
 // Whether the text gives the time that the chip's own readings and the gun settle. With no finish
 // reading, it has to be a reason and not a time.
 pub spec fn tells_official_time(text: Str, runner: Runner) -> Bool {

@@ -1,6 +1,5 @@
 // Who gets an award, and whether it's safe to announce.
 import json { Json }
-import ./course { finish, start }
 import ./estimate { usual_error }
 import ./review { Entry }
 import ./runner { Division }
@@ -75,6 +74,16 @@ pub fn podium(entries: [Entry], verdicts: Verdicts, division: Division) -> Podiu
     result.winners[i - 1].seconds <= result.winners[i].seconds
   }
 
+  // It waits for anyone with no chip time who's likely to have come within two minutes of a place.
+  claim every entry in entries {
+    if competes(entry, verdicts, division)
+        and not verdicts.has(entry.bib)
+        and entry.run.likely_seconds() is some(seconds)
+        and count_ahead(entries, verdicts, division, seconds - 120) < 3 {
+      result.waiting_on.has(entry.bib)
+    }
+  }
+
   // It only waits on runs that the crew can still rule on, so they can always get it ready.
   claim every bib in result.waiting_on {
     not verdicts.has(bib) and any entry in entries {
@@ -145,7 +154,15 @@ fn fastest(finishers: [Finisher]) -> List<Finisher> {
 
 fn undecided(field: [Entry], verdicts: Verdicts, finishers: [Finisher]) -> List<Int> {
   claim every entry in field {
-    if not verdicts.has(entry.bib) and could_upset(entry, finishers) { result.has(entry.bib) }
+    if not verdicts.has(entry.bib) and wins_with_flag(entry, finishers) { result.has(entry.bib) }
+  }
+
+  claim every entry in field {
+    if not verdicts.has(entry.bib)
+        and entry.run.likely_seconds() is some(seconds)
+        and finishers.count(other => other.seconds < seconds - 120) < 3 {
+      result.has(entry.bib)
+    }
   }
 
   claim every bib in result {
@@ -154,29 +171,26 @@ fn undecided(field: [Entry], verdicts: Verdicts, finishers: [Finisher]) -> List<
 
   var bibs = List<Int>()
   for entry in field {
-    if not verdicts.has(entry.bib) and could_upset(entry, finishers) { bibs.push(entry.bib) }
+    if verdicts.has(entry.bib) { continue }
+    if wins_with_flag(entry, finishers) or is_close_rival(entry, finishers) { bibs.push(entry.bib) }
   }
 
   bibs
 }
 
-// Whether the run is in doubt, and fast enough to matter.
-fn could_upset(entry: Entry, finishers: [Finisher]) -> Bool {
-  wins_with_flag = entry.is_flagged()
+fn wins_with_flag(entry: Entry, finishers: [Finisher]) -> Bool {
+  entry.is_flagged()
     and entry.run.official_time() is some(time)
     and place_among(finishers, time.seconds) <= places
-  wins_with_flag
-    or (unproven_seconds(entry) is some(seconds) and place_among(finishers, seconds) <= places)
 }
 
-// The time that a runner may have earned, if their start or their finish wasn't read.
-fn unproven_seconds(entry: Entry) -> Int? {
-  (first, last) = (entry.run.crossings[start], entry.run.crossings[finish])
-  if first is :recorded(_) and last is :recorded(_) { return none }
-  (try last.best_time()) - (try first.best_time()) - usual_error
+// Whether a chip time, which the runner lacks, might have won them a place.
+fn is_close_rival(entry: Entry, finishers: [Finisher]) -> Bool {
+  entry.run.likely_seconds() is some(seconds)
+    and place_among(finishers, seconds - usual_error) <= places
 }
 
-// The crew rules on flagged runs, and on those that lack a chip time.
+// The crew rules on flagged runs, and on those that lack a chip time but may have finished.
 pub fn takes_verdict(entry: Entry) -> Bool {
-  entry.is_flagged() or unproven_seconds(entry) is not none
+  entry.is_flagged() or entry.run.likely_seconds() is not none
 }

@@ -41,7 +41,13 @@ test "an estimated finish wins nothing, but holds up a podium that it's close to
   expect podium_with(steady(9, pace: 273, missing: [9])).is_ready()
 }
 
-test "so does a runner who loses a place by being timed from the gun" {
+test "one who vanishes holds up a podium only if they were on pace for it at 30K or later" {
+  expect podium_with(steady(9, pace: 272, missing: [7, 8, 9])).waiting_on == [9]
+  expect podium_with(steady(9, pace: 273, missing: [7, 8, 9])).is_ready()
+  expect podium_with(steady(9, pace: 200, missing: [6, 7, 8, 9])).is_ready()
+}
+
+test "a runner who loses a place by being timed from the gun holds up the podium" {
   late = podium_with(steady(9, delay: 400, pace: 265, missing: [0]))
   expect late.bibs() == [1, 2, 3] and late.waiting_on == [9]
 }

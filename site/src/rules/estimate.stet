@@ -49,10 +49,12 @@ fn ahead_of(first: Sighting, second: Sighting?, gun: Sighting, mat: Mat) -> Esti
   guess(max(at, earliest), earliest, latest_before(first, mat))
 }
 
-// Runs the last measured pace on to the finish.
-fn projected_finish(previous: Sighting, last: Sighting) -> Estimate {
-  latest = last.at + seconds_at(last.mat, finish, slowest_pace)
-  guess(at_even_pace(previous, last, finish), soonest_after(last, finish), latest)
+// Runs the last measured pace on to a later mat.
+pub fn beyond(last: Sighting, sightings: [Sighting], gun_time: Time, mat: Mat) -> Estimate {
+  gun = Sighting { mat: start, at: gun_time }
+  previous = sightings.last_where(seen => seen.mat < last.mat) else gun
+  latest = last.at + seconds_at(last.mat, mat, slowest_pace)
+  guess(at_even_pace(previous, last, mat), soonest_after(last, mat), latest)
 }
 
 // Whether a person could be at `mat` at this time, and also where they were seen.
@@ -92,9 +94,7 @@ pub fn estimate(sightings: [Sighting], gun_time: Time, mat: Mat) -> Estimate? {
     (some(before), some(after)) => between(before, after, mat)
     (none, some(first)) =>
       ahead_of(first, sightings.first_where(seen => seen.mat > first.mat), gun, mat)
-    (some(last), none) if last.mat == finish - 1 => {
-      projected_finish(sightings.last_where(seen => seen.mat < last.mat) else gun, last)
-    }
+    (some(last), none) if last.mat == finish - 1 => beyond(last, sightings, gun_time, finish)
     else => none
   }
 }

@@ -23,6 +23,10 @@ pub fn Crossing.best_time(self) -> Int? {
   }
 }
 
+// Someone last read at this mat, 30K, or at 35K has probably stopped, but may only have been missed
+// from there on.
+const first_late_mat: Mat = 6
+
 // A runner whose start wasn't read is timed from their wave's gun.
 pub data OfficialTime { seconds: Int, is_from_gun: Bool }
 
@@ -141,6 +145,40 @@ pub fn Run.latest_start(self) -> Int? {
   }
 
   none
+}
+
+// When the runner should have passed a mat that didn't read them. That's their estimate, or if they
+// vanished late in the race, when they'd have come by had they carried on.
+pub fn Run.due_at(self, mat: Mat) -> Estimate? {
+  claim match @crossings[mat] {
+    :recorded(_) => result is none
+    :estimated(guess) => result == guess
+    :not_reached => (result is not none) == was_read_from_30k(@runner)
+  }
+
+  if @crossings[mat] is not :not_reached { return @crossings[mat].estimate() }
+  seen = sightings(@runner)
+  last = try seen.last_where(it => it.mat >= first_late_mat)
+  estimate.beyond(last, seen, @runner.wave.gun, mat)
+}
+
+pub spec fn was_read_from_30k(runner: Runner) -> Bool {
+  any mat in 6..mat_count { recorded_at(runner.readings, mat) is not none }
+}
+
+// How long the runner likely took, if they have no chip time but may have finished. It's never
+// official.
+pub fn Run.likely_seconds(self) -> Int? {
+  claim (result is not none) == (was_read_from_30k(@runner) and not has_chip_time(@runner))
+
+  if @crossings[start] is :recorded(_) and @crossings[finish] is :recorded(_) { return none }
+  finished = try (@due_at(finish)?.at else @crossings[finish].best_time())
+  finished - (try @crossings[start].best_time())
+}
+
+pub spec fn has_chip_time(runner: Runner) -> Bool {
+  recorded_at(runner.readings, start) is not none
+    and recorded_at(runner.readings, finish) is not none
 }
 
 // The likely time of a runner whose finish wasn't read. It's never official.

@@ -64,6 +64,12 @@ test "a contender who was missed at both 40K and the finish is waited for" {
 
   tab = open_race(1479)
   expect on_podium(tab, :men, ".waiting button") == [athlete.name]
+  tab.click(css(".waiting button", text: athlete.name))
+  expect tab.texts(css("#official")) == ["Last seen at 35K"] and tab.is_visible("Not flagged")
+  due = athlete.times[7] + (athlete.times[7] - athlete.times[6]) * 7195 / 5000
+  expect tab.has_text(css(".doubt"), "they finished at ≈ {format.clock(due)}.")
+  tab.click("Leave untimed")
+  expect on_podium(tab, :men, ".badge") == ["Ready"]
 }
 
 test "verdicts from two tabs are both kept, and outlast a reload" {

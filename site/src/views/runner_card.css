@@ -14,8 +14,8 @@ p { margin: 0 }
 .projection { color: var(--estimate-text) }
 
 .concern { --tone: var(--flag) }
-.excuse { --tone: var(--estimate-text) }
-.concern, .excuse {
+.excuse, .doubt { --tone: var(--estimate-text) }
+.concern, .excuse, .doubt {
   padding: 0.45rem 0.65rem;
   border-radius: 8px;
   font-size: 0.88rem;
