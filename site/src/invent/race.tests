@@ -113,3 +113,12 @@ test "a true winner who loses their chip time is waited for, however they paced 
     }
   }
 }
+
+test "a failed finish mat is found, though 40K had missed the same runners" {
+  race = invent(895)
+  found = Review(race.runners)
+  expect found.outages.map(outage => outage.mat) == race.faults.map(fault => fault.mat)
+  for i, athlete in race.athletes {
+    if athlete.story == :ordinary { expect not found.entries[i].is_flagged() }
+  }
+}
