@@ -122,3 +122,31 @@ test "a failed finish mat is found, though 40K had missed the same runners" {
     if athlete.story == :ordinary { expect not found.entries[i].is_flagged() }
   }
 }
+
+test "mats that fail one after another for the same runners are all found" {
+  race = invent(each(1..=3))
+  (first, last) = each((2, 3), (3, 5), (6, 8), (7, 8), (7, 9), (8, 9))
+
+  // Each mat is down for as long as it takes these twenty to cross it.
+  group = race.athletes
+    .filter(it => it.story == :ordinary and it.wave == :b)
+    .sorted_by(it => it.times[last])[150..170]
+    .list()
+  var faults = List<Fault>(), runners = List<Runner>(), rng = random.new(1)
+  for mat in first..=last {
+    times = group.map(it => it.times[mat]).sorted()
+    faults.push(Fault { mat, from: times[0], to: max(times[19], times[0] + 90) })
+  }
+
+  for athlete in race.athletes { runners.push(read_chip(edit rng, athlete, faults)) }
+  found = Review(runners)
+  for fault in faults {
+    expect found.outages.any(
+      it => it.mat == fault.mat and it.spans(fault.from) and it.spans(fault.to)
+    )
+  }
+
+  for i, athlete in race.athletes {
+    if athlete.story is (:ordinary | :stops) { expect not found.entries[i].is_flagged() }
+  }
+}
