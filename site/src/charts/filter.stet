@@ -21,7 +21,9 @@ pub fn Misses.has(self, gap: Gap) -> Bool {
   }
 }
 
-pub fn Misses.includes(self, entry: Entry) -> Bool { entry.gaps.any(gap => @has(gap)) }
+pub fn Misses.includes(self, entry: Entry) -> Bool {
+  entry.gaps.any(gap => @has(gap)) or (self is :in_outage(outage) and entry.hidden_by.has(outage))
+}
 
 pub data Filter { brushes: Map<Segment, Band> = Map(), misses: Misses? = none, wave: Wave? = none }
 

@@ -30,8 +30,23 @@ pub fn explaining(outages: [Outage], mat: Mat, guess: Estimate) -> Outage? {
   outages.filter(outage => outage.explains(mat, guess)).min_by(outage => outage.distance(guess.at))
 }
 
+// The outages that may be why a runner seems to have stopped. There's one for each mat in a row
+// that was down about when they were due, from the first that didn't see them.
+pub fn hiding(outages: [Outage], run: Run) -> List<Outage> {
+  var found = List<Outage>()
+  for mat in 0..mat_count {
+    if run.crossings[mat] is not :not_reached { continue }
+    due = run.due_at(mat) else break
+    down = explaining(outages, mat, due) else break
+    if down.distance(due.at) > usual_error { break }
+    found.push(down)
+  }
+
+  found
+}
+
 pub spec fn falls_in(run: Run, silence: Outage) -> Bool {
-  run.crossings[silence.mat] is :estimated(guess) and silence.from < guess.at < silence.to
+  run.due_at(silence.mat) is some(guess) and silence.from < guess.at < silence.to
 }
 
 // For a minute or more the mat recorded nobody, while five or more runners should have passed.
@@ -54,11 +69,10 @@ pub spec fn is_amid_traffic(runs: [Run], silence: Outage) -> Bool {
   }
 }
 
-// Everyone who's estimated to have passed in the silence is excused by `down`, and is within two
-// minutes of it.
+// Everyone who was due in the silence is excused by `down`, and is within two minutes of it.
 pub spec fn accounts_for(down: Outage, runs: [Run], silence: Outage) -> Bool {
   every run in runs {
-    if run.crossings[silence.mat] is :estimated(guess) and silence.from < guess.at < silence.to {
+    if run.due_at(silence.mat) is some(guess) and silence.from < guess.at < silence.to {
       down.explains(silence.mat, guess) and down.from - 120 <= guess.at <= down.to + 120
     }
   }
@@ -88,7 +102,7 @@ fn outages_at(runs: [Run], mat: Mat) -> List<Outage> {
   }
 
   recorded = runs.filter_map(run => run.crossings[mat].recorded_time().map(at => Int(at)))
-  guesses = runs.filter_map(run => run.crossings[mat].estimate())
+  guesses = runs.filter_map(run => run.due_at(mat))
   estimated = estimated_times(runs, mat)
   prove every silence: Outage {
     if silence.mat == mat {
@@ -103,7 +117,7 @@ fn outages_at(runs: [Run], mat: Mat) -> List<Outage> {
   }
 
   prove every run in runs {
-    if run.crossings[mat] is :estimated(guess) { guesses.has(guess) }
+    if run.due_at(mat) is some(guess) { guesses.has(guess) }
   }
 
   without_echoes(detect_at(mat, recorded, estimated), guesses)
@@ -111,7 +125,7 @@ fn outages_at(runs: [Run], mat: Mat) -> List<Outage> {
 
 fn estimated_times(runs: [Run], mat: Mat) -> List<Int> {
   claim every run in runs {
-    if run.crossings[mat] is :estimated(guess) { result.has(guess.at) }
+    if run.due_at(mat) is some(guess) { result.has(guess.at) }
   }
 
   claim every silence: Outage {
@@ -122,7 +136,7 @@ fn estimated_times(runs: [Run], mat: Mat) -> List<Int> {
 
   var times = List<Int>()
   for run in runs {
-    if run.crossings[mat] is :estimated(guess) { times.push(guess.at) }
+    if run.due_at(mat) is some(guess) { times.push(guess.at) }
   }
 
   times

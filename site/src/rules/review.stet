@@ -21,6 +21,7 @@ pub type Entry {
   pub readonly concerns: Concerns,
   pub readonly gaps: List<Gap>,
   pub readonly splits: List<Split>,
+  pub readonly hidden_by: List<Outage>,
 }
   claim @bib == @run.runner.bib
 
@@ -80,6 +81,7 @@ fn judged(run: Run, outages: [Outage]) -> Entry {
     concerns: concerns(run, outages),
     gaps: gaps(run, outages),
     splits: split.splits(run),
+    hidden_by: outage.hiding(outages, run),
   }
 }
 

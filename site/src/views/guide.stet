@@ -25,7 +25,7 @@ pub view Guide(on.close) {
       <p>
         <b>"Outages. "</b>
         "A mat was likely down if it recorded nobody for {least_silence} seconds or more, "
-        "while at least {least_gaps} runners are estimated to have passed. "
+        "while at least {least_gaps} runners were due there. "
         "Anyone who could have been there then is excused."
       </p>
       <p>

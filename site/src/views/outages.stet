@@ -30,7 +30,8 @@ pub view Outages() {
 view OutageCard(outage: Outage) {
   live misses = Misses.in_outage(outage)
   live gaps = desk.review.entries.flat_map(entry => entry.gaps.filter(gap => @misses.has(gap)))
-  live long_shots = @gaps.count(gap => gap.is_long_shot())
+  live likely = @gaps.count(gap => not gap.is_long_shot())
+  live maybe = desk.review.entries.count(entry => @misses.includes(entry)) - @likely
 
   <button
     class="plain outage"
@@ -42,8 +43,8 @@ view OutageCard(outage: Outage) {
       <b>{mat_name(outage.mat)}</b>" {format.clock(outage.from)}–{format.clock(outage.to)}"
     </span>
     <small class="toll">
-      "{@gaps.size - @long_shots} missed"
-      if @long_shots > 0 { ", maybe {@long_shots} more" }
+      "{@likely} missed"
+      if @maybe > 0 { ", maybe {@maybe} more" }
     </small>
     <small class="muted">{consequence(outage.mat)}</small>
     <span class="close-up">

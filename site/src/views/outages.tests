@@ -90,3 +90,17 @@ test "those whom a failed 40K mat missed are excused, and keep their chip times"
   expect tab.texts(css("#results tbody tr > *"))[4..]
     == [format.duration(honest.times[9] - honest.times[0]), "40K", "Excused"]
 }
+
+test "an outage's card counts and shows the runners who vanished into it" {
+  set_time_limit(120s)
+  (tab, lost) = (open_race(895), lost_at(895, 9))
+  lost_at_40k = lost_at(895, 8)
+  vanished = lost.count(it => lost_at_40k.has(it))
+  expect vanished == 14
+
+  // The one more is bib 2140, who really stopped after 35K, but was due in both outages too.
+  expect tab.texts(css(".outage[data-mat='9'] .toll"))
+    == ["{lost.size - vanished} missed, maybe {vanished + 1} more"]
+  tab.click(css(".outage[data-mat='9']"))
+  expect is_showing(tab, lost.size + 1)
+}
