@@ -72,6 +72,16 @@ test "a contender who was missed at both 40K and the finish is waited for" {
   expect on_podium(tab, :men, ".badge") == ["Ready"]
 }
 
+test "a winner whose lift was averaged away by an outage is waited for" {
+  set_time_limit(120s)
+  athlete = race.invent(302).athletes.first_where(it => it.bib == 2262) else panic("he ran")
+  expect athlete.story == :gets_a_lift
+
+  tab = open_race(302)
+  expect on_podium(tab, :men_55, ".winner button").has(athlete.name)
+  expect on_podium(tab, :men_55, ".waiting button") == [athlete.name]
+}
+
 test "verdicts from two tabs are both kept, and outlast a reload" {
   (first, second) = (open_tab("/"), open_tab("/"))
   open_case(first, 1061)
