@@ -1,7 +1,7 @@
-import ./course { Mat }
+import ./course { Mat, finish, seconds_at }
 import ./review { Review }
 import ./runner { Runner }
-import ./samples { steady }
+import ./samples { shifted, steady }
 
 fn podium_with(extra: Runner, verdict: Verdict? = none) -> Podium {
   field = [
@@ -59,6 +59,20 @@ test "a winner who's read anywhere from 30K on is waited for, whichever other ma
 
   // They really beat the third of the others by 42 seconds.
   expect podium_with(steady(9, delay: 60, pace: 269, missing: missing)).waiting_on == [9]
+}
+
+test "a winner who'd be flagged for a surge is still waited for when outages blur it" {
+  segment = each(2..=8)
+  pace = each(165, 200, 224)
+  dead: List<Mat> = each([segment], [segment + 1], [segment, segment + 1])
+  if dead.has(finish) { return }
+
+  saving = seconds_at(segment, segment + 1, 300) - seconds_at(segment, segment + 1, pace)
+  var field = List.filled_by(6, i => steady(i, delay: i * 30, missing: dead))
+  field.push(shifted(steady(9, delay: 60, missing: dead), segment + 1, -saving))
+  found = Review(field)
+  expect found.outages.size >= dead.size and found.entries.all(it => it.concerns.unexplained == [])
+  expect podium(found.entries, Map(), :women).waiting_on == [9]
 }
 
 // With four paces to choose from, ties are common.
