@@ -6,7 +6,7 @@ import ./rules/review { Entry, Gap }
 import ./rules/run { Crossing, Run, sightings }
 import ./rules/runner { Runner, recorded_at }
 import ./rules/split { Split }
-import ./rules/stretch { OddStretch }
+import ./rules/stretch { OddStretch, blurred_gain }
 
 pub data Finding { key headline: Text, detail: Text }
 
@@ -14,13 +14,11 @@ pub data Finding { key headline: Text, detail: Text }
 pub fn findings(entry: Entry) -> List<Finding> {
   claim result.is_empty() != entry.is_flagged()
 
-  // Without a start reading, a figure that goes back to the start is only a bound.
-  has_start = entry.run.crossings[start] is :recorded(_)
   var found = List<Finding>()
-  if entry.concerns.stretch is some(stretch) { found.push(odd_stretch(stretch, has_start)) }
+  if entry.concerns.stretch is some(stretch) { found.push(odd_stretch(stretch, entry.run)) }
   if entry.concerns.seconds_early is some(seconds) {
     wave = entry.run.runner.wave
-    lead = (if has_start { "" } else { "at least " }) + format.duration(seconds)
+    lead = (if has_start(entry.run) { "" } else { "at least " }) + format.duration(seconds)
     found.push(Finding {
       headline: "Started before wave {wave.letter}",
       detail: "Crossed the start {lead} ahead of the {format.clock(wave.gun)} gun.",
@@ -37,10 +35,17 @@ pub fn findings(entry: Entry) -> List<Finding> {
   found
 }
 
-fn odd_stretch(stretch: OddStretch, has_start: Bool) -> Finding {
+// Without a start reading, a figure that goes back to the start is only a bound.
+fn has_start(run: Run) -> Bool { run.crossings[start] is :recorded(_) }
+
+fn after_averaging(average: Int, run: Run) -> Text {
+  bound = if has_start(run) { "" } else { " at best" }
+  "after averaging {format.pace(average)}/km{bound} until then"
+}
+
+fn odd_stretch(stretch: OddStretch, run: Run) -> Finding {
   name = stretch_name(stretch.from, stretch.to)
   pace = "{format.pace(stretch.pace)}/km"
-  bound = if has_start { "" } else { " at best" }
   match stretch.oddity {
     :too_fast => Finding {
       headline: "Impossible pace over {name}",
@@ -48,7 +53,7 @@ fn odd_stretch(stretch: OddStretch, has_start: Bool) -> Finding {
     }
     :surge(average) => Finding {
       headline: "Sudden surge over {name}",
-      detail: "{pace}, after averaging {format.pace(average)}/km{bound} until then.",
+      detail: "{pace}, {after_averaging(average, run)}.",
     }
     :stall => Finding {
       headline: "Long stop over {name}",
@@ -74,8 +79,17 @@ pub fn excuse(gap: Gap) -> Finding? {
 }
 
 // What the crew may have to rule on, though it's no reason to flag the runner.
-pub fn doubts(run: Run) -> List<Finding> {
+pub fn doubts(entry: Entry) -> List<Finding> {
+  run = entry.run
   var found = List<Finding>()
+  if entry.concerns.stretch is none and blurred_gain(run) is some(fast) {
+    found.push(Finding {
+      headline: "Gained time over {stretch_name(fast.from, fast.to)}",
+      detail: "{format.pace(fast.pace)}/km, {after_averaging(fast.average, run)}. "
+        + "The missed reading could hide a surge.",
+    })
+  }
+
   if run.crossings[finish] is :not_reached and run.due_at(finish) is some(due) {
     found.push(Finding {
       headline: "Stopped, or missed from there on",

@@ -3,6 +3,7 @@ import json { Json }
 import ./estimate { usual_error }
 import ./review { Entry }
 import ./runner { Division }
+import ./stretch
 
 const places = 3
 
@@ -43,16 +44,23 @@ pub spec fn is_faster(entry: Entry, seconds: Int) -> Bool {
   entry.run.official_time() is some(time) and time.seconds < seconds
 }
 
+pub spec fn is_in_doubt(entry: Entry) -> Bool {
+  entry.is_flagged()
+    or entry.run.crossings[0] is not :recorded(_)
+    or stretch.blurred_gain(entry.run) is not none
+}
+
 pub fn podium(entries: [Entry], verdicts: Verdicts, division: Division) -> Podium {
   // Nobody wins with an estimated time, with a withheld result, or in another division. And the
-  // podium isn't ready while a winner's flag is still open.
+  // podium isn't ready while a winner who's flagged, timed from the gun or fast across a missed mat
+  // has no verdict.
   claim every winner in result.winners {
     any entry in entries {
       entry.bib == winner.bib
         and entry.run.runner.division == division
         and entry.run.official_time()?.seconds == winner.seconds
         and verdicts.get(entry.bib) != :withheld
-        and if result.is_ready() and entry.is_flagged() { verdicts.get(entry.bib) == :stands }
+        and if result.is_ready() and is_in_doubt(entry) { verdicts.get(entry.bib) == :stands }
     }
   }
 
@@ -154,7 +162,12 @@ fn fastest(finishers: [Finisher]) -> List<Finisher> {
 
 fn undecided(field: [Entry], verdicts: Verdicts, finishers: [Finisher]) -> List<Int> {
   claim every entry in field {
-    if not verdicts.has(entry.bib) and wins_with_flag(entry, finishers) { result.has(entry.bib) }
+    if not verdicts.has(entry.bib)
+        and is_in_doubt(entry)
+        and entry.run.official_time() is some(time)
+        and place_among(finishers, time.seconds) <= 3 {
+      result.has(entry.bib)
+    }
   }
 
   claim every entry in field {
@@ -172,14 +185,14 @@ fn undecided(field: [Entry], verdicts: Verdicts, finishers: [Finisher]) -> List<
   var bibs = List<Int>()
   for entry in field {
     if verdicts.has(entry.bib) { continue }
-    if wins_with_flag(entry, finishers) or is_close_rival(entry, finishers) { bibs.push(entry.bib) }
+    if wins_in_doubt(entry, finishers) or is_close_rival(entry, finishers) { bibs.push(entry.bib) }
   }
 
   bibs
 }
 
-fn wins_with_flag(entry: Entry, finishers: [Finisher]) -> Bool {
-  entry.is_flagged()
+fn wins_in_doubt(entry: Entry, finishers: [Finisher]) -> Bool {
+  takes_verdict(entry)
     and entry.run.official_time() is some(time)
     and place_among(finishers, time.seconds) <= places
 }
@@ -190,7 +203,10 @@ fn is_close_rival(entry: Entry, finishers: [Finisher]) -> Bool {
     and place_among(finishers, seconds - usual_error) <= places
 }
 
-// The crew rules on flagged runs, and on those that lack a chip time but may have finished.
+// The crew rules on flagged runs, those that lack a chip time but may have finished, and those that
+// gained time where it wasn't measured.
 pub fn takes_verdict(entry: Entry) -> Bool {
-  entry.is_flagged() or entry.run.likely_seconds() is not none
+  entry.is_flagged()
+    or entry.run.likely_seconds() is not none
+    or stretch.blurred_gain(entry.run) is not none
 }

@@ -75,6 +75,15 @@ test "a winner who'd be flagged for a surge is still waited for when outages blu
   expect podium(found.entries, Map(), :women).waiting_on == [9]
 }
 
+test "a winner who was missed in an outage is waited for only if they gained two minutes there" {
+  saving = each(0, 120, 121)
+  var field = List.filled_by(6, i => steady(i, delay: i * 30, missing: [6]))
+  field.push(shifted(steady(9, delay: 60, missing: [6]), 7, -saving))
+  found = Review(field)
+  expect not found.entries.any(entry => entry.is_flagged())
+  expect podium(found.entries, Map(), :women).is_ready() == (saving <= 120)
+}
+
 // With four paces to choose from, ties are common.
 type ClosePace = Int where 250 <= it <= 253
 data Rival { pace: ClosePace, is_man: Bool, is_untimed: Bool, verdict: Verdict? }

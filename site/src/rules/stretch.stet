@@ -1,6 +1,7 @@
 // Looks for a stretch of a run that's hard to believe. It goes by recorded crossings alone.
 import ./course { Mat, fastest_human_pace, mat_count, pace, seconds_at, slowest_pace, start }
-import ./run { Run }
+import ./estimate { usual_error }
+import ./run { Run, sightings }
 
 // A surge holds the runner's average pace before it.
 pub type Oddity = too_fast | surge(Int) | stall
@@ -48,4 +49,24 @@ pub fn oddest(run: Run) -> OddStretch? {
   }
 
   found.min_by(stretch => stretch.pace)
+}
+
+// A stretch across a missed mat, and the runner's average pace before it.
+pub data BlurredStretch { from: Mat, to: Mat, pace: Int, average: Int }
+
+// A missed mat averages a surge with an honest segment. This finds the first such stretch on which
+// the runner gained over two minutes on their average. That may be two honest segments, so it's no
+// reason to flag them.
+pub fn blurred_gain(run: Run) -> BlurredStretch? {
+  seen = sightings(run.runner)
+  for i in 1..seen.size {
+    (from, to, seconds) = (seen[i - 1].mat, seen[i].mat, Int(seen[i].at) - seen[i - 1].at)
+    if to == from + 1 { continue }
+    average = average_until(run, from) else continue
+    if seconds_at(from, to, average) - seconds > usual_error {
+      return BlurredStretch { from, to, pace: pace(from, to, seconds), average }
+    }
+  }
+
+  none
 }

@@ -80,6 +80,12 @@ test "a winner whose lift was averaged away by an outage is waited for" {
   tab = open_race(302)
   expect on_podium(tab, :men_55, ".winner button").has(athlete.name)
   expect on_podium(tab, :men_55, ".waiting button") == [athlete.name]
+  tab.click(css(".waiting button", text: athlete.name))
+  expect tab.texts(css(".doubt b")) == ["Gained time over 15K–25K"]
+    and tab.is_visible("Not flagged")
+  expect tab.has_text(css(".doubt"), "4:08/km, after averaging 4:37/km until then.")
+  tab.click("Withhold")
+  expect not on_podium(tab, :men_55, ".winner button").has(athlete.name)
 }
 
 test "verdicts from two tabs are both kept, and outlast a reload" {

@@ -34,7 +34,7 @@ pub view RunnerCard(entry: Entry) {
     for finding in entry.gaps.filter_map(wording.excuse) {
       <Note finding={finding} class="excuse"/>
     }
-    for finding in wording.doubts(entry.run) { <Note finding={finding} class="doubt"/> }
+    for finding in wording.doubts(entry) { <Note finding={finding} class="doubt"/> }
     if not entry.is_flagged() { <p class="status success">"Not flagged"</p> }
     if awards.takes_verdict(entry) or rulings.verdicts.has(entry.bib) {
       <VerdictButtons entry={entry}/>
