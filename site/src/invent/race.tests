@@ -150,3 +150,9 @@ test "mats that fail one after another for the same runners are all found" {
     if athlete.story is (:ordinary | :stops) { expect not found.entries[i].is_flagged() }
   }
 }
+
+test "a wave jumper's estimate doesn't make an outage of the lull before their gun" {
+  found = Review(invent(44).runners)
+  expect found.outages.count(outage => outage.mat == start) == 1
+  expect found.entries.any(entry => entry.bib == 3274 and entry.is_flagged())
+}

@@ -104,3 +104,12 @@ test "an outage's card counts and shows the runners who vanished into it" {
   tab.click(css(".outage[data-mat='9']"))
   expect is_showing(tab, lost.size + 1)
 }
+
+test "a wave jumper whose start was lost in an outage isn't flagged for the missing reading" {
+  set_time_limit(120s)
+  tab = open_race(20)
+  expect lost_at(20, 0).any(it => it.bib == 4173 and it.story == :jumps_wave)
+  open_case(tab, 4173)
+  expect tab.texts(css(".concern b, .excuse b"))
+    == ["Probably started before wave D", "Excused at Start"]
+}
