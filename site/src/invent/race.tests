@@ -156,3 +156,27 @@ test "a wave jumper's estimate doesn't make an outage of the lull before their g
   expect found.outages.count(outage => outage.mat == start) == 1
   expect found.entries.any(entry => entry.bib == 3274 and entry.is_flagged())
 }
+
+test "whoever crosses in an outage is estimated near the truth, and never flagged for that miss" {
+  race = invent(each(1..=3))
+  mat = each(0..=9)
+  story = each(athletes.Story.jumps_wave, athletes.Story.ordinary)
+
+  // The mat fails around someone from the middle of a wave.
+  target = race.athletes.filter(it => it.story == story and it.bib % 1000 > 60).first()
+    else panic("every race has them")
+  at = target.times[mat]
+  fault = Fault { mat, from: at - 60, to: at + if mat == start { 30 } else { 240 } }
+  var runners = List<Runner>(), rng = random.new(1)
+  for athlete in race.athletes { runners.push(read_chip(edit rng, athlete, [fault])) }
+  found = Review(runners)
+
+  expect found.outages.any(it => it.mat == mat and it.spans(at))
+  for i, athlete in race.athletes {
+    entry = found.entries[i]
+    gap = entry.gap_at(mat) else continue
+    if athlete.story is not (:ordinary | :jumps_wave) { continue }
+    expect (gap.at - athlete.times[mat]).abs() <= 180
+    expect gap.outage is not none and entry.concerns.unexplained == []
+  }
+}
