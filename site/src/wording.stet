@@ -4,7 +4,7 @@ import ./rules/awards { Verdict }
 import ./rules/course { Mat, finish, mat_name, start, stretch_name }
 import ./rules/review { Entry, Gap }
 import ./rules/run { Crossing, Run, sightings }
-import ./rules/runner { Runner, recorded_at }
+import ./rules/runner { Runner, Wave, recorded_at }
 import ./rules/split { Split }
 import ./rules/stretch { OddStretch, blurred_gain }
 
@@ -25,6 +25,14 @@ pub fn findings(entry: Entry) -> List<Finding> {
     })
   }
 
+  if entry.concerns.likely_seconds_early is some(seconds) {
+    wave = entry.run.runner.wave
+    found.push(Finding {
+      headline: "Probably started before wave {wave.letter}",
+      detail: "{ahead_of_gun(seconds, wave)} After it, the mat would have read them.",
+    })
+  }
+
   if not entry.concerns.unexplained.is_empty() {
     found.push(Finding {
       headline: "Not read at {entry.concerns.unexplained.map(mat_name).join(", ")}",
@@ -41,6 +49,11 @@ fn has_start(run: Run) -> Bool { run.crossings[start] is :recorded(_) }
 fn after_averaging(average: Int, run: Run) -> Text {
   bound = if has_start(run) { "" } else { " at best" }
   "after averaging {format.pace(average)}/km{bound} until then"
+}
+
+fn ahead_of_gun(estimated_lead: Int, wave: Wave) -> Text {
+  lead = format.approximate(format.duration(estimated_lead))
+  "Their pace puts them at the start {lead} ahead of the {format.clock(wave.gun)} gun."
 }
 
 fn odd_stretch(stretch: OddStretch, run: Run) -> Finding {
@@ -82,6 +95,13 @@ pub fn excuse(gap: Gap) -> Finding? {
 pub fn doubts(entry: Entry) -> List<Finding> {
   run = entry.run
   var found = List<Finding>()
+  if not entry.concerns.started_early() and run.estimated_lead() is some(seconds) {
+    found.push(Finding {
+      headline: "May have started early",
+      detail: "{ahead_of_gun(seconds, run.runner.wave)} A fast first 5K would look the same.",
+    })
+  }
+
   if entry.concerns.stretch is none and blurred_gain(run) is some(fast) {
     found.push(Finding {
       headline: "Gained time over {stretch_name(fast.from, fast.to)}",

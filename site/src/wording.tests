@@ -11,6 +11,17 @@ test "a figure that rests on an unread start is given as a bound" {
     == "Crossed the start at least 2:20 ahead of the 08:00 gun."
 }
 
+test "an early start that only their pace shows is marked as an estimate, flagged or not" {
+  lead = "Their pace puts them at the start ≈ 6:40 ahead of the 08:00 gun."
+  early = steady(1, delay: -400, missing: [0])
+  expect first_detail(early) == "{lead} After it, the mat would have read them."
+
+  field = List.filled_by(5, i => steady(i + 2, delay: i * 20, missing: [0]))
+  excused = Review(field + [early]).entries[5]
+  expect findings(excused) == []
+  expect doubts(excused).map(it => it.detail) == ["{lead} A fast first 5K would look the same."]
+}
+
 test "an outcome is the official time, or the reason that there's none" {
   expect outcome(steady_run(1, delay: 90, missing: [4])) == "3:30:58"
   expect outcome(steady_run(1, delay: 90, missing: [0])) == "3:32:28 (gun)"

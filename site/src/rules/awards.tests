@@ -52,6 +52,14 @@ test "a runner who loses a place by being timed from the gun holds up the podium
   expect late.bibs() == [1, 2, 3] and late.waiting_on == [9]
 }
 
+test "a winner timed from the gun holds up the podium, however slow their likely time is" {
+  var field = List.filled_by(6, i => steady(i, delay: i * 20, missing: [0]))
+  field.push(steady(9, delay: -590, pace: 310, missing: [0]))
+  found = Review(field).entries
+  expect not found[6].is_flagged()
+  expect podium(found, Map(), :women).waiting_on.has(9)
+}
+
 test "a winner who's read anywhere from 30K on is waited for, whichever other mats miss them" {
   pattern = each(1..1024)
   missing = List.filled_by(10, mat => Mat(mat)).filter(mat => (pattern >> mat) & 1 == 1)

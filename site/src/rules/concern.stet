@@ -1,5 +1,6 @@
 // Decides which runs need a second look, and why.
 import ./course { Mat, mat_count, meters, start }
+import ./estimate { Estimate }
 import ./outage { Outage }
 import ./run { Run }
 import ./stretch { OddStretch }
@@ -9,12 +10,19 @@ pub data Concerns {
   // How long before their wave's gun the runner crossed the start. If that wasn't read, it's the
   // least that their next reading allows.
   seconds_early: Int?,
+  // The same, where only their pace shows it, and the start mat would have read them had they
+  // waited.
+  likely_seconds_early: Int? = none,
   // The mats that missed the runner when no outage could be the reason.
   unexplained: List<Mat>,
 }
 
 pub fn Concerns.is_flagged(self) -> Bool {
-  @stretch is not none or @seconds_early is not none or not @unexplained.is_empty()
+  @stretch is not none or @started_early() or not @unexplained.is_empty()
+}
+
+pub fn Concerns.started_early(self) -> Bool {
+  @seconds_early is not none or @likely_seconds_early is not none
 }
 
 // Orders flagged runs, with the likeliest to have gained time first.
@@ -23,7 +31,7 @@ pub fn Concerns.rank(self) -> Int {
     some(:too_fast) => 0
     some(:surge(_)) => 1
     some(:stall) => 2
-    none => if @seconds_early is not none { 3 } else { 4 }
+    none => if @started_early() { 3 } else { 4 }
   }
 }
 
@@ -42,6 +50,7 @@ pub fn concerns(run: Run, outages: [Outage]) -> Concerns {
   Concerns {
     stretch: stretch.oddest(run),
     seconds_early: seconds_early(run),
+    likely_seconds_early: likely_seconds_early(run, outages),
     unexplained: unexplained_misses(run, outages),
   }
 }
@@ -57,6 +66,17 @@ pub spec fn is_beyond_belief(run: Run, from: Mat, to: Mat) -> Bool {
 fn seconds_early(run: Run) -> Int? {
   lead = run.runner.wave.gun - (try run.latest_start())
   if lead > 0 { lead } else { none }
+}
+
+// A fast first 5K looks just like an early start, so the runner gets the benefit of the doubt if
+// they could have waited for the gun and still met an outage.
+fn likely_seconds_early(run: Run, outages: [Outage]) -> Int? {
+  :estimated(guess) = run.crossings[start] else return none
+  gun: Int = run.runner.wave.gun
+  if guess.latest < gun { return none }
+  after_gun = Estimate { at: gun, earliest: gun, latest: guess.latest }
+  if outage.explaining(outages, start, after_gun) is not none { return none }
+  run.estimated_lead()
 }
 
 fn unexplained_misses(run: Run, outages: [Outage]) -> List<Mat> {

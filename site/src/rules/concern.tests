@@ -75,6 +75,18 @@ test "an outage at the start doesn't hide a runner who can't have waited for the
   expect found.seconds_early == if early == 450 { none } else { some(early - 450) }
 }
 
+test "a start that looks early is flagged only if the mat worked for as long as they could wait" {
+  run = steady_run(1, delay: -400, missing: [0])
+  before_gun = Outage { mat: 0, from: gun - 450, to: gun - 350 }
+  expect concerns(run, [before_gun])
+    == Concerns { stretch: none, seconds_early: none, likely_seconds_early: 400, unexplained: [] }
+
+  // They were at 5K 1,100 s after the gun, so they could have left up to 300 s after it.
+  from = each(300, 301)
+  after_gun = Outage { mat: 0, from: gun + from, to: gun + 400 }
+  expect concerns(run, [before_gun, after_gun]).is_flagged() == (from == 301)
+}
+
 test "a runner who loses a reading to an outage and drops out later isn't flagged" {
   // If 10K was the last mat that they crossed, nothing shows that they got there.
   last = each(2..=7)

@@ -37,7 +37,8 @@ fn between(before: Sighting, after: Sighting, mat: Mat) -> Estimate {
   guess(at_even_pace(before, after, mat), soonest_after(before, mat), latest_before(after, mat))
 }
 
-// Runs the first measured pace backward, though never to before the gun.
+// Runs the first measured pace backward, though not to before the gun. The exception is a runner
+// whom 5K read, and who's too far ahead of it for the estimate's error to be the reason.
 fn ahead_of(first: Sighting, second: Sighting?, gun: Sighting, mat: Mat) -> Estimate {
   earliest = soonest_after(gun, mat)
   at = if second is some(next) {
@@ -46,7 +47,12 @@ fn ahead_of(first: Sighting, second: Sighting?, gun: Sighting, mat: Mat) -> Esti
     at_even_pace(gun, first, mat)
   }
 
-  guess(max(at, earliest), earliest, latest_before(first, mat))
+  latest = latest_before(first, mat)
+  if first.mat == start + 1 and at < earliest - usual_error {
+    return guess(at, at - usual_error, latest)
+  }
+
+  guess(max(at, earliest), earliest, latest)
 }
 
 // Runs the last measured pace on to a later mat.

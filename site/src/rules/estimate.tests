@@ -12,11 +12,18 @@ test "several missed mats in a row share one pace" {
   expect estimate(sightings, 0, 2)?.at == 4000
 }
 
-test "a missed start follows from the first measured pace, but is never before the gun" {
+test "a missed start follows from the first measured pace, but isn't just before the gun" {
   sightings = seen([(1, 2600), (2, 4100)])
   expect estimate(sightings, 1000, 0) == Estimate { at: 1100, earliest: 1000, latest: 1800 }
   expect estimate(sightings, 1200, 0)?.at == 1200
   expect estimate(seen([(2, 4000)]), 1000, 1)?.at == 2500
+}
+
+test "a start that comes out over two minutes before the gun is left there, if 5K read them" {
+  sightings = seen([(1, 2600), (2, 4100)])
+  expect estimate(sightings, 1220, 0)?.at == 1220
+  expect estimate(sightings, 1221, 0) == Estimate { at: 1100, earliest: 980, latest: 1800 }
+  expect estimate(seen([(2, 4100), (3, 5600)]), 1221, 0)?.at == 1221
 }
 
 test "a missed finish is projected from the last measured pace" {

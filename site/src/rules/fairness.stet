@@ -50,6 +50,7 @@ pub proof fn outages_add_no_concern(real: Run, seen: Run, outages: [Outage]) {
   require is_plausible(real)
   claim concerns(seen, outages).stretch is none
   claim concerns(seen, outages).seconds_early is none
+  claim concerns(seen, outages).likely_seconds_early is none
   claim every mat in 0..mat_count {
     if concerns(seen, outages).unexplained.has(mat) { real.crossings[mat] is not :recorded(_) }
   }
@@ -65,6 +66,21 @@ pub proof fn outages_add_no_concern(real: Run, seen: Run, outages: [Outage]) {
   } by {
     loss_is_explained(real, seen, outages, mat)
   }
+
+  lost_start_is_not_early(real, seen, outages)
+}
+
+// They really started after the gun and in an outage, so that outage gives them the benefit of the
+// doubt.
+proof fn lost_start_is_not_early(real: Run, seen: Run, outages: [Outage]) {
+  require lost_only_to(outages, real, seen)
+  require is_plausible(real)
+  claim concerns(seen, outages).likely_seconds_early is none
+
+  :recorded(at) = real.crossings[start] else return
+  :estimated(guess) = seen.crossings[start] else return
+  prove could_pass(seen.runner, start, at)
+  prove at <= guess.latest
 }
 
 // They didn't reach their first reading faster than anyone can, so they started no later than that

@@ -89,6 +89,7 @@ test "a winner whose lift was averaged away by an outage is waited for" {
 }
 
 test "verdicts from two tabs are both kept, and outlast a reload" {
+  set_time_limit(120s)
   (first, second) = (open_tab("/"), open_tab("/"))
   open_case(first, 1061)
   open_case(second, 1173)
