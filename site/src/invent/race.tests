@@ -180,3 +180,7 @@ test "whoever crosses in an outage is estimated near the truth, and never flagge
     expect gap.outage is not none and entry.concerns.unexplained == []
   }
 }
+
+test "one stray estimate doesn't make an outage of the lull between two waves" {
+  expect Review(invent(100).runners).outages.count(outage => outage.mat == start) == 1
+}
