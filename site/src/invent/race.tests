@@ -184,3 +184,17 @@ test "whoever crosses in an outage is estimated near the truth, and never flagge
 test "one stray estimate doesn't make an outage of the lull between two waves" {
   expect Review(invent(100).runners).outages.count(outage => outage.mat == start) == 1
 }
+
+test "wherever in a wave the start mat fails, it's blamed for that time and no other" {
+  set_time_limit(120s)
+  field = invent(each(1..=4)).athletes.filter(it => it.wave is (:c | :d))
+  for step in 0..20 {
+    from = Wave.c.gun + 5 + step * 10
+    var runners = List<Runner>(), rng = random.new(1)
+    for athlete in field {
+      runners.push(read_chip(edit rng, athlete, [Fault { mat: start, from, to: from + 90 }]))
+    }
+
+    expect Review(runners).outages.map(it => it.spans(from) and it.spans(from + 90)) == [true]
+  }
+}
