@@ -69,13 +69,24 @@ pub spec fn is_amid_traffic(runs: [Run], silence: Outage) -> Bool {
   }
 }
 
-// Everyone who was due in the silence is excused by `down`, and is within two minutes of it.
+// Everyone who was due in the silence is excused by `down`, and all but four at most were due
+// within two minutes of it.
 pub spec fn accounts_for(down: Outage, runs: [Run], silence: Outage) -> Bool {
-  every run in runs {
+  excuses_all = every run in runs {
     if run.due_at(silence.mat) is some(guess) and silence.from < guess.at < silence.to {
-      down.explains(silence.mat, guess) and down.from - 120 <= guess.at <= down.to + 120
+      down.explains(silence.mat, guess)
     }
   }
+
+  excuses_all and count_strays(down, runs, silence) < 5
+}
+
+spec fn count_strays(down: Outage, runs: [Run], silence: Outage) -> Int {
+  runs.count(run => run.due_at(silence.mat) is some(guess) and is_stray(down, silence, guess))
+}
+
+spec fn is_stray(down: Outage, silence: Outage, guess: Estimate) -> Bool {
+  silence.from < guess.at < silence.to and not (down.from - 120 <= guess.at <= down.to + 120)
 }
 
 // Returns the likely outages, in course order and then by time.
@@ -102,7 +113,7 @@ fn outages_at(runs: [Run], mat: Mat) -> List<Outage> {
   }
 
   recorded = runs.filter_map(run => run.crossings[mat].recorded_time().map(at => Int(at)))
-  guesses = runs.filter_map(run => run.due_at(mat))
+  guesses = due_at(runs, mat)
   estimated = estimated_times(runs, mat)
   prove every silence: Outage {
     if silence.mat == mat {
@@ -116,11 +127,60 @@ fn outages_at(runs: [Run], mat: Mat) -> List<Outage> {
     }
   }
 
-  prove every run in runs {
-    if run.due_at(mat) is some(guess) { guesses.has(guess) }
+  silences = detect_at(mat, recorded, estimated)
+  outages = without_echoes(silences, guesses)
+  prove every silence: Outage {
+    if silence.mat == mat
+        and is_unbroken(silence, recorded, estimated)
+        and is_amid(silence, recorded, estimated) {
+      any down in outages { takes_over(down, silence, guesses) }
+    }
+  } by {
+    if silences.first_where(it => it.from <= silence.from and silence.to <= it.to) is some(whole) {
+      if outages.has(whole) {
+        takes_over_itself(whole, guesses)
+        takes_over_part(whole, whole, silence, guesses)
+      } else if outages.first_where(it => takes_over(it, whole, guesses)) is some(down) {
+        takes_over_part(down, whole, silence, guesses)
+      }
+    }
   }
 
-  without_echoes(detect_at(mat, recorded, estimated), guesses)
+  outages
+}
+
+proof fn takes_over_itself(down: Outage, guesses: [Estimate]) {
+  claim takes_over(down, down, guesses)
+}
+
+proof fn takes_over_part(down: Outage, whole: Outage, part: Outage, guesses: [Estimate]) {
+  claim if takes_over(down, whole, guesses)
+      and part.mat == whole.mat
+      and whole.from <= part.from
+      and part.to <= whole.to {
+    takes_over(down, part, guesses)
+  }
+}
+
+fn due_at(runs: [Run], mat: Mat) -> List<Estimate> {
+  claim every run in runs {
+    if run.due_at(mat) is some(guess) { result.has(guess) }
+  }
+
+  claim every down: Outage {
+    every silence: Outage {
+      if silence.mat == mat {
+        result.count(guess => is_stray(down, silence, guess)) == count_strays(down, runs, silence)
+      }
+    }
+  }
+
+  var guesses = List<Estimate>()
+  for run in runs {
+    if run.due_at(mat) is some(guess) { guesses.push(guess) }
+  }
+
+  guesses
 }
 
 fn estimated_times(runs: [Run], mat: Mat) -> List<Int> {
@@ -176,10 +236,8 @@ fn Outage.echoes_any(self, others: [Outage], guesses: [Estimate]) -> Bool {
 }
 
 spec fn takes_over(kept: Outage, echo: Outage, guesses: [Estimate]) -> Bool {
-  every guess in guesses {
-    if echo.spans(guess.at) {
-      kept.explains(echo.mat, guess) and kept.from - 120 <= guess.at <= kept.to + 120
-    }
+  guesses.count(guess => is_stray(kept, echo, guess)) < 5 and every guess in guesses {
+    if echo.spans(guess.at) { kept.explains(echo.mat, guess) }
   }
 }
 
@@ -190,10 +248,12 @@ fn Outage.is_echo_of(self, other: Outage, guesses: [Estimate]) -> Bool {
 
   (own, others) = (guesses.count(it => @spans(it.at)), guesses.count(it => other.spans(it.at)))
   is_quieter = own * (other.to - other.from) < others * (@to - @from)
+
+  // A few estimates are always far out, but it would take this many to blame the mat afresh.
+  strays = guesses.count(it => @spans(it.at) and other.distance(it.at) > usual_error)
   is_quieter
-    and guesses.all(
-      it => not @spans(it.at) or (other.distance(it.at) <= usual_error and other.explains(@mat, it))
-    )
+    and strays < least_gaps
+    and guesses.all(it => not @spans(it.at) or other.explains(@mat, it))
 }
 
 // These two are `is_suspect` and `is_amid_traffic`, for one mat's times.

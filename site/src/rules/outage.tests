@@ -58,12 +58,12 @@ test "59 seconds aren't an outage, and an estimate on a reading isn't in the sil
   expect detect(passing([0, 60], bunch(each(0, 56)))) == []
 }
 
-test "a lull is an outage's echo while all its estimates are within two minutes of it" {
+test "a lull is an outage's echo until five of its estimates are over two minutes from it" {
   (readings, lost, down) = ([0, 400, 500, 900], bunch(410, count: 20), at_10k(400, 500))
-  expect detect(passing(readings, lost + bunch(616))) == [down]
-  expect detect(passing(readings, lost + bunch(617))) == [down, at_10k(500, 900)]
-  expect detect(passing(readings, lost + bunch(280))) == [down]
-  expect detect(passing(readings, lost + bunch(279))) == [at_10k(0, 400), down]
+  expect detect(passing(readings, lost + bunch(620))) == [down]
+  expect detect(passing(readings, lost + bunch(621))) == [down, at_10k(500, 900)]
+  expect detect(passing(readings, lost + bunch(276))) == [down]
+  expect detect(passing(readings, lost + bunch(275))) == [at_10k(0, 400), down]
 }
 
 test "the echo is the one with fewer estimates a minute, and a tie keeps both" {
