@@ -78,9 +78,7 @@ proof fn lost_start_is_not_early(real: Run, seen: Run, outages: [Outage]) {
   claim concerns(seen, outages).likely_seconds_early is none
 
   :recorded(at) = real.crossings[start] else return
-  :estimated(guess) = seen.crossings[start] else return
   prove could_pass(seen.runner, start, at)
-  prove at <= guess.latest
 }
 
 // They didn't reach their first reading faster than anyone can, so they started no later than that

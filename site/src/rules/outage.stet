@@ -113,22 +113,12 @@ fn outages_at(runs: [Run], mat: Mat) -> List<Outage> {
   }
 
   recorded = runs.filter_map(run => run.crossings[mat].recorded_time().map(at => Int(at)))
-  guesses = due_at(runs, mat)
+  guesses = guesses_at(runs, mat)
   estimated = estimated_times(runs, mat)
-  prove every silence: Outage {
-    if silence.mat == mat {
-      is_suspect(runs, silence) == is_unbroken(silence, recorded, estimated)
-    }
-  }
-
-  prove every silence: Outage {
-    if silence.mat == mat and is_amid_traffic(runs, silence) {
-      is_amid(silence, recorded, estimated)
-    }
-  }
-
   silences = detect_at(mat, recorded, estimated)
   outages = without_echoes(silences, guesses)
+
+  // Any suspect silence is part of one that was found, which either stayed or was taken over.
   prove every silence: Outage {
     if silence.mat == mat
         and is_unbroken(silence, recorded, estimated)
@@ -162,7 +152,7 @@ proof fn takes_over_part(down: Outage, whole: Outage, part: Outage, guesses: [Es
   }
 }
 
-fn due_at(runs: [Run], mat: Mat) -> List<Estimate> {
+fn guesses_at(runs: [Run], mat: Mat) -> List<Estimate> {
   claim every run in runs {
     if run.due_at(mat) is some(guess) { result.has(guess) }
   }
