@@ -45,7 +45,7 @@ view PodiumCard(podium: Podium) {
 }
 
 view RunnerLink(bib: Int) {
-  <button class="link" on.click={desk.select(bib)}>
-    {desk.entry_for(bib)?.run.runner.name else ""}
-  </button>
+  entry = desk.entry_for(bib) else panic("a podium names only this race's runners")
+
+  <button class="link" on.click={desk.select(bib)}>{entry.run.runner.name}</button>
 }
