@@ -5,29 +5,35 @@ A timing crew's dashboard for the hour before the awards. It draws 1,200 invente
     stet run --watch    # serves the page
     stet prove --thorough && stet test --thorough --scripts    # needs Chromium and Python 3
 
+## Questions for the owner
+
+The counts are from the first 2,000 invented races.
+
+1. **Should a fast stretch across a missed mat be flagged?** It isn't, since an outage would then get honest runners flagged. So 127 of 6,000 lifts aren't listed, nor 20 of 2,000 long stops. A podium waits for a winner who gained two minutes there, which caught all 13 lifts that won a place. A smaller gain gets past, and so does one across 5K. Waiting for every winner who missed a mat would close that, for about one more ruling a race.
+2. **Should a start that only looks early be flagged, when the mat was also down after the gun?** It isn't, since a fast first 5K looks the same. So 28 of 6,000 wave jumpers aren't listed, and their gun time is minutes too good. Their cards warn of it, and a podium waits for them.
+3. **Should a finish outage excuse every miss before it, however long before?** It only excuses those who'd have met it at 20:00/km or faster. One runner (race 809, bib 3240) lingered for longer, crossed in the outage, and is flagged just for that miss. The brief forbids that, but the readings look just like a failed chip's, so the alternative lets those off too.
+4. **Is five runners the right bar for an outage?** Four faults left fewer estimates than that in their silence, and 13 honest runners were flagged for them. A lower bar would blame more working mats. As it is, the lull between two waves was listed twice, each time because a chip of the next wave failed at its gun.
+5. **Is 30K the right place to start doubting a dropout?** A podium waits for a contender last seen there or later, which costs a ruling in about one race in four. One who vanishes sooner holds nothing up. The page has no way to enter a time for someone who turns out to have finished.
+6. **Should a run be judged against its later pace too?** A first 5K at 3:00/km and the rest at 6:00 isn't flagged, and a ten-minute stop early on makes the next stretch a "surge". No invented runner does either.
+
 ## Using it
 
 - **Filter.** Drag up or down a segment to brush its pace, or use "Set a brush". Click a mat's missed count, an outage, a red ring or a wave. The charts, the list and the results follow. Escape backs out.
 - **Look.** Click a line or a name to see that runner's evidence, and their way through the mats' traffic.
-- **Decide.** Let each flagged run stand or withhold it, until every podium is ready. The browser keeps the verdicts, and the results download as a spreadsheet.
+- **Decide.** Let each flagged run stand or withhold it, until every podium is ready. The browser keeps the verdicts, even through a crash, and the results download as a spreadsheet.
 - The arrows under the title invent other races. Two mats along the way fail in each. So does the finish in every odd race, the start in every fourth, and 40K in every fifth.
 
 ## What the brief left open
 
 - The course passes each mat once, so all of a chip's readings at a mat are one crossing, timed by the earliest.
 - A runner whose start wasn't read is timed from their wave's gun. One whose finish wasn't read has no official time, and the page has no way to enter one by hand.
-- A missed crossing is estimated at an even pace from the nearest readings. A runner last seen before 40K is taken to have stopped, which isn't flagged.
-- An outage is a silence of at least a minute in which at least five estimates fall. If the mat came on late or never came back, the outermost estimate ends the silence.
-- Estimates spill over an outage's edges, so a silence beside one is dropped as its echo if it has fewer estimates a minute, they're all within two minutes of the outage, and the outage excuses them all.
-- A miss is excused if the runner *could* have been at that mat during an outage, since an estimate can be minutes out. That lets off a few faulty chips, which an outage's card counts as "maybe" if they're over two minutes from it.
+- A missed crossing is estimated at an even pace from the nearest readings. A runner last seen before 40K is taken to have stopped, which isn't flagged. If that was at 30K or 35K they may only have been missed, so they're still *due* at the later mats, at their last pace.
+- An outage is a silence of at least a minute in which at least five runners were due. If the mat came on late or never came back, the outermost of them ends the silence. Nobody crosses the start between waves, so a failure that outlasts its wave is listed as lasting until the next.
+- Estimates spill over an outage's edges, so a silence beside one is dropped as its echo if it has fewer estimates a minute, fewer than five are over two minutes from the outage, and the outage excuses them all.
+- A miss is excused if the runner *could* have been at that mat during an outage, since an estimate can be minutes out. That lets off a few faulty chips, which an outage's card counts as "maybe" if they're over two minutes from it. It counts those who vanished into it as "maybe" too.
 - A run is flagged for a stretch faster than 2:40/km or slower than 20:00/km, a pace that cuts over a quarter off the runner's average so far, a start before the gun, or a miss that isn't excused. A surge or a long stop beside a missed mat is averaged with an honest segment, and can go unnoticed.
-- Where the start wasn't read, a surge or an early start is judged from the last moment at which the runner could have set off, as if they'd run to their first reading at 2:40/km. Their card then says "at best" or "at least". A mild surge can get past that, and so can most runners who jump a wave.
-- A podium waits on a flagged winner, and on a close rival who has no chip time. That doesn't flag the rival. Ties share a place.
-
-## Known limits
-
-- A finisher who's missed at both 40K and the finish looks like someone who stopped at 35K, so they aren't flagged and no podium waits for them. Should a podium wait for every contender last seen at 35K?
-- Nobody crosses the start between waves, so a failure that outlasts its wave is listed as lasting until the next. That lull can also be listed as a second outage, when the real one can't account for every estimate in it. That happened in 13 of 75 races with a failed start mat, and in 12 of those a wave jumper whose start was lost went unflagged.
+- Where the start wasn't read, a surge or an early start is judged from the last moment at which the runner could have set off, as if they'd run to their first reading at 2:40/km. Their card then says "at best" or "at least". A mild surge can get past that. A start that their next pace puts over two minutes before the gun is estimated there, and is flagged as probably early, unless they could have waited for the gun and still met an outage.
+- A podium waits on a winner who's flagged, is timed from the gun, or gained over two minutes on their average across a missed mat. It also waits on a close rival who has no chip time. Waiting flags nobody. Ties share a place.
 
 ## The rules, and how they're checked
 
@@ -46,19 +52,19 @@ The proofs are about values, for calls that return. No proof says what a view dr
 **Estimates are always marked.**
 
 - *Proved:* a crossing counts as recorded just when the chip was read there. Any other mat before a runner's last reading has an estimate, as does the finish for someone read at 40K, and no other mat does. A runner's gaps, which the rings and the excuses come from, are just their estimated crossings. They have a split for each segment that they completed, which counts as measured just when both ends were read. The text of a crossing or a split, and a crossing's spreadsheet cell, begins with ≈ just when it's estimated.
-- *Only tested:* the estimated times, that the views use that text, and the ≈ on a ring's tooltip, a projected finish and a mat's peak. So is which shapes are drawn as estimates, for every line of two races.
+- *Only tested:* the estimated times, that the views use that text, and the ≈ on a ring's tooltip, a projected finish, an early start and a mat's peak. So is which shapes are drawn as estimates, for every line of two races.
 - *Only tested, by `test/estimate_marks.py`:* that Chromium styles those shapes dashed or amber, and the measured ones neither, in light and dark and at two widths. It reads styles and not pixels, so it wouldn't see one shape hide another. A flagged runner's estimates are dashed in red.
 
 **Nobody is flagged solely for a miss during a detected outage.**
 
 - *Proved (`rules/fairness.stet`):* a runner who wouldn't be flagged if every mat worked isn't flagged when detected outages take any of their readings, whether they finished or dropped out. If their own chip also failed after the start, or they dropped out after 40K, only those misses can be held against them. For any runner, a miss is either excused by a listed outage that its estimate's bounds meet, or held against them because there's none.
-- *Where that stops:* it leaves out someone who started early or ran an odd stretch. If an outage hides the evidence, they may be flagged for the miss instead. It also leaves out a chip that failed by itself at the start.
-- *Only tested:* that the bounds aren't too generous, and the edges of meeting an outage.
+- *Where that stops:* it leaves out someone who started early or ran an odd stretch. If an outage hides the evidence, they may be flagged for the miss instead, as in question 3. It also leaves out a chip that failed by itself at the start.
+- *Only tested:* that a wave jumper's lost start is excused, that the bounds aren't too generous, and the edges of meeting an outage.
 
 **Outages are found.**
 
-- *Proved:* each listed outage is a minute or more in which that mat recorded nobody and five or more estimates fall. For every such silence between the mat's first and last runners, there's a listed outage that excuses everyone estimated in it, and is within two minutes of them all. Runners are judged by those same outages.
-- *Only tested:* an outage's exact ends, their order, that echoes are dropped, and that the outages match the mats that really failed.
+- *Proved:* each listed outage is a minute or more in which that mat recorded nobody and five or more runners were due. For every such silence between the mat's first and last runners, there's a listed outage that excuses everyone due in it, and is within two minutes of all but four at most. Runners are judged by those same outages.
+- *Only tested:* when a runner who vanished was due, an outage's exact ends and its counts, their order, that echoes are dropped, and that the outages match the mats that really failed.
 
 **Implausible runs are listed.**
 
@@ -67,10 +73,10 @@ The proofs are about values, for calls that return. No proof says what a view dr
 
 **The podiums are right.**
 
-- *Proved:* the winners are just those in the division who have an official time, aren't withheld, and have fewer than three such runners ahead of them. They're in order of time, and each medal is one more than the number ahead. No podium is ready while a winner's flag is open, and one only waits on runs that the crew can still rule on.
-- *Only tested:* that nobody is listed twice, and which other rivals a podium waits for.
+- *Proved:* the winners are just those in the division who have an official time, aren't withheld, and have fewer than three such runners ahead of them. They're in order of time, and each medal is one more than the number ahead. No podium is ready without a verdict on each winner who's flagged, timed from the gun, or found to have gained time across a missed mat. It waits for anyone read at 30K or later who has no chip time, if two minutes off their likely time would earn a place. It only waits on runs that the crew can still rule on.
+- *Only tested:* finding that gain, the likely time, that nobody is listed twice, and that a podium waits for nobody else. A rival whose likely time is over two minutes too slow can be passed over.
 
-The filters and the saved verdicts are only tested too. Twelve invented races are checked against the faults and cheats that were planted in them. Page tests read back the figures, lists and drawings, and compare them with what the invented runners really did. None of these rules rests on a check at run time.
+The filters and the saved verdicts are only tested too, and `test/killed_browser.py` kills Chromium to see that the verdicts last. Twelve invented races are checked against the faults and cheats that were planted in them. Page tests read back the figures, lists and drawings, and compare them with what the invented runners really did. None of these rules rests on a check at run time.
 
 ## The code
 
