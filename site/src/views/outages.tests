@@ -1,9 +1,15 @@
-import test_tabs { css, open_tab }
+import test_tabs { BrowserTab, css, open_tab }
 import ../helpers {
   bar_heights, is_showing, lost_at, open_case, open_race, tally, truth, was_lost_to_fault,
 }
 
 with test_tabs
+
+// The official time, the missed mats and the status in a runner's row of the results.
+fn result_of(tab: BrowserTab, bib: Int) -> List<Text> {
+  tab.type("Search", "{bib}")
+  tab.texts(css("#results tbody tr > *"))[4..]
+}
 
 test "each planted fault is listed with its times, and what it means for the results" {
   tab = open_tab("/")
@@ -60,8 +66,7 @@ test "those whom a failed start mat missed are excused, timed from the gun, and 
     == lost.filter(it => it.story is not (:ordinary | :stops)).map(it => "{it.bib}")
 
   honest = lost.first_where(it => it.story == :ordinary) else panic("most runners are honest")
-  tab.type("Search", "{honest.bib}")
-  expect tab.texts(css("#results tbody tr > *"))[4..]
+  expect result_of(tab, honest.bib)
     == ["{format.duration(honest.times[9] - honest.wave.gun)} (gun)", "Start", "Excused"]
 }
 
@@ -86,8 +91,7 @@ test "those whom a failed 40K mat missed are excused, and keep their chip times"
     == lost.filter(it => it.story != :ordinary).map(it => "{it.bib}")
 
   honest = lost.first_where(it => it.story == :ordinary) else panic("most runners are honest")
-  tab.type("Search", "{honest.bib}")
-  expect tab.texts(css("#results tbody tr > *"))[4..]
+  expect result_of(tab, honest.bib)
     == [format.duration(honest.times[9] - honest.times[0]), "40K", "Excused"]
 }
 
@@ -112,4 +116,43 @@ test "a wave jumper whose start was lost in an outage isn't flagged for the miss
   open_case(tab, 4173)
   expect tab.texts(css(".concern b, .excuse b"))
     == ["Probably started before wave D", "Excused at Start"]
+}
+
+test "a runner who lingered after 40K, and then crossed in a Finish outage, is excused" {
+  set_time_limit(120s)
+  (number, bib, estimate) = each((809, 3240, "≈ 12:00:45"), (2259, 3118, "≈ 12:00:57"))
+  expect lost_at(number, 9).any(it => it.bib == bib and it.story == :lingers)
+
+  tab = open_race(number)
+  expect result_of(tab, bib) == ["Finish not read", "Finish", "Excused"]
+  tab.click(css("#results tbody button"))
+  expect tab.texts(css(".concern b, .excuse b")) == ["Excused at Finish"]
+  expect tab.has_text(css(".excuse"), "They probably didn't pass then, but could have.")
+  expect tab.texts(css("#official")) == ["Finish not read"]
+  expect tab.texts(css(".splits tbody tr > :nth-child(2)")).last() == estimate
+}
+
+test "a Finish outage excuses a chip that failed long before it, and counts them as a maybe" {
+  set_time_limit(120s)
+  (tab, lost) = (open_race(7), lost_at(7, 9))
+
+  // The two more are bibs 1007 and 2304, whose own chips failed at the finish.
+  expect tab.texts(css(".outage[data-mat='9'] .toll")) == ["{lost.size} missed, maybe 2 more"]
+  tab.click(css(".outage[data-mat='9']"))
+  expect is_showing(tab, lost.size + 2)
+  expect result_of(tab, 1007) == ["Finish not read", "Finish", "Excused"]
+}
+
+test "a Finish outage excuses no other mat, and nobody who reached 40K after it" {
+  set_time_limit(120s)
+
+  // Race 17's outage was over before bib 4270 reached 40K, and race 2 has none at the finish.
+  (number, bib, concern) = each(
+    (809, 1150, "Not read at 30K"),
+    (17, 4270, "Not read at 15K, Finish"),
+    (2, 1096, "Not read at Finish"),
+  )
+  tab = open_race(number)
+  open_case(tab, bib)
+  expect tab.texts(css(".concern b")) == [concern]
 }
