@@ -1,3 +1,4 @@
+import ./runner { Runner }
 import ./samples { gun, shifted, steady, steady_run }
 
 // A steady runner passes 10K in the middle of this.
@@ -99,4 +100,29 @@ test "a runner who loses a reading to an outage and drops out later isn't flagge
 test "one who drops out after 40K is asked about the finish alone" {
   expect concerns(steady_run(1, missing: [2, 9]), [down])
     == Concerns { stretch: none, seconds_early: none, unexplained: [9] }
+}
+
+test "whoever crosses a mat while it's down is excused there, however long they stopped for" {
+  (mat, stop) = (each(0..=9), each(1..=9))
+  runner = shifted(steady(1, delay: 60), stop, each(1977, 4000, 10 * 3600))
+  at = runner.readings[mat].at
+  seen = Runner { ..runner, readings: runner.readings.filter(it => it.mat != mat) }
+  expect concerns(Run(seen), [Outage { mat, from: at - 30, to: at + 30 }]).unexplained == []
+}
+
+test "an unread finish is excused by a Finish outage that ends once they could have got there" {
+  run = steady_run(1, pace: each(160, 300, 1200), missing: [9])
+  at_40k = run.crossings[8].recorded_time() else panic("40K read them")
+
+  // The last 2,195 m take 351 s at 2:40/km, and 2,634 s at 20:00/km.
+  (mat, seconds) = (each(8, 9), each(-1, 350, 351, 2634, 2695, 7200))
+  late = Outage { mat, from: at_40k + seconds - 60, to: at_40k + seconds }
+  expect concerns(run, [late]).is_flagged() != (mat == 9 and seconds >= 351)
+}
+
+test "a Finish outage doesn't excuse a long stop that was recorded" {
+  later = Outage { mat: 9, from: gun + 9 * 3600, to: gun + 10 * 3600 }
+  expect concerns(Run(shifted(steady(1), 9, 1977)), [later]).stretch?.oddity == :stall
+  found = concerns(Run(shifted(steady(1, missing: [9]), 8, 4501)), [later])
+  expect found.stretch?.oddity == :stall and found.unexplained == []
 }

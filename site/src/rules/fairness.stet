@@ -5,24 +5,51 @@ import ./outage { Outage }
 import ./run { Run, could_pass }
 import ./stretch { judge }
 
-// `real` is what the mats would have recorded if none had failed, and `seen` is what they did. The
-// two agree, except where the runner really crossed a mat while it was down.
-spec fn lost_only_to(outages: [Outage], real: Run, seen: Run) -> Bool {
+// `real` is what the mats would have recorded if nothing had failed, and `seen` is what they did.
+spec fn is_part_of(seen: Run, real: Run) -> Bool {
   seen.runner.wave == real.runner.wave and every mat in 0..mat_count {
-    match (real.crossings[mat].recorded_time(), seen.crossings[mat].recorded_time()) {
-      (some(at), none) => any down in outages { down.mat == mat and down.from <= at <= down.to }
-      (crossed_at, read_at) => read_at == crossed_at
+    if seen.crossings[mat] is :recorded(at) { real.crossings[mat].recorded_time() == at }
+  }
+}
+
+spec fn crossed_while_down(outages: [Outage], real: Run, mat: Mat) -> Bool {
+  real.crossings[mat] is :recorded(at)
+    and any down in outages { down.mat == mat and down.from <= at <= down.to }
+}
+
+// The two agree, except where the runner really crossed a mat while it was down.
+spec fn lost_only_to(outages: [Outage], real: Run, seen: Run) -> Bool {
+  is_part_of(seen, real) and every mat in 0..mat_count {
+    if real.crossings[mat] is :recorded(_) and seen.crossings[mat] is not :recorded(_) {
+      crossed_while_down(outages, real, mat)
     }
   }
 }
 
-// They started on or after the gun, and no stretch of their run is odd.
-spec fn is_plausible(run: Run) -> Bool {
+// They started on or after the gun, and never beat 2:40/km. They may have been as slow as they like.
+spec fn is_possible(run: Run) -> Bool {
   run.crossings[start] is :recorded(started)
     and started >= run.runner.wave.gun
     and every to in 0..mat_count {
-      every from in 0..to { judge(run, from, to) is none }
+      every from in 0..to {
+        if run.crossings[from] is :recorded(left) and run.crossings[to] is :recorded(arrived) {
+          arrived - left >= seconds_at(from, to, fastest_human_pace)
+        }
+      }
     }
+}
+
+// A reading that an outage took is never held against a runner, however slowly they ran, and
+// whichever other readings were lost, to outages or to their own chip.
+pub proof fn lost_reading_is_excused(real: Run, seen: Run, outages: [Outage], mat: Mat) {
+  require is_part_of(seen, real)
+  require is_possible(real)
+  require crossed_while_down(outages, real, mat)
+  claim not concerns(seen, outages).unexplained.has(mat)
+
+  :recorded(at) = real.crossings[mat] else return
+  if seen.crossings[mat] is not :estimated(_) { return }
+  prove could_pass(seen.runner, mat, at)
 }
 
 // A runner who wouldn't have been flagged isn't flagged now, whether they finished or dropped out,
@@ -43,12 +70,12 @@ pub proof fn outages_flag_nobody(real: Run, seen: Run, outages: [Outage]) {
   prove concerns(seen, outages).unexplained.first() is none
 }
 
-// This also covers a runner whose own chip failed somewhere, or who dropped out after 40K. All
-// that can be held against them is a mat that wouldn't have read them anyway.
+// This also covers a runner who made a long stop or surged, whose own chip failed somewhere, or who
+// dropped out after 40K. All that can be held against them is what would have been anyway.
 pub proof fn outages_add_no_concern(real: Run, seen: Run, outages: [Outage]) {
   require lost_only_to(outages, real, seen)
-  require is_plausible(real)
-  claim concerns(seen, outages).stretch is none
+  require is_possible(real)
+  claim if concerns(real, []).stretch is none { concerns(seen, outages).stretch is none }
   claim concerns(seen, outages).seconds_early is none
   claim concerns(seen, outages).likely_seconds_early is none
   claim every mat in 0..mat_count {
@@ -56,15 +83,15 @@ pub proof fn outages_add_no_concern(real: Run, seen: Run, outages: [Outage]) {
   }
 
   prove every to in 0..mat_count {
-    every from in 0..to { judge(seen, from, to) is none }
+    every from in 0..to { judge(real, from, to) is not none or judge(seen, from, to) is none }
   } by {
     stretch_stays_plausible(real, seen, outages, from, to)
   }
 
   prove every mat in 0..mat_count {
-    if real.crossings[mat] is :recorded(_) { is_explained(seen, mat, outages) }
+    if real.crossings[mat] is :recorded(_) { not concerns(seen, outages).unexplained.has(mat) }
   } by {
-    loss_is_explained(real, seen, outages, mat)
+    if crossed_while_down(outages, real, mat) { lost_reading_is_excused(real, seen, outages, mat) }
   }
 
   lost_start_is_not_early(real, seen, outages)
@@ -74,7 +101,7 @@ pub proof fn outages_add_no_concern(real: Run, seen: Run, outages: [Outage]) {
 // doubt.
 proof fn lost_start_is_not_early(real: Run, seen: Run, outages: [Outage]) {
   require lost_only_to(outages, real, seen)
-  require is_plausible(real)
+  require is_possible(real)
   claim concerns(seen, outages).likely_seconds_early is none
 
   :recorded(at) = real.crossings[start] else return
@@ -85,7 +112,7 @@ proof fn lost_start_is_not_early(real: Run, seen: Run, outages: [Outage]) {
 // allows.
 proof fn start_is_no_earlier(real: Run, seen: Run, outages: [Outage]) {
   require lost_only_to(outages, real, seen)
-  require is_plausible(real)
+  require is_possible(real)
   claim if seen.latest_start() is some(latest) {
     real.crossings[start] is :recorded(started) and started <= latest
   }
@@ -94,27 +121,9 @@ proof fn start_is_no_earlier(real: Run, seen: Run, outages: [Outage]) {
 // Any stretch that can still be judged was judged before, against an average that was no better.
 proof fn stretch_stays_plausible(real: Run, seen: Run, outages: [Outage], from: Mat, to: Mat) {
   require lost_only_to(outages, real, seen)
-  require is_plausible(real)
+  require is_possible(real)
   require from < to
-  claim judge(seen, from, to) is none
+  claim if judge(real, from, to) is none { judge(seen, from, to) is none }
 
   start_is_no_earlier(real, seen, outages)
-  prove judge(real, from, to) is none
-}
-
-spec fn is_explained(run: Run, mat: Mat, outages: [Outage]) -> Bool {
-  :estimated(guess) = run.crossings[mat] else return true
-  any down in outages { down.explains(mat, guess) }
-}
-
-// The real crossing is within the estimate's bounds and within an outage, so the two overlap.
-proof fn loss_is_explained(real: Run, seen: Run, outages: [Outage], mat: Mat) {
-  require lost_only_to(outages, real, seen)
-  require is_plausible(real)
-  require real.crossings[mat] is :recorded(_)
-  claim is_explained(seen, mat, outages)
-
-  :recorded(at) = real.crossings[mat] else return
-  if seen.crossings[mat] is not :estimated(_) { return }
-  prove could_pass(seen.runner, mat, at)
 }
