@@ -29,8 +29,9 @@ The counts are from the first 2,000 invented races.
 - A runner whose start wasn't read is timed from their wave's gun. One whose finish wasn't read has no official time, and the page has no way to enter one by hand.
 - A missed crossing is estimated at an even pace from the nearest readings. A runner last seen before 40K is taken to have stopped, which isn't flagged. If that was at 30K or 35K they may only have been missed, so they're still *due* at the later mats, at their last pace.
 - An outage is a silence of at least a minute in which at least five runners were due. If the mat came on late or never came back, the outermost of them ends the silence. Nobody crosses the start between waves, so a failure that outlasts its wave is listed as lasting until the next.
-- Estimates spill over an outage's edges, so a silence beside one is dropped as its echo if it has fewer estimates a minute, fewer than five are over two minutes from the outage, and the outage excuses them all.
+- Estimates spill over an outage's edges, so a silence beside one is dropped as its echo if it has fewer estimates a minute, fewer than five are over two minutes from the outage, and they could all have met the outage without a long stop.
 - A miss is excused if the runner *could* have been at that mat during an outage, since an estimate can be minutes out. That lets off a few faulty chips, which an outage's card counts as "maybe" if they're over two minutes from it. It counts those who vanished into it as "maybe" too.
+- A runner can take any length of time after their last reading. So an unread finish is excused by any listed Finish outage that ends at or after the soonest that they could have got there, at 2:40/km. They still have no official time, and a podium waits for them just as it would without the excuse.
 - A run is flagged for a stretch faster than 2:40/km or slower than 20:00/km, a pace that cuts over a quarter off the runner's average so far, a start before the gun, or a miss that isn't excused. A surge or a long stop beside a missed mat is averaged with an honest segment, and can go unnoticed.
 - Where the start wasn't read, a surge or an early start is judged from the last moment at which the runner could have set off, as if they'd run to their first reading at 2:40/km. Their card then says "at best" or "at least". A mild surge can get past that. A start that their next pace puts over two minutes before the gun is estimated there, and is flagged as probably early, unless they could have waited for the gun and still met an outage.
 - A podium waits on a winner who's flagged, is timed from the gun, or gained over two minutes on their average across a missed mat. It also waits on a close rival who has no chip time. Waiting flags nobody. Ties share a place.

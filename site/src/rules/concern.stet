@@ -1,5 +1,5 @@
 // Decides which runs need a second look, and why.
-import ./course { Mat, mat_count, meters, start }
+import ./course { Mat, finish, mat_count, meters, start }
 import ./estimate { Estimate }
 import ./outage { Outage }
 import ./run { Run }
@@ -45,6 +45,14 @@ pub fn concerns(run: Run, outages: [Outage]) -> Concerns {
 
   claim if run.crossings[start] is :recorded(at) and at < run.runner.wave.gun {
     result.is_flagged()
+  }
+
+  // A Finish outage excuses an unread finish unless it was over before they could have got there.
+  claim if run.crossings[finish] is :estimated(guess) {
+    run.crossings[finish - 1] is :recorded(left)
+      and result.unexplained.has(finish) == every down in outages {
+        down.mat != finish or down.to < min(left + 2195 * 160 / 1000, guess.at)
+      }
   }
 
   Concerns {

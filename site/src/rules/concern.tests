@@ -111,7 +111,7 @@ test "whoever crosses a mat while it's down is excused there, however long they 
 }
 
 test "an unread finish is excused by a Finish outage that ends once they could have got there" {
-  run = steady_run(1, pace: each(160, 300, 1200), missing: [9])
+  run = steady_run(1, pace: each(160, 300, 1199), missing: [9])
   at_40k = run.crossings[8].recorded_time() else panic("40K read them")
 
   // The last 2,195 m take 351 s at 2:40/km, and 2,634 s at 20:00/km.

@@ -7,7 +7,8 @@ pub const usual_error = 120
 // A crossing that a mat recorded.
 pub data Sighting { mat: Mat, at: Time }
 
-// `at` is the best guess. The runner can't have been there before `earliest` or after `latest`.
+// `at` is the best guess. The runner can't have been there before `earliest`, or after `latest` if
+// a later mat read them. If none did, `latest` only says when they'd have come by at 20:00/km.
 pub data Estimate { at: Int, earliest: Int, latest: Int } where earliest <= at <= latest
 
 // A runner who cut the course has bounds that contradict each other, so they give way to the guess.
@@ -66,12 +67,15 @@ pub fn beyond(last: Sighting, sightings: [Sighting], gun_time: Time, mat: Mat) -
 // Whether a person could be at `mat` at this time, and also where they were seen.
 pub spec fn is_in_reach(seen: Sighting, mat: Mat, at: Int) -> Bool {
   if seen.mat < mat {
-    seconds_at(seen.mat, mat, fastest_human_pace)
-      <= at - seen.at
-      <= seconds_at(seen.mat, mat, slowest_pace)
+    seconds_at(seen.mat, mat, fastest_human_pace) <= at - seen.at
   } else {
     seconds_at(mat, seen.mat, fastest_human_pace) <= seen.at - at
   }
+}
+
+// No reading comes after the finish, so no time is too late for it.
+pub spec fn is_in_bounds(found: Estimate, mat: Mat, at: Int) -> Bool {
+  found.earliest <= at and (mat == finish or at <= found.latest)
 }
 
 // Estimates the crossing of a mat that isn't among the sightings, which are in course order.
@@ -87,7 +91,7 @@ pub fn estimate(sightings: [Sighting], gun_time: Time, mat: Mat) -> Estimate? {
     every at: Time {
       if at >= gun_time + seconds_at(start, mat, fastest_human_pace)
           and every seen in sightings { is_in_reach(seen, mat, at) } {
-        found.earliest <= at <= found.latest
+        is_in_bounds(found, mat, at)
       }
     }
   }

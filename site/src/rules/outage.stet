@@ -1,5 +1,5 @@
 // Finds the times when a mat was down.
-import ./course { Mat, mat_count }
+import ./course { Mat, finish, mat_count }
 import ./estimate { Estimate, usual_error }
 import ./run { Run }
 
@@ -16,10 +16,18 @@ pub fn Outage.spans(self, at: Int) -> Bool { @from < at < @to }
 // How many seconds outside the outage a time is.
 pub fn Outage.distance(self, at: Int) -> Int { max(0, max(@from - at, at - @to)) }
 
-// A guess can be minutes out, so the runner gets the benefit of the doubt. It's enough that they
-// could have been at the mat while it was down.
-pub fn Outage.explains(self, mat: Mat, guess: Estimate) -> Bool {
+// Whether the mat was down between the guess's bounds. Evidence about a mat goes by this, since a
+// runner who'd have had to stop for a long time says nothing about when it failed.
+fn Outage.meets(self, mat: Mat, guess: Estimate) -> Bool {
   @mat == mat and guess.earliest <= @to and @from <= guess.latest
+}
+
+// A guess can be minutes out, so the runner gets the benefit of the doubt. It's enough that they
+// could have been at the mat while it was down, and they can take any length of time to finish.
+pub fn Outage.explains(self, mat: Mat, guess: Estimate) -> Bool {
+  claim if @meets(mat, guess) { result }
+
+  if mat == finish { @mat == mat and guess.earliest <= @to } else { @meets(mat, guess) }
 }
 
 // The outage that a missed reading is put down to. If several could explain it, it's the nearest.
@@ -37,7 +45,7 @@ pub fn hiding(outages: [Outage], run: Run) -> List<Outage> {
   for mat in 0..mat_count {
     if run.crossings[mat] is not :not_reached { continue }
     due = run.due_at(mat) else break
-    down = explaining(outages, mat, due) else break
+    down = explaining(outages.filter(it => it.meets(mat, due)), mat, due) else break
     if down.distance(due.at) > usual_error { break }
     found.push(down)
   }
@@ -74,7 +82,7 @@ pub spec fn is_amid_traffic(runs: [Run], silence: Outage) -> Bool {
 pub spec fn accounts_for(down: Outage, runs: [Run], silence: Outage) -> Bool {
   excuses_all = every run in runs {
     if run.due_at(silence.mat) is some(guess) and silence.from < guess.at < silence.to {
-      down.explains(silence.mat, guess)
+      down.meets(silence.mat, guess)
     }
   }
 
@@ -227,7 +235,7 @@ fn Outage.echoes_any(self, others: [Outage], guesses: [Estimate]) -> Bool {
 
 spec fn takes_over(kept: Outage, echo: Outage, guesses: [Estimate]) -> Bool {
   guesses.count(guess => is_stray(kept, echo, guess)) < 5 and every guess in guesses {
-    if echo.spans(guess.at) { kept.explains(echo.mat, guess) }
+    if echo.spans(guess.at) { kept.meets(echo.mat, guess) }
   }
 }
 
@@ -243,7 +251,7 @@ fn Outage.is_echo_of(self, other: Outage, guesses: [Estimate]) -> Bool {
   strays = guesses.count(it => @spans(it.at) and other.distance(it.at) > usual_error)
   is_quieter
     and strays < least_gaps
-    and guesses.all(it => not @spans(it.at) or other.explains(@mat, it))
+    and guesses.all(it => not @spans(it.at) or other.meets(@mat, it))
 }
 
 // These two are `is_suspect` and `is_amid_traffic`, for one mat's times.

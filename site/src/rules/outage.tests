@@ -95,3 +95,24 @@ test "each mat's outage is found at that mat alone" {
   from = gun + course.meters(mat) * 300 / 1000
   expect detect(runs) == [Outage { mat, from, to: from + 120 }]
 }
+
+test "a silence at the finish is no echo of an outage that its runner would have had to stop for" {
+  // The finish misses one runner, four more an hour later, and twenty in the outage just after.
+  missed = [100] + bunch(3590, count: 4) + bunch(3650, count: 20)
+  read: List<Int> = [0, 3600, 3700]
+  runs = read.map(at => steady_run(at, delay: at))
+    + missed.map(at => steady_run(at, delay: at, missing: [finish]))
+  first = gun + 12_658
+  expect detect(runs).map(it => (it.from - first, it.to - first)) == [(0, 3600), (3600, 3700)]
+}
+
+test "a runner who vanished isn't counted in a Finish outage that they'd have had to stop for" {
+  // At 20:00 a kilometer, they were due at the last moment that their bounds allow.
+  run = steady_run(1, pace: 1200, missing: [8, 9])
+  (at_40k, due, lag) = (gun + 48_000, gun + 50_634, each(0, 1))
+  outages = [
+    Outage { mat: 8, from: at_40k - 30, to: at_40k + 30 },
+    Outage { mat: 9, from: due + lag, to: due + 100 },
+  ]
+  expect hiding(outages, run) == outages[..2 - lag]
+}

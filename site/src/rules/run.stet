@@ -37,6 +37,7 @@ pub type Run { pub readonly runner: Runner, pub readonly crossings: List<Crossin
     @crossings[mat].recorded_time() == recorded_at(@runner.readings, mat)
   }
   claim every mat in 0..mat_count { has_fair_bounds(@runner, mat, @crossings[mat]) }
+  claim has_soonest_finish(@runner, @crossings[finish])
   // Every other mat that the runner got to has an estimate, and none beyond that does.
   claim every mat in 0..mat_count {
     (@crossings[mat] is not :not_reached) == got_to(@runner, mat)
@@ -63,8 +64,16 @@ pub spec fn could_pass(runner: Runner, mat: Mat, at: Time) -> Bool {
 pub spec fn has_fair_bounds(runner: Runner, mat: Mat, crossing: Crossing) -> Bool {
   :estimated(guess) = crossing else return true
   every at: Time {
-    if could_pass(runner, mat, at) { guess.earliest <= at <= guess.latest }
+    if could_pass(runner, mat, at) { estimate.is_in_bounds(guess, mat, at) }
   }
+}
+
+// An estimated finish may have been as soon as 2:40/km from 40K allows, and no sooner, unless the
+// estimate itself is.
+pub spec fn has_soonest_finish(runner: Runner, crossing: Crossing) -> Bool {
+  :estimated(guess) = crossing else return true
+  recorded_at(runner.readings, finish - 1) is some(left)
+    and guess.earliest == min(left + seconds_at(finish - 1, finish, fastest_human_pace), guess.at)
 }
 
 pub fn Run.new(take runner: Runner) -> Run {
@@ -104,6 +113,7 @@ fn crossing(runner: Runner, seen: [Sighting], mat: Mat) -> Crossing {
   proved require has_every_crossing(runner, seen)
   claim result.recorded_time() == recorded_at(runner.readings, mat)
   claim has_fair_bounds(runner, mat, result)
+  claim if mat == finish { has_soonest_finish(runner, result) }
   claim (result is not :not_reached) == got_to(runner, mat)
 
   if recorded_at(runner.readings, mat) is some(at) { return :recorded(at) }

@@ -102,11 +102,12 @@ test "an outage's card counts and shows the runners who vanished into it" {
   vanished = lost.count(it => lost_at_40k.has(it))
   expect vanished == 14
 
-  // The one more is bib 2140, who really stopped after 35K, but was due in both outages too.
+  // The two more are bib 2140, who really stopped after 35K, but was due in both outages too, and
+  // bib 1064, whose own chip failed at the finish 53 minutes earlier.
   expect tab.texts(css(".outage[data-mat='9'] .toll"))
-    == ["{lost.size - vanished} missed, maybe {vanished + 1} more"]
+    == ["{lost.size - vanished} missed, maybe {vanished + 2} more"]
   tab.click(css(".outage[data-mat='9']"))
-  expect is_showing(tab, lost.size + 1)
+  expect is_showing(tab, lost.size + 2)
 }
 
 test "a wave jumper whose start was lost in an outage isn't flagged for the missing reading" {
