@@ -1,5 +1,6 @@
 // Who gets an award, and whether it's safe to announce.
 import json { Json }
+import ./course { finish }
 import ./estimate { usual_error }
 import ./review { Entry }
 import ./runner { Division }
@@ -48,6 +49,20 @@ pub spec fn is_in_doubt(entry: Entry) -> Bool {
   entry.is_flagged()
     or entry.run.crossings[0] is not :recorded(_)
     or stretch.blurred_gain(entry.run) is not none
+}
+
+pub spec fn could_change_winners(
+  entries: [Entry],
+  verdicts: Verdicts,
+  division: Division,
+  entry: Entry,
+) -> Bool {
+  is_doubtful_winner = is_in_doubt(entry)
+    and entry.run.official_time() is some(time)
+    and count_ahead(entries, verdicts, division, time.seconds) < 3
+  is_close = entry.run.likely_seconds() is some(seconds)
+    and count_ahead(entries, verdicts, division, seconds - 120) < 3
+  competes(entry, verdicts, division) and (is_doubtful_winner or is_close)
 }
 
 pub fn podium(entries: [Entry], verdicts: Verdicts, division: Division) -> Podium {
@@ -99,6 +114,13 @@ pub fn podium(entries: [Entry], verdicts: Verdicts, division: Division) -> Podiu
     }
   }
 
+  // It waits for nobody else: just for winners who are in doubt, and for those close rivals.
+  claim every bib in result.waiting_on {
+    any entry in entries {
+      entry.bib == bib and could_change_winners(entries, verdicts, division, entry)
+    }
+  }
+
   field = entries.filter(
     entry => entry.run.runner.division == division and verdicts.get(entry.bib) != :withheld
   )
@@ -113,6 +135,40 @@ pub fn podium(entries: [Entry], verdicts: Verdicts, division: Division) -> Podiu
     winners: fastest(finishers),
     waiting_on: undecided(field, verdicts, finishers),
   }
+}
+
+// Judge the same runs by other outages. Someone whose finish wasn't read still has no official
+// time, and a podium that waited for them still does.
+pub proof fn excuse_frees_no_podium(
+  before: [Entry],
+  after: [Entry],
+  verdicts: Verdicts,
+  division: Division,
+  bib: Int,
+) {
+  require before.map(entry => entry.run) == after.map(entry => entry.run)
+  require every entry in before {
+    if entry.bib == bib { entry.run.crossings[finish] is not :recorded(_) }
+  }
+
+  claim every winner in podium(after, verdicts, division).winners { winner.bib != bib }
+  claim if podium(before, verdicts, division).waiting_on.has(bib) {
+    podium(after, verdicts, division).waiting_on.has(bib)
+  }
+
+  prove before.size == after.size and every i in 0..before.size { before[i].run == after[i].run }
+  prove every seconds: Int {
+    count_ahead(before, verdicts, division, seconds)
+      == count_ahead(after, verdicts, division, seconds)
+  }
+
+  if not podium(before, verdicts, division).waiting_on.has(bib) { return }
+  i = before.find_where(
+    it => it.bib == bib and could_change_winners(before, verdicts, division, it)
+  ) else return
+  prove after[i].bib == bib and competes(after[i], verdicts, division)
+  prove after[i].run.likely_seconds() is some(seconds)
+    and count_ahead(after, verdicts, division, seconds - 120) < 3
 }
 
 fn timed(field: [Entry]) -> List<Finisher> {
@@ -179,7 +235,11 @@ fn undecided(field: [Entry], verdicts: Verdicts, finishers: [Finisher]) -> List<
   }
 
   claim every bib in result {
-    not verdicts.has(bib) and any entry in field { entry.bib == bib and takes_verdict(entry) }
+    not verdicts.has(bib) and any entry in field {
+      entry.bib == bib
+        and takes_verdict(entry)
+        and (wins_in_doubt(entry, finishers) or is_close_rival(entry, finishers))
+    }
   }
 
   var bibs = List<Int>()

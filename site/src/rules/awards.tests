@@ -1,4 +1,4 @@
-import ./course { Mat, finish, seconds_at }
+import ./course { Mat, seconds_at }
 import ./review { Review }
 import ./runner { Runner }
 import ./samples { shifted, steady }
@@ -39,6 +39,20 @@ test "an estimated finish wins nothing, but holds up a podium that it's close to
   expect podium_with(steady(9, pace: 200, missing: [9])).bibs() == [1, 2, 3]
   expect podium_with(steady(9, pace: 272, missing: [9])).waiting_on == [9]
   expect podium_with(steady(9, pace: 273, missing: [9])).is_ready()
+}
+
+test "a Finish outage that excuses a contender gives them no time, and their podium still waits" {
+  // Five others cross an hour after them, and the mat reads either all of those or none.
+  (is_down, pace) = (each(false, true), each(200, 272, 273))
+  var field = List.filled_by(3, i => steady(i + 1, pace: 250 + i * 10))
+  for i in 0..5 {
+    field.push(steady(20 + i, delay: i * 20, pace: 360, missing: if is_down { [9] } else { [] }))
+  }
+
+  found = Review(field + [steady(9, pace: pace, missing: [9])]).entries
+  expect found[8].is_flagged() != is_down and found[8].run.official_time() is none
+  expect podium(found, Map(), :women).bibs() == [1, 2, 3]
+  expect podium(found, Map(), :women).waiting_on == if pace <= 272 { [9] } else { [] }
 }
 
 test "one who vanishes holds up a podium only if they were on pace for it at 30K or later" {

@@ -26,7 +26,8 @@ spec fn lost_only_to(outages: [Outage], real: Run, seen: Run) -> Bool {
   }
 }
 
-// They started on or after the gun, and never beat 2:40/km. They may have been as slow as they like.
+// They started on or after the gun, and never beat 2:40/km. They may have been as slow as they
+// like.
 spec fn is_possible(run: Run) -> Bool {
   run.crossings[start] is :recorded(started)
     and started >= run.runner.wave.gun
@@ -83,7 +84,9 @@ pub proof fn outages_add_no_concern(real: Run, seen: Run, outages: [Outage]) {
   }
 
   prove every to in 0..mat_count {
-    every from in 0..to { judge(real, from, to) is not none or judge(seen, from, to) is none }
+    every from in 0..to {
+      judge(real, from, to) is not none or judge(seen, from, to) is none
+    }
   } by {
     stretch_stays_plausible(real, seen, outages, from, to)
   }
