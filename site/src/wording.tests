@@ -1,8 +1,32 @@
+import ./rules/awards { podium }
+import ./rules/course { seconds_at }
 import ./rules/review { Review }
 import ./rules/runner { Runner }
 import ./rules/samples { shifted, steady, steady_run }
 
 fn first_detail(runner: Runner) -> Text { findings(Review([runner]).entries[0])[0].detail }
+
+test "a surge on any segment from 5K on is flagged by name, and holds up the podium" {
+  (segment, name) = each(
+    (1, "5K–10K"),
+    (2, "10K–15K"),
+    (3, "15K–Half"),
+    (4, "Half–25K"),
+    (5, "25K–30K"),
+    (6, "30K–35K"),
+    (7, "35K–40K"),
+    (8, "40K–Finish"),
+  )
+  saving = seconds_at(segment, segment + 1, 300) - seconds_at(segment, segment + 1, 210)
+  entries = Review([shifted(steady(1), segment + 1, -saving)]).entries
+  expect findings(entries[0]) == [
+    Finding {
+      headline: "Sudden surge over {name}",
+      detail: "3:30/km, after averaging 5:00/km until then.",
+    },
+  ]
+  expect podium(entries, Map(), :women).waiting_on == [1]
+}
 
 test "a figure that rests on an unread start is given as a bound" {
   expect first_detail(shifted(steady(1, missing: [0]), 7, -650))

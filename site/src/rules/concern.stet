@@ -3,7 +3,7 @@ import ./course { Mat, finish, mat_count, meters, start }
 import ./estimate { Estimate }
 import ./outage { Outage }
 import ./run { Run }
-import ./stretch { OddStretch }
+import ./stretch { OddStretch, is_surge }
 
 pub data Concerns {
   stretch: OddStretch?,
@@ -36,15 +36,22 @@ pub fn Concerns.rank(self) -> Int {
 }
 
 pub fn concerns(run: Run, outages: [Outage]) -> Concerns {
-  // No outage lets off two readings that are too close or too far apart, or a start before the gun.
+  // No outage lets off two readings that are too close or too far apart, a surge, or a start before
+  // the gun.
   claim every to in 0..mat_count {
     every from in 0..to {
-      if is_beyond_belief(run, from, to) { result.is_flagged() }
+      if is_beyond_belief(run, from, to) or is_surge(run, from, to) { result.is_flagged() }
     }
   }
 
   claim if run.crossings[start] is :recorded(at) and at < run.runner.wave.gun {
     result.is_flagged()
+  }
+
+  // No other stretch is held against a runner.
+  claim if result.stretch is some(odd) {
+    odd.from < odd.to
+      and (is_beyond_belief(run, odd.from, odd.to) or is_surge(run, odd.from, odd.to))
   }
 
   // A Finish outage excuses an unread finish unless it was over before they could have got there.

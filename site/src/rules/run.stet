@@ -146,7 +146,9 @@ pub fn Run.latest_start(self) -> Int? {
   claim (result is none) == every mat in 0..mat_count { @crossings[mat] is not :recorded(_) }
   claim if result is some(latest) {
     any mat in 0..mat_count {
-      @crossings[mat] is :recorded(at) and at - latest == seconds_at(start, mat, fastest_human_pace)
+      @crossings[mat] is :recorded(at)
+        and at - latest == seconds_at(start, mat, fastest_human_pace)
+        and every earlier in 0..mat { @crossings[earlier] is not :recorded(_) }
     }
   }
 

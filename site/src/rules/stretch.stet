@@ -1,15 +1,30 @@
 // Looks for a stretch of a run that's hard to believe. It goes by recorded crossings alone.
-import ./course { Mat, fastest_human_pace, mat_count, pace, seconds_at, slowest_pace, start }
+import ./course {
+  Mat, fastest_human_pace, mat_count, meters, pace, seconds_at, slowest_pace, start,
+}
 import ./estimate { usual_error }
 import ./run { Run, sightings }
+import ./split { rounded_pace }
 
 // A surge holds the runner's average pace before it.
 pub type Oddity = too_fast | surge(Int) | stall
 
 pub data OddStretch { from: Mat, to: Mat, pace: Int, oddity: Oddity }
 
+// Both mats read the runner, and their pace between them cuts over a quarter off their average from
+// the start. There's no average before 5K.
+pub spec fn is_surge(run: Run, from: Mat, to: Mat) -> Bool {
+  from >= 1
+    and run.crossings[from] is :recorded(left)
+    and run.crossings[to] is :recorded(arrived)
+    and run.latest_start() is some(started)
+    and rounded_pace(arrived - left, meters(to) - meters(from)) * 4
+      < rounded_pace(left - started, meters(from)) * 3
+}
+
 pub fn judge(run: Run, from: Mat, to: Mat) -> OddStretch? {
   require from < to
+  claim if result is some(odd) { odd.from == from and odd.to == to }
 
   seconds = (try run.crossings[to].recorded_time()) - (try run.crossings[from].recorded_time())
   stretch_pace = pace(from, to, seconds)
@@ -41,9 +56,21 @@ pub fn oddest(run: Run) -> OddStretch? {
     every from in 0..to { judge(run, from, to) is none }
   }
 
+  claim if result is some(odd) {
+    odd.from < odd.to and judge(run, odd.from, odd.to) is not none
+  }
+
   var found = List<OddStretch>()
   for to in 0..mat_count {
+    invariant found.is_empty() == every end in 0..to {
+      every from in 0..end { judge(run, from, end) is none }
+    }
+
+    spec was_empty = found.is_empty()
     for from in 0..to {
+      invariant found.is_empty()
+        == (was_empty and every done in 0..from { judge(run, done, to) is none })
+
       if judge(run, from, to) is some(stretch) { found.push(stretch) }
     }
   }
