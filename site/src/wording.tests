@@ -1,8 +1,9 @@
 import ./rules/awards { podium }
-import ./rules/course { seconds_at }
+import ./rules/course { mat_count, seconds_at }
 import ./rules/review { Review }
-import ./rules/runner { Runner }
-import ./rules/samples { shifted, steady, steady_run }
+import ./rules/runner { Reading, Runner }
+import ./rules/samples { gun, shifted, steady, steady_run }
+import ./sheet
 
 fn first_detail(runner: Runner) -> Text { findings(Review([runner]).entries[0])[0].detail }
 
@@ -26,6 +27,27 @@ test "a surge on any segment from 5K on is flagged by name, and holds up the pod
     },
   ]
   expect podium(entries, Map(), :women).waiting_on == [1]
+}
+
+test "a winner who gained time across her second missed mat is excused, but waited for" {
+  field =
+    List.filled_by(6, i => Runner { ..steady(i, delay: i * 30, missing: [2, 6]), division: :men })
+  var readings = List<Reading>(), at = gun + 60
+  for mat in 0..mat_count {
+    if mat > 0 {
+      at += seconds_at(mat - 1, mat, if mat == 7 { 264 } else { 300 })
+    }
+
+    if mat != 2 and mat != 6 { readings.push(Reading { mat, at }) }
+  }
+
+  found = Review(field + [Runner { ..steady(9), readings }])
+  expect found.outages.map(outage => outage.mat) == [2, 6]
+
+  row = sheet.row(found.entries[6], Map())
+  expect row.status == "Excused" and row.time == "3:27:57"
+  expect doubts(found.entries[6]).map(it => it.headline) == ["Gained time over 25K–35K"]
+  expect podium(found.entries, Map(), :women).waiting_on == [9]
 }
 
 test "a figure that rests on an unread start is given as a bound" {

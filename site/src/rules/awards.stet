@@ -48,7 +48,7 @@ pub spec fn is_faster(entry: Entry, seconds: Int) -> Bool {
 pub spec fn is_in_doubt(entry: Entry) -> Bool {
   entry.is_flagged()
     or entry.run.crossings[0] is not :recorded(_)
-    or stretch.blurred_gain(entry.run) is not none
+    or stretch.gains_across_any_miss(entry.run)
 }
 
 pub spec fn could_change_winners(

@@ -106,6 +106,20 @@ test "a winner who was missed in an outage is waited for only if they gained two
   expect podium(found.entries, Map(), :women).is_ready() == (saving <= 120)
 }
 
+test "a gain across any missed mat holds up the podium, whichever other mats were down" {
+  (mat, other, saving) = (each(2..=8), each(1..=8), each(0, 150))
+  dead: List<Mat> = [mat, other]
+
+  // With 5K down too, there's no average to gain on across 10K.
+  if mat == 2 and other == 1 { return }
+
+  var field = List.filled_by(6, i => steady(i, delay: i * 30, missing: dead))
+  field.push(shifted(steady(9, delay: 60, missing: dead), mat + 1, -saving))
+  found = Review(field)
+  expect not found.entries.any(entry => entry.is_flagged())
+  expect podium(found.entries, Map(), :women).waiting_on == if saving == 0 { [] } else { [9] }
+}
+
 // With four paces to choose from, ties are common.
 type ClosePace = Int where 250 <= it <= 253
 data Rival { pace: ClosePace, is_man: Bool, is_untimed: Bool, verdict: Verdict? }

@@ -44,6 +44,13 @@ pub fn judge(run: Run, from: Mat, to: Mat) -> OddStretch? {
 // If the start wasn't read, this is the best that the average can have been. So losing the start
 // can't make a surge of an honest stretch.
 fn average_until(run: Run, mat: Mat) -> Int? {
+  claim (result is not none) == (mat >= 1 and run.crossings[mat] is :recorded(_))
+  claim if result is some(average) {
+    run.crossings[mat] is :recorded(at)
+      and run.latest_start() is some(set_off)
+      and average == rounded_pace(at - set_off, meters(mat))
+  }
+
   if mat == start { return none }
   started = try run.latest_start()
   pace(start, mat, (try run.crossings[mat].recorded_time()) - started)
@@ -81,16 +88,40 @@ pub fn oddest(run: Run) -> OddStretch? {
 // A stretch across a missed mat, and the runner's average pace before it.
 pub data BlurredStretch { from: Mat, to: Mat, pace: Int, average: Int }
 
+// Both mats read the runner and none between them did, and they took over two minutes less than
+// their average from the start would have. There's no average before 5K.
+pub spec fn gains_across_miss(run: Run, from: Mat, to: Mat) -> Bool {
+  from >= 1
+    and to >= from + 2
+    and run.crossings[from] is :recorded(left)
+    and run.crossings[to] is :recorded(arrived)
+    and (every mat in from + 1..to { run.crossings[mat] is not :recorded(_) })
+    and run.latest_start() is some(started)
+    and arrived - left + 120
+      < (meters(to) - meters(from)) * rounded_pace(left - started, meters(from)) / 1000
+}
+
+pub spec fn gains_across_any_miss(run: Run) -> Bool {
+  any to in 0..mat_count {
+    any from in 0..to { gains_across_miss(run, from, to) }
+  }
+}
+
 // A missed mat averages a surge with an honest segment. This finds the first such stretch on which
 // the runner gained over two minutes on their average. That may be two honest segments, so it's no
 // reason to flag them.
 pub fn blurred_gain(run: Run) -> BlurredStretch? {
+  claim (result is not none) == gains_across_any_miss(run)
+  claim if result is some(found) { gains_across_miss(run, found.from, found.to) }
+
   seen = sightings(run.runner)
   for i in 1..seen.size {
     (from, to, seconds) = (seen[i - 1].mat, seen[i].mat, Int(seen[i].at) - seen[i - 1].at)
     if to == from + 1 { continue }
     average = average_until(run, from) else continue
     if seconds_at(from, to, average) - seconds > usual_error {
+      prove every mat in from + 1..to { run.crossings[mat] is not :recorded(_) }
+      prove gains_across_miss(run, from, to)
       return BlurredStretch { from, to, pace: pace(from, to, seconds), average }
     }
   }
