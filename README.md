@@ -5,16 +5,17 @@ A timing crew's dashboard for the hour before the awards. It draws 1,200 invente
     stet run --watch    # serves the page
     stet prove --thorough && stet test --thorough --scripts    # needs Chromium and Python 3
 
-## Questions for the owner
+## Known limits
 
 The counts are from the first 2,000 invented races.
 
-1. **Should a fast stretch across a missed mat be flagged?** It isn't, since an outage would then get honest runners flagged. So 127 of 6,000 lifts aren't listed, nor 20 of 2,000 long stops. A podium waits for a winner who gained two minutes there, which caught all 13 lifts that won a place. A smaller gain gets past, and so does one across 5K. Waiting for every winner who missed a mat would close that, for about one more ruling a race.
-2. **Should a start that only looks early be flagged, when the mat was also down after the gun?** It isn't, since a fast first 5K looks the same. So 28 of 6,000 wave jumpers aren't listed, and their gun time is minutes too good. Their cards warn of it, and a podium waits for them.
-3. **Should a finish outage excuse every miss before it, however long before?** It only excuses those who'd have met it at 20:00/km or faster. One runner (race 809, bib 3240) lingered for longer, crossed in the outage, and is flagged just for that miss. The brief forbids that, but the readings look just like a failed chip's, so the alternative lets those off too.
-4. **Is five runners the right bar for an outage?** Four faults left fewer estimates than that in their silence, and 13 honest runners were flagged for them. A lower bar would blame more working mats. As it is, the lull between two waves was listed twice, each time because a chip of the next wave failed at its gun.
-5. **Is 30K the right place to start doubting a dropout?** A podium waits for a contender last seen there or later, which costs a ruling in about one race in four. One who vanishes sooner holds nothing up. The page has no way to enter a time for someone who turns out to have finished.
-6. **Should a run be judged against its later pace too?** A first 5K at 3:00/km and the rest at 6:00 isn't flagged, and a ten-minute stop early on makes the next stretch a "surge". No invented runner does either.
+- **A Finish outage lets off chips that failed before it,** however long before, since they look just like a runner who lingered. In races with such an outage, it excuses 527 of the 1,038 chips that failed at the finish by themselves.
+- **A fast stretch across a missed mat isn't flagged,** or an outage would get honest runners flagged. So 127 of 6,000 lifts aren't listed, nor 21 of 2,000 long stops. A podium waits for a winner who gained over two minutes there, which caught all 13 lifts that won a place. A smaller gain gets past, and so does one across 5K.
+- **A start that only looks early isn't flagged if the mat was also down after the gun.** So 28 of 6,000 wave jumpers aren't listed, and their gun time is minutes too good. Their cards warn of it, and a podium waits for them.
+- **It takes five runners to show an outage.** Four faults had fewer, and 13 honest runners were flagged for them. The lull between two waves was listed twice, each time because a chip of the next wave failed at its gun.
+- **A podium waits for a contender last seen at 30K or later,** which costs a ruling in about one race in four. One who vanishes sooner holds nothing up.
+- **A run is judged against its earlier pace only.** A first 5K at 3:00/km and the rest at 6:00 isn't flagged, and a ten-minute stop early on makes the next stretch a "surge". No invented runner does either.
+- **Someone who jumps their wave or beats 2:40/km can still be flagged just for a reading that an outage took,** if their other readings hide what they did. An early start in an outage and then a slow first 5K look like a chip that failed on the gun. No invented runner is flagged just for that.
 
 ## Using it
 
@@ -58,9 +59,10 @@ The proofs are about values, for calls that return. No proof says what a view dr
 
 **Nobody is flagged solely for a miss during a detected outage.**
 
-- *Proved (`rules/fairness.stet`):* a runner who wouldn't be flagged if every mat worked isn't flagged when detected outages take any of their readings, whether they finished or dropped out. If their own chip also failed after the start, or they dropped out after 40K, only those misses can be held against them. For any runner, a miss is either excused by a listed outage that its estimate's bounds meet, or held against them because there's none.
-- *Where that stops:* it leaves out someone who started early or ran an odd stretch. If an outage hides the evidence, they may be flagged for the miss instead, as in question 3. It also leaves out a chip that failed by itself at the start.
-- *Only tested:* that a wave jumper's lost start is excused, that the bounds aren't too generous, and the edges of meeting an outage.
+- *Proved (`rules/fairness.stet`):* a runner who wouldn't be flagged if every mat worked isn't flagged when detected outages take any of their readings, whether they finished or dropped out. A reading that a listed outage took is never held against someone who waited for the gun and never beat 2:40/km, however slowly they ran and whichever other readings were lost. For any runner, a miss is either excused by a listed outage or held against them, and never both.
+- *Proved:* an unread finish after 40K is excused just when a Finish outage ends at or after the soonest that they could have got there. That's at 2:40/km, or at their estimate if they were running faster still.
+- *Where that stops:* it leaves out someone who started early or beat 2:40/km, as in the last of the known limits. For a chip that failed by itself at the start, it covers the misses and no other flag.
+- *Only tested:* that a wave jumper's lost start is excused, that the bounds at the other mats aren't too generous, the edges of meeting an outage there, and who counts as "maybe".
 
 **Outages are found.**
 
@@ -69,13 +71,13 @@ The proofs are about values, for calls that return. No proof says what a view dr
 
 **Implausible runs are listed.**
 
-- *Proved:* whatever the outages, a run is flagged if two of its crossings were recorded faster than 2:40/km or slower than 20:00/km apart, or its start was recorded before the gun. Every flagged run has a reason in words, and a row says "Flagged" just when the run is flagged and has no verdict.
-- *Only tested:* that surges are flagged, and early starts that weren't read.
+- *Proved:* whatever the outages, a run is flagged if two of its crossings were recorded faster than 2:40/km or slower than 20:00/km apart, or its start was recorded before the gun. So is one whose pace between any two readings from 5K on cuts over a quarter off its average until then. No other stretch is flagged. Every flagged run has a reason in words, and a row says "Flagged" just when the run is flagged and has no verdict.
+- *Only tested:* which odd stretch a card names and what it calls it, and early starts that weren't read.
 
 **The podiums are right.**
 
-- *Proved:* the winners are just those in the division who have an official time, aren't withheld, and have fewer than three such runners ahead of them. They're in order of time, and each medal is one more than the number ahead. No podium is ready without a verdict on each winner who's flagged, timed from the gun, or found to have gained time across a missed mat. It waits for anyone read at 30K or later who has no chip time, if two minutes off their likely time would earn a place. It only waits on runs that the crew can still rule on.
-- *Only tested:* finding that gain, the likely time, that nobody is listed twice, and that a podium waits for nobody else. A rival whose likely time is over two minutes too slow can be passed over.
+- *Proved:* the winners are just those in the division who have an official time, aren't withheld, and have fewer than three such runners ahead of them. They're in order of time, and each medal is one more than the number ahead. No podium is ready without a verdict on each winner who's flagged, timed from the gun, or gained over two minutes on their average across any missed mat, going by two readings from 5K on. It waits for anyone read at 30K or later who has no chip time, if two minutes off their likely time would earn a place. It waits for nobody else, and only on runs that the crew can still rule on. Whichever outages are listed, a runner whose finish wasn't read wins nothing, and is waited for alike.
+- *Only tested:* the likely time, and that nobody is listed twice. A rival whose likely time is over two minutes too slow can be passed over.
 
 The filters and the saved verdicts are only tested too, and `test/killed_browser.py` kills Chromium to see that the verdicts last. Twelve invented races are checked against the faults and cheats that were planted in them. Page tests read back the figures, lists and drawings, and compare them with what the invented runners really did. None of these rules rests on a check at run time.
 
