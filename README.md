@@ -24,10 +24,28 @@ The counts are from the first 2,000 invented races.
 - **Decide.** Let each flagged run stand or withhold it, until every podium is ready. The browser keeps the verdicts, even through a crash, and the results download as a spreadsheet.
 - The arrows under the title invent other races. Two mats along the way fail in each. So does the finish in every odd race, the start in every fourth, and 40K in every fifth.
 
+## Hand times
+
+A *hand time* is the time of day at which a runner finished, for anyone whose finish wasn't read. Starts can't be entered by hand. Three rules must always hold:
+
+- A hand time never replaces a chip's reading or changes a listed outage, and it's marked wherever it or its official time is written.
+- "Let it stand" never covers a time that was entered after it, even if the browser crashes.
+- Removing a hand time leaves everything as if it had never been entered, verdicts aside.
+
+The rest:
+
+- **Entering.** Save, change or remove one on the runner's card. It's written like 11:38:49, on the 24-hour clock with two digits in each part, and a fraction of a second rounds up. Once rounded, it has to be before midnight, and later than their gun and all their recorded crossings. Each race keeps its own, as safely as its verdicts.
+- **Pasting.** Each line has a bib and a time, with a comma, a tab or spaces between. It replaces an earlier hand time. Blank lines are ignored, and so is one that repeats a good line's bib and rounded time. A line is skipped, whatever follows its bib, if the finish mat read that runner. If any other is malformed, has an unknown bib or a refused time, or gives a bib a second time, nothing is saved and each such line is named. Otherwise the page counts the runners timed and skipped.
+- **Who needs one.** "Needs a finish time" has everyone read at 30K or later who has no finish time and no verdict, in order of when they were due and then of bib. It follows the filter.
+- **Judging.** The run is judged as if the finish mat had read it then, by the outages already listed. Podiums rank it and wait for it as they would any other.
+- **Marks.** The official time reads "3:25:19 (hand)" or "3:41:06 (gun, hand)", and the crossing "11:38:49 (hand)". With no flag and no verdict, the status is "Hand timed". The results' "Missed at" has every mat that they passed unread, the finish included.
+- **Verdicts.** Adding, changing or removing one reopens a run that stood or was left untimed, but not one that's withheld. Saving the same time again changes nothing.
+- **The mats.** The outages, the counts of readings, crossings and misses, the traffic chart with its rings and a runner's trail, and whom a click on those shows all go by the readings alone. A brush goes by the pace lines, which do use hand times. A Finish outage's card says how many of its runners, "maybe" included, still have no time.
+
 ## What the brief left open
 
 - The course passes each mat once, so all of a chip's readings at a mat are one crossing, timed by the earliest.
-- A runner whose start wasn't read is timed from their wave's gun. One whose finish wasn't read has no official time, and the page has no way to enter one by hand.
+- A runner whose start wasn't read is timed from their wave's gun. One whose finish wasn't read has no official time until the crew enters a hand time.
 - A missed crossing is estimated at an even pace from the nearest readings. A runner last seen before 40K is taken to have stopped, which isn't flagged. If that was at 30K or 35K they may only have been missed, so they're still *due* at the later mats, at their last pace.
 - An outage is a silence of at least a minute in which at least five runners were due. If the mat came on late or never came back, the outermost of them ends the silence. Nobody crosses the start between waves, so a failure that outlasts its wave is listed as lasting until the next.
 - Estimates spill over an outage's edges, so a silence beside one is dropped as its echo if it has fewer estimates a minute, fewer than five are over two minutes from the outage, and they could all have met the outage without a long stop.
