@@ -2,7 +2,7 @@
 import csv
 import fields
 import ./rules/awards { Verdicts }
-import ./rules/course { mat_count, mat_name }
+import ./rules/course { finish, mat_count, mat_name }
 import ./rules/review { Entry }
 import ./wording
 
@@ -26,8 +26,12 @@ pub fn row(entry: Entry, verdicts: Verdicts) -> ResultRow {
   claim result.seconds == entry.run.official_time()?.seconds
   claim (result.status == "Flagged") == (entry.is_flagged() and not verdicts.has(entry.bib))
   claim (result.status == "Withheld") == (verdicts.get(entry.bib) == :withheld)
+  claim (result.status == "Hand timed")
+    == (entry.run.is_hand_timed() and not entry.is_flagged() and not verdicts.has(entry.bib))
 
   runner = entry.run.runner
+  var missed = entry.gaps.map(gap => mat_name(gap.mat))
+  if entry.run.is_hand_timed() { missed.push(mat_name(finish)) }
   ResultRow {
     bib: entry.bib,
     name: runner.name,
@@ -35,14 +39,16 @@ pub fn row(entry: Entry, verdicts: Verdicts) -> ResultRow {
     wave: runner.wave.letter,
     seconds: entry.run.official_time()?.seconds,
     time: wording.outcome(entry.run),
-    missed: entry.gaps.map(gap => mat_name(gap.mat)).join(", "),
+    missed: missed.join(", "),
     status: status(entry, verdicts),
   }
 }
 
 fn status(entry: Entry, verdicts: Verdicts) -> Text {
   if verdicts.get(entry.bib) is some(given) { return wording.verdict(entry, given) }
-  if entry.is_flagged() { "Flagged" } else if entry.gaps.is_empty() { "Clear" } else { "Excused" }
+  if entry.is_flagged() { return "Flagged" }
+  if entry.run.is_hand_timed() { return "Hand timed" }
+  if entry.gaps.is_empty() { "Clear" } else { "Excused" }
 }
 
 // One runner's line of the spreadsheet.
@@ -51,6 +57,10 @@ fn cells(entry: Entry, verdicts: Verdicts) -> List<Text> {
   claim wording.tells_official_time(result[4], entry.run.runner)
   claim every mat in 0..mat_count {
     result[7 + mat].starts_with("≈") == (entry.run.crossings[mat] is :estimated(_))
+  }
+
+  claim every mat in 0..mat_count {
+    result[7 + mat].ends_with(" (hand)") == (entry.run.crossings[mat] is :by_hand(_))
   }
 
   ResultRow { bib, name, division, wave, time, status: state, .. } = row(entry, verdicts)

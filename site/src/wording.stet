@@ -70,7 +70,12 @@ fn odd_stretch(stretch: OddStretch, run: Run) -> Finding {
     }
     :stall => Finding {
       headline: "Long stop over {name}",
-      detail: "{pace} is slower than a walk. The chip may have been read late.",
+      detail: "{pace} is slower than a walk. "
+        + if run.crossings[stretch.to] is :by_hand(_) {
+          "Check the hand time."
+        } else {
+          "The chip may have been read late."
+        },
     }
   }
 }
@@ -120,17 +125,32 @@ pub fn doubts(entry: Entry) -> List<Finding> {
   found
 }
 
-// Whether the text gives the time that the chip's own readings and the gun settle. With no finish
-// reading, it has to be a reason and not a time.
+// Whether the text gives the time that the chip's own readings, the gun and a hand time settle,
+// with its marks. With no finish time, it has to be a reason and not a time.
 pub spec fn tells_official_time(text: Str, runner: Runner) -> Bool {
-  match (recorded_at(runner.readings, start), recorded_at(runner.readings, finish)) {
-    (some(started), some(finished)) => text.bytes == format.on_stopwatch(finished - started)
-    (none, some(finished)) =>
-      text.bytes == format.on_stopwatch(finished - runner.wave.gun) + " (gun)".bytes
-    (_, none) => text == "Finish not read"
+  gun = runner.wave.gun
+  match (
+    recorded_at(runner.readings, start),
+    recorded_at(runner.readings, finish),
+    runner.hand_time,
+  ) {
+    (some(started), some(finished), _) => text.bytes == format.on_stopwatch(finished - started)
+    (none, some(finished), _) => text.bytes == format.on_stopwatch(finished - gun) + " (gun)".bytes
+    (some(started), none, some(finished)) =>
+      text.bytes == format.on_stopwatch(finished - started) + " (hand)".bytes
+    (none, none, some(finished)) =>
+      text.bytes == format.on_stopwatch(finished - gun) + " (gun, hand)".bytes
+    (_, none, none) => text == "Finish not read"
       or text == "Never seen"
       or any mat: Mat { text == "Last seen at {mat_name(mat)}" }
   }
+}
+
+table marks(is_from_gun: Bool, is_by_hand: Bool) -> Str {
+  false | false => ""
+  true  | false => " (gun)"
+  false | true  => " (hand)"
+  true  | true  => " (gun, hand)"
 }
 
 // The official time, or else why there isn't one.
@@ -138,7 +158,7 @@ pub fn outcome(run: Run) -> Text {
   claim tells_official_time(result, run.runner)
 
   if run.official_time() is some(time) {
-    return format.duration(time.seconds) + (if time.is_from_gun { " (gun)" } else { "" })
+    return format.duration(time.seconds) + marks(time.is_from_gun, time.is_by_hand)
   }
 
   if run.projected_seconds() is not none { return "Finish not read" }
@@ -148,9 +168,11 @@ pub fn outcome(run: Run) -> Text {
 
 pub fn crossing_time(crossing: Crossing) -> Text {
   claim result.starts_with("≈") == (crossing is :estimated(_))
+  claim result.ends_with(" (hand)") == (crossing is :by_hand(_))
 
   match crossing {
     :recorded(at) => format.exact_clock(at)
+    :by_hand(at) => "{format.exact_clock(at)} (hand)"
     :estimated(guess) => format.approximate(format.exact_clock(guess.at))
     :not_reached => ""
   }

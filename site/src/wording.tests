@@ -2,7 +2,7 @@ import ./rules/awards { podium }
 import ./rules/course { mat_count, seconds_at }
 import ./rules/review { Review }
 import ./rules/runner { Reading, Runner }
-import ./rules/samples { gun, shifted, steady, steady_run }
+import ./rules/samples { gun, hand_timed, shifted, steady, steady_run }
 import ./sheet
 
 fn first_detail(runner: Runner) -> Text { findings(Review([runner]).entries[0])[0].detail }
@@ -74,4 +74,12 @@ test "an outcome is the official time, or the reason that there's none" {
   expect outcome(steady_run(1, missing: [0, 9])) == "Finish not read"
   expect outcome(steady_run(1, missing: [8, 9])) == "Last seen at 35K"
   expect outcome(Run(Runner { ..steady(1), readings: [] })) == "Never seen"
+}
+
+test "a hand time is marked, and so is the official time that it gives" {
+  at = 11 * 3600 + 38 * 60 + 49
+  run = Run(hand_timed(steady(1, delay: 90, missing: [9]), at))
+  expect outcome(run) == "3:37:19 (hand)" and crossing_time(run.crossings[9]) == "11:38:49 (hand)"
+  expect outcome(Run(hand_timed(steady(1, missing: [0, 9]), at))) == "3:38:49 (gun, hand)"
+  expect outcome(Run(hand_timed(steady(1), at))) == "3:30:58"
 }

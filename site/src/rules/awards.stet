@@ -97,7 +97,8 @@ pub fn podium(entries: [Entry], verdicts: Verdicts, division: Division) -> Podiu
     result.winners[i - 1].seconds <= result.winners[i].seconds
   }
 
-  // It waits for anyone with no chip time who's likely to have come within two minutes of a place.
+  // It waits for anyone whose start or finish isn't known, and who's likely to have come within two
+  // minutes of a place.
   claim every entry in entries {
     if competes(entry, verdicts, division)
         and not verdicts.has(entry.bib)
@@ -137,8 +138,8 @@ pub fn podium(entries: [Entry], verdicts: Verdicts, division: Division) -> Podiu
   }
 }
 
-// Judge the same runs by other outages. Someone whose finish wasn't read still has no official
-// time, and a podium that waited for them still does.
+// Judge the same runs by other outages. Someone with no finish reading or hand time still has no
+// official time, and a podium that waited for them still does.
 pub proof fn excuse_frees_no_podium(
   before: [Entry],
   after: [Entry],
@@ -148,7 +149,7 @@ pub proof fn excuse_frees_no_podium(
 ) {
   require before.map(entry => entry.run) == after.map(entry => entry.run)
   require every entry in before {
-    if entry.bib == bib { entry.run.crossings[finish] is not :recorded(_) }
+    if entry.bib == bib { entry.run.crossings[finish].known_time() is none }
   }
 
   claim every winner in podium(after, verdicts, division).winners { winner.bib != bib }
@@ -263,8 +264,8 @@ fn is_close_rival(entry: Entry, finishers: [Finisher]) -> Bool {
     and place_among(finishers, seconds - usual_error) <= places
 }
 
-// The crew rules on flagged runs, those that lack a chip time but may have finished, and those that
-// gained time where it wasn't measured.
+// The crew rules on flagged runs, those that may have finished but lack a start or a finish, and
+// those that gained time where it wasn't measured.
 pub fn takes_verdict(entry: Entry) -> Bool {
   entry.is_flagged()
     or entry.run.likely_seconds() is not none

@@ -73,8 +73,8 @@ pub fn concerns(run: Run, outages: [Outage]) -> Concerns {
 // Whether the readings at two mats make for under 2:40 or over 20:00 a kilometer.
 pub spec fn is_beyond_belief(run: Run, from: Mat, to: Mat) -> Bool {
   distance = meters(to) - meters(from)
-  run.crossings[from] is :recorded(left)
-    and run.crossings[to] is :recorded(arrived)
+  run.crossings[from].known_time() is some(left)
+    and run.crossings[to].known_time() is some(arrived)
     and not (distance * 160 / 1000 <= arrived - left <= distance * 1200 / 1000)
 }
 

@@ -4,7 +4,7 @@ import ./course { Mat, Time, fastest_human_pace, finish, meters, seconds_at, slo
 // Estimates are seldom more than this many seconds out.
 pub const usual_error = 120
 
-// A crossing that a mat recorded.
+// A crossing that a mat recorded, or that the crew timed by hand.
 pub data Sighting { mat: Mat, at: Time }
 
 // `at` is the best guess. The runner can't have been there before `earliest`, or after `latest` if

@@ -6,21 +6,22 @@ import ./run { Run, could_pass }
 import ./stretch { judge }
 
 // `real` is what the mats would have recorded if nothing had failed, and `seen` is what they did.
+// Either may have its finish timed by hand.
 spec fn is_part_of(seen: Run, real: Run) -> Bool {
   seen.runner.wave == real.runner.wave and every mat in 0..mat_count {
-    if seen.crossings[mat] is :recorded(at) { real.crossings[mat].recorded_time() == at }
+    if seen.crossings[mat].known_time() is some(at) { real.crossings[mat].known_time() == at }
   }
 }
 
 spec fn crossed_while_down(outages: [Outage], real: Run, mat: Mat) -> Bool {
-  real.crossings[mat] is :recorded(at)
+  real.crossings[mat].known_time() is some(at)
     and any down in outages { down.mat == mat and down.from <= at <= down.to }
 }
 
 // The two agree, except where the runner really crossed a mat while it was down.
 spec fn lost_only_to(outages: [Outage], real: Run, seen: Run) -> Bool {
   is_part_of(seen, real) and every mat in 0..mat_count {
-    if real.crossings[mat] is :recorded(_) and seen.crossings[mat] is not :recorded(_) {
+    if real.crossings[mat].known_time() is not none and seen.crossings[mat].known_time() is none {
       crossed_while_down(outages, real, mat)
     }
   }
@@ -33,7 +34,8 @@ spec fn is_possible(run: Run) -> Bool {
     and started >= run.runner.wave.gun
     and every to in 0..mat_count {
       every from in 0..to {
-        if run.crossings[from] is :recorded(left) and run.crossings[to] is :recorded(arrived) {
+        if run.crossings[from].known_time() is some(left)
+            and run.crossings[to].known_time() is some(arrived) {
           arrived - left >= seconds_at(from, to, fastest_human_pace)
         }
       }
@@ -48,7 +50,7 @@ pub proof fn lost_reading_is_excused(real: Run, seen: Run, outages: [Outage], ma
   require crossed_while_down(outages, real, mat)
   claim not concerns(seen, outages).unexplained.has(mat)
 
-  :recorded(at) = real.crossings[mat] else return
+  at = real.crossings[mat].known_time() else return
   if seen.crossings[mat] is not :estimated(_) { return }
   prove could_pass(seen.runner, mat, at)
 }
@@ -80,7 +82,7 @@ pub proof fn outages_add_no_concern(real: Run, seen: Run, outages: [Outage]) {
   claim concerns(seen, outages).seconds_early is none
   claim concerns(seen, outages).likely_seconds_early is none
   claim every mat in 0..mat_count {
-    if concerns(seen, outages).unexplained.has(mat) { real.crossings[mat] is not :recorded(_) }
+    if concerns(seen, outages).unexplained.has(mat) { real.crossings[mat].known_time() is none }
   }
 
   prove every to in 0..mat_count {
@@ -92,7 +94,9 @@ pub proof fn outages_add_no_concern(real: Run, seen: Run, outages: [Outage]) {
   }
 
   prove every mat in 0..mat_count {
-    if real.crossings[mat] is :recorded(_) { not concerns(seen, outages).unexplained.has(mat) }
+    if real.crossings[mat].known_time() is not none {
+      not concerns(seen, outages).unexplained.has(mat)
+    }
   } by {
     if crossed_while_down(outages, real, mat) { lost_reading_is_excused(real, seen, outages, mat) }
   }

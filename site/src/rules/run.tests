@@ -1,4 +1,4 @@
-import ./samples { gun, steady_run }
+import ./samples { gun, hand_timed, steady, steady_run }
 
 test "the official time runs from the start reading to the finish reading" {
   expected = OfficialTime { seconds: 12_658, is_from_gun: false }
@@ -16,6 +16,18 @@ test "an estimated finish gives a projection, and no official time" {
   run = steady_run(1, delay: 90, missing: [9])
   expect run.official_time() is none
   expect run.projected_seconds() == 12_658
+}
+
+test "a hand time gives an official time, and estimates for the mats on the way to it" {
+  run = Run(hand_timed(steady(1, delay: 90, missing: [8, 9]), gun + 90 + 10_500 + 7195))
+  expect run.official_time()
+    == OfficialTime { seconds: 17_695, is_from_gun: false, is_by_hand: true }
+  expect run.crossings[8].estimate()?.at == gun + 90 + 10_500 + 5000
+  expect run.projected_seconds() is none and run.likely_seconds() is none
+}
+
+test "a hand time never replaces a reading" (at: Time) {
+  expect Run(hand_timed(steady(1), at)).crossings == steady_run(1).crossings
 }
 
 test "a runner who stopped has neither" {

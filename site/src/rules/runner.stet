@@ -1,5 +1,5 @@
 // A runner, and what the mats read from their chip.
-import ./course { Mat, Time }
+import ./course { Mat, Time, finish }
 
 pub table Wave | letter: Str | gun: Time {
   a            | "A"         | 8 * 3600
@@ -20,7 +20,26 @@ pub table Division | title: Str {
 pub data Reading { mat: Mat, at: Time }
 
 // The readings are raw: they may be in any order, and a mat often reads a chip several times.
-pub data Runner { bib: Int, name: Text, division: Division, wave: Wave, readings: List<Reading> }
+// `hand_time` is when the crew says that they finished.
+pub data Runner {
+  bib: Int,
+  name: Text,
+  division: Division,
+  wave: Wave,
+  readings: List<Reading>,
+  hand_time: Time? = none,
+}
+
+// When the runner is known to have crossed a mat. A hand time only stands in for an unread finish.
+pub fn Runner.known_at(self, mat: Mat) -> Time? {
+  claim match recorded_at(@readings, mat) {
+    some(at) => result == at
+    none => if mat == finish { result == @hand_time } else { result is none }
+  }
+
+  if recorded_at(@readings, mat) is some(at) { return at }
+  if mat == finish { @hand_time } else { none }
+}
 
 // When the runner crossed a mat, if it read their chip at all. The course passes each mat once, so
 // all the readings there are one crossing, which is timed by the earliest.

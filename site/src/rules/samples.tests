@@ -1,5 +1,5 @@
 // Small, regular runs for the tests of the rules.
-import ./course { Mat, mat_count, meters }
+import ./course { Mat, Time, mat_count, meters }
 import ./run { Run }
 import ./runner { Reading, Runner }
 
@@ -19,6 +19,8 @@ pub fn steady(bib: Int, delay: Int = 0, pace: Int = 300, missing: List<Mat> = []
 pub fn steady_run(bib: Int, delay: Int = 0, pace: Int = 300, missing: List<Mat> = []) -> Run {
   Run(steady(bib, delay: delay, pace: pace, missing: missing))
 }
+
+pub fn hand_timed(take runner: Runner, at: Time) -> Runner { Runner { ..runner, hand_time: at } }
 
 // The same runner, but reaching `mat` and every mat after it this many seconds later.
 pub fn shifted(take runner: Runner, mat: Mat, seconds: Int) -> Runner {

@@ -1,15 +1,16 @@
 // A runner's pace over each segment.
-import ./course { Segment, meters, segment_count }
+import ./course { Segment, finish, meters, segment_count }
 import ./run { Crossing, Run }
 
 pub data Split { pace: Int, is_estimated: Bool }
 
 pub fn split(run: Run, segment: Segment) -> Split? {
-  // A pace passes for measured only if the chip was read at both ends.
+  // A pace passes for measured only if the chip was read at both ends, or it ends at a hand time.
   claim if result is some(found) {
     found.is_estimated
       != (run.runner.readings.any(reading => reading.mat == segment)
-        and run.runner.readings.any(reading => reading.mat == segment + 1))
+        and (run.runner.readings.any(reading => reading.mat == segment + 1)
+          or (segment + 1 == finish and run.runner.hand_time is not none)))
   }
 
   claim if result is some(found) { is_split_of(run.crossings, segment, found) }
@@ -31,13 +32,13 @@ pub spec fn are_splits_of(crossings: [Crossing], found: [Split]) -> Bool {
     and every segment in 0..found.size { is_split_of(crossings, segment, found[segment]) }
 }
 
-// It has the pace between the segment's two crossings, and is measured just when both were
-// recorded.
+// It has the pace between the segment's two crossings, and is measured just when both are
+// known.
 pub spec fn is_split_of(crossings: [Crossing], segment: Segment, found: Split) -> Bool {
   require segment + 1 < crossings.size
 
   (from, to) = (crossings[segment], crossings[segment + 1])
-  found.is_estimated != (from is :recorded(_) and to is :recorded(_))
+  found.is_estimated != (from.known_time() is not none and to.known_time() is not none)
     and from.best_time() is some(left)
     and to.best_time() is some(arrived)
     and found.pace == rounded_pace(arrived - left, meters(segment + 1) - meters(segment))

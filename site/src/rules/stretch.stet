@@ -1,4 +1,5 @@
-// Looks for a stretch of a run that's hard to believe. It goes by recorded crossings alone.
+// Looks for a stretch of a run that's hard to believe. It goes by known crossings alone, and a
+// hand time counts here as a reading at the finish.
 import ./course {
   Mat, fastest_human_pace, mat_count, meters, pace, seconds_at, slowest_pace, start,
 }
@@ -15,8 +16,8 @@ pub data OddStretch { from: Mat, to: Mat, pace: Int, oddity: Oddity }
 // the start. There's no average before 5K.
 pub spec fn is_surge(run: Run, from: Mat, to: Mat) -> Bool {
   from >= 1
-    and run.crossings[from] is :recorded(left)
-    and run.crossings[to] is :recorded(arrived)
+    and run.crossings[from].known_time() is some(left)
+    and run.crossings[to].known_time() is some(arrived)
     and run.latest_start() is some(started)
     and rounded_pace(arrived - left, meters(to) - meters(from)) * 4
       < rounded_pace(left - started, meters(from)) * 3
@@ -26,7 +27,7 @@ pub fn judge(run: Run, from: Mat, to: Mat) -> OddStretch? {
   require from < to
   claim if result is some(odd) { odd.from == from and odd.to == to }
 
-  seconds = (try run.crossings[to].recorded_time()) - (try run.crossings[from].recorded_time())
+  seconds = (try run.crossings[to].known_time()) - (try run.crossings[from].known_time())
   stretch_pace = pace(from, to, seconds)
   oddity: Oddity = if seconds < seconds_at(from, to, fastest_human_pace) {
     :too_fast
@@ -44,16 +45,16 @@ pub fn judge(run: Run, from: Mat, to: Mat) -> OddStretch? {
 // If the start wasn't read, this is the best that the average can have been. So losing the start
 // can't make a surge of an honest stretch.
 fn average_until(run: Run, mat: Mat) -> Int? {
-  claim (result is not none) == (mat >= 1 and run.crossings[mat] is :recorded(_))
+  claim (result is not none) == (mat >= 1 and run.crossings[mat].known_time() is not none)
   claim if result is some(average) {
-    run.crossings[mat] is :recorded(at)
+    run.crossings[mat].known_time() is some(at)
       and run.latest_start() is some(set_off)
       and average == rounded_pace(at - set_off, meters(mat))
   }
 
   if mat == start { return none }
   started = try run.latest_start()
-  pace(start, mat, (try run.crossings[mat].recorded_time()) - started)
+  pace(start, mat, (try run.crossings[mat].known_time()) - started)
 }
 
 // Returns the fastest of the run's odd stretches. Every pair of mats is tried, and not only
@@ -93,9 +94,9 @@ pub data BlurredStretch { from: Mat, to: Mat, pace: Int, average: Int }
 pub spec fn gains_across_miss(run: Run, from: Mat, to: Mat) -> Bool {
   from >= 1
     and to >= from + 2
-    and run.crossings[from] is :recorded(left)
-    and run.crossings[to] is :recorded(arrived)
-    and (every mat in from + 1..to { run.crossings[mat] is not :recorded(_) })
+    and run.crossings[from].known_time() is some(left)
+    and run.crossings[to].known_time() is some(arrived)
+    and (every mat in from + 1..to { run.crossings[mat].known_time() is none })
     and run.latest_start() is some(started)
     and arrived - left + 120
       < (meters(to) - meters(from)) * rounded_pace(left - started, meters(from)) / 1000
@@ -120,7 +121,7 @@ pub fn blurred_gain(run: Run) -> BlurredStretch? {
     if to == from + 1 { continue }
     average = average_until(run, from) else continue
     if seconds_at(from, to, average) - seconds > usual_error {
-      prove every mat in from + 1..to { run.crossings[mat] is not :recorded(_) }
+      prove every mat in from + 1..to { run.crossings[mat].known_time() is none }
       prove gains_across_miss(run, from, to)
       return BlurredStretch { from, to, pace: pace(from, to, seconds), average }
     }

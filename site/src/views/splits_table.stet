@@ -17,6 +17,7 @@ fn row_at(entry: Entry, mat: Mat) -> SplitRow {
     pace: entry.splits.get(mat - 1).map(split => wording.split_pace(split)) else "",
     source: match crossing {
       :recorded(_) => reads.with_noun("read", "reads")
+      :by_hand(_) => "the crew"
       :estimated(_) => "estimated"
       :not_reached => "not seen"
     },
