@@ -1,7 +1,8 @@
 // Everything that follows from a race's readings.
 import ./concern { Concerns, concerns }
-import ./course { Mat, mat_count }
+import ./course { Mat, Time, mat_count }
 import ./estimate { usual_error }
+import ./hand_time { can_be_given }
 import ./outage { Outage }
 import ./run { Run }
 import ./runner { Runner }
@@ -31,16 +32,22 @@ pub fn Entry.gap_at(self, mat: Mat) -> Gap? { @gaps.first_where(gap => gap.mat =
 
 pub type Review { pub readonly entries: List<Entry>, pub readonly outages: List<Outage> }
   claim @outages == outage.detect(@entries.map(entry => entry.run))
+  // A hand time says nothing about the mats, so the outages come from the readings alone.
+  claim every entry in @entries { entry.run.runner.hand_time is none }
   // Runners are judged by the same outages that the page lists.
-  claim every entry in @entries { entry.concerns == concerns(entry.run, @outages) }
-  claim every entry in @entries { are_gaps_of(entry.run, @outages, entry.gaps) }
-  claim every entry in @entries { are_splits_of(entry.run.crossings, entry.splits) }
+  claim every entry in @entries { is_judged_by(@outages, entry) }
+
+pub spec fn is_judged_by(outages: [Outage], entry: Entry) -> Bool {
   // A miss is either excused or held against the runner, and never both.
-  claim every entry in @entries {
-    every gap in entry.gaps {
-      (gap.outage is none) == entry.concerns.unexplained.has(gap.mat)
-    }
+  is_consistent = every gap in entry.gaps {
+    (gap.outage is none) == entry.concerns.unexplained.has(gap.mat)
   }
+
+  is_consistent
+    and entry.concerns == concerns(entry.run, outages)
+    and are_gaps_of(entry.run, outages, entry.gaps)
+    and are_splits_of(entry.run.crossings, entry.splits)
+}
 
 // There's one gap for each estimated crossing, in course order, and no other.
 pub spec fn are_gaps_of(run: Run, outages: [Outage], found: [Gap]) -> Bool {
@@ -66,12 +73,41 @@ pub spec fn is_gap_of(run: Run, outages: [Outage], gap: Gap) -> Bool {
 }
 
 pub fn Review.new(runners: [Runner]) -> Review {
+  require runners.all(runner => runner.hand_time is none)
+
   // Nobody is left out, added, or given another runner's readings.
   claim result.entries.map(entry => entry.run.runner) == runners
 
   runs = runners.map(runner => Run(runner))
   outages = outage.detect(runs)
   Review { entries: runs.map(run => judged(run, outages)), outages }
+}
+
+// The crew's hand times, by bib.
+pub type HandTimes = Map<Int, Time>
+
+// The entries in the same order, with each hand timed run judged again by the outages that are
+// already listed.
+pub fn Review.with_hand_times(self, times: HandTimes) -> List<Entry> {
+  claim result.size == @entries.size
+  claim every entry in result { is_judged_by(@outages, entry) }
+
+  // A runner gains their hand time and nothing else. Anyone who has none is just as they were.
+  claim every i, entry in @entries {
+    if times.get(entry.bib) is some(at) and can_be_given(entry.run.runner, at) {
+      result[i].run.runner == Runner { ..entry.run.runner, hand_time: at }
+    } else {
+      result[i] == entry
+    }
+  }
+
+  @entries.map(entry => {
+    at = times.get(entry.bib) else return entry
+
+    // What the browser kept may have been written by hand, or for other readings.
+    if hand_time.refusal(entry.run.runner, at) is not none { return entry }
+    judged(Run(Runner { ..entry.run.runner, hand_time: at }), @outages)
+  })
 }
 
 fn judged(run: Run, outages: [Outage]) -> Entry {

@@ -1,6 +1,7 @@
 import random
 import ../invent/race
-import ./runner { Reading }
+import ./awards
+import ./runner { Division, Reading }
 import ./samples { gun, steady }
 
 test "an entry has a gap for each miss, and a split for each segment, up to where they stopped" {
@@ -31,4 +32,63 @@ test "repeating and shuffling a race's readings changes nothing in its review" {
     expect entry.run.crossings == twin.run.crossings and entry.concerns == twin.concerns
     expect entry.gaps == twin.gaps and entry.splits == twin.splits
   }
+}
+
+// The ticket's rule as it's written: give the runner a finish reading, and keep the outages.
+fn as_if_read(review: Review, times: HandTimes) -> List<Entry> {
+  review.entries.map(entry => {
+    var runner = entry.run.runner
+    if times.get(entry.bib) is some(at) { runner.readings.push(Reading { mat: 9, at }) }
+    judged(Run(runner), review.outages)
+  })
+}
+
+fn expect_judged_as_if_read(review: Review, times: HandTimes) {
+  (found, expected) = (review.with_hand_times(times), as_if_read(review, times))
+  for i, entry in found {
+    twin = expected[i]
+    expect entry.run.is_hand_timed() == times.has(entry.bib)
+    expect entry.run.crossings[..9] == twin.run.crossings[..9]
+    expect entry.run.official_time()?.seconds == twin.run.official_time()?.seconds
+    expect entry.concerns == twin.concerns and entry.gaps == twin.gaps
+    expect entry.splits == twin.splits and entry.run.likely_seconds() == twin.run.likely_seconds()
+    expect awards.takes_verdict(entry) == awards.takes_verdict(twin)
+  }
+
+  for division in Division.all {
+    expect awards.podium(found, Map(), division) == awards.podium(expected, Map(), division)
+  }
+}
+
+test "a hand timed run is judged as if the finish mat had read it, whichever mats missed it" {
+  pattern = each(0..512)
+  missing = List.filled_by(10, mat => Mat(mat)).filter(mat => mat == 9 or (pattern >> mat) & 1 == 1)
+  field = List.filled_by(5, i => steady(i, delay: i * 20, missing: [0, 8, 9]))
+  review = Review(field + [steady(9, delay: 30, missing: missing)])
+
+  // They come in at an impossible pace, with a surge, with a gain, steadily, or after a long stop.
+  for seconds in [12_031, 12_450, 12_550, 12_688, 30_000] {
+    expect_judged_as_if_read(review, Map.of([9], bib => (bib, Time(gun + seconds))))
+  }
+}
+
+test "so is everyone whom the finish mat missed in an invented race" {
+  number = each(1, 35, 180, 895)
+  review = Review(race.invent(number).runners)
+  var times = HandTimes(), rng = random.new(number)
+  for entry in review.entries {
+    if entry.run.official_time() is not none { continue }
+    last = entry.run.crossings.filter_map(it => it.recorded_time()).max() else panic("it's read")
+    times[entry.bib] = last + 1 + rng.below(4000)
+  }
+
+  expect times.size >= 20
+  expect_judged_as_if_read(review, times)
+}
+
+test "a saved time that would have been refused is ignored" {
+  review = Review([steady(1), steady(2, missing: [9])])
+  times =
+    Map.of([(1, gun + 13_000), (2, gun + 12_000), (3, gun + 13_000)], it => (it.0, Time(it.1)))
+  expect review.with_hand_times(times) == review.entries
 }
