@@ -1,0 +1,67 @@
+// The hand times that the crew has entered, and which verdicts they leave in force.
+//
+// A verdict names the timing that it was given on, so a change reopens the run without touching the
+// verdict. No crash, failed save or other tab can then leave a new time under an old "Let it
+// stand".
+import json { Json }
+import ./awards { Verdict }
+import ./course { Time }
+
+// The latest change to a runner's hand time. Each change has a new id, and a removal has no `at`.
+pub data Timing { race: Int, bib: Int, at: Time?, id: Text }
+pub Timing is Json
+
+pub fn latest(timings: [Timing], race: Int, bib: Int) -> Timing? {
+  timings.last_where(it => it.race == race and it.bib == bib)
+}
+
+pub fn time_of(timings: [Timing], race: Int, bib: Int) -> Time? {
+  (try latest(timings, race, bib)).at
+}
+
+// Saves, changes or removes a hand time.
+pub fn enter(edit timings: List<Timing>, change: Timing) {
+  // The same time again changes nothing.
+  claim if time_of(old timings, change.race, change.bib) == change.at {
+    timings == old timings
+  } else {
+    latest(timings, change.race, change.bib) == change
+  }
+
+  claim every race: Int {
+    every bib: Int {
+      if race != change.race or bib != change.bib {
+        latest(timings, race, bib) == latest(old timings, race, bib)
+      }
+    }
+  }
+
+  if time_of(timings, change.race, change.bib) == change.at { return }
+  match timings.find_last_where(it => it.race == change.race and it.bib == change.bib) {
+    some(place) => timings[place] = change
+    none => timings.push(change)
+  }
+}
+
+// `given_on` is the id of the runner's latest timing when the verdict was given, if they had one.
+pub fn is_in_force(verdict: Verdict, given_on: Text?, current: Timing?) -> Bool {
+  claim if verdict == :withheld { result }
+  claim if verdict == :stands { result == (given_on == current?.id) }
+
+  verdict == :withheld or given_on == current?.id
+}
+
+// Any change to a runner's time reopens a run that stood, even one back to the time that it stood
+// with. The verdict can't name the change, since it was given before that had an id.
+pub proof fn change_reopens(before: List<Timing>, change: Timing, given_on: Text?) {
+  require time_of(before, change.race, change.bib) != change.at
+  require given_on != change.id
+
+  claim not is_in_force(:stands, given_on, latest(after(before, change), change.race, change.bib))
+}
+
+spec fn after(before: List<Timing>, change: Timing) -> List<Timing> {
+  var timings = before
+  enter(edit timings, change)
+  timings
+}

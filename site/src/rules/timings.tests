@@ -1,0 +1,34 @@
+type Few = Int where 0 <= it <= 1
+type Step = time(race: Few, bib: Few, at: Few?) | rule(race: Few, bib: Few, verdict: Verdict)
+
+// The model follows the ticket's words, and takes a verdict away when the time changes.
+test "a change of time reopens just that run, unless it's withheld" (steps: List<Step>) {
+  var timings = List<Timing>(), given = Map<(Int, Int), (Verdict, Text?)>()
+  var times = Map<(Int, Int), Time?>(), verdicts = Map<(Int, Int), Verdict?>()
+  for i, step in steps {
+    match step {
+      :time(race, bib, choice) => {
+        at = choice.map(it => Time(40_000 + it))
+        enter(edit timings, Timing { race, bib, at, id: "{i}" })
+        if (times.get((race, bib)) else none) != at
+            and (verdicts.get((race, bib)) else none) == :stands {
+          verdicts[(race, bib)] = none
+        }
+
+        times[(race, bib)] = at
+      }
+      :rule(race, bib, verdict) => {
+        given[(race, bib)] = (verdict, latest(timings, race, bib)?.id)
+        verdicts[(race, bib)] = verdict
+      }
+    }
+
+    for (race, bib), at in times { expect time_of(timings, race, bib) == at }
+    for (race, bib), (verdict, id) in given {
+      expect is_in_force(verdict, id, latest(timings, race, bib))
+        == ((verdicts.get((race, bib)) else none) == verdict)
+    }
+  }
+
+  expect timings.size <= 4
+}
