@@ -5,6 +5,7 @@ import ./invent/race
 import ./rules/course { Mat, Segment }
 import ./rules/review { Entry, Review }
 import ./rules/runner { Wave }
+import ./timekeeping
 
 // Each tab has its own race, which it keeps through a reload.
 live saved_race = storage.slot("race", 1, area: :session)
@@ -14,16 +15,18 @@ pub var filter = Filter {}
 var selected_bib: Int? = none
 var hovered_bib: Int? = none
 
+// What the readings alone give. Whatever is shown about the mats comes from here.
 pub live review = Review(race.invent(@race_number).runners)
 
-pub live flagged =
-  @review.entries.filter(entry => entry.is_flagged()).sorted_by(entry => entry.concerns.rank())
+// The same runners in the same order, judged with their hand times.
+pub live entries = @review.with_hand_times(timekeeping.hand_times)
+
+pub live flagged = flagged_among(@entries)
 
 pub live everyone = Set.of(@review.entries.map(entry => entry.bib))
 
 // The bibs of the runners who pass the filter.
-pub live shown =
-  Set.of(@review.entries.filter_map(entry => if @filter.passes(entry) { entry.bib } else { none }))
+pub live shown = Set.of(@filter.passing(@entries, @review))
 
 pub live queue = @flagged.filter(entry => is_shown(entry))
 pub live selected = entry_for(@selected_bib)
@@ -31,14 +34,17 @@ pub live selected = entry_for(@selected_bib)
 // The runner who stands out on the charts.
 pub live spotlit = if @hovered_bib is none { @selected } else { entry_for(@hovered_bib) }
 
-pub fn entry_for(bib: Int?) -> Entry? { @review.entries.first_where(entry => bib == entry.bib) }
+pub fn entry_for(bib: Int?) -> Entry? { @entries.first_where(entry => bib == entry.bib) }
+
+pub fn flagged_among(field: [Entry]) -> List<Entry> {
+  field.filter(entry => entry.is_flagged()).sorted_by(entry => entry.concerns.rank())
+}
 
 pub fn is_shown(entry: Entry) -> Bool { @shown.has(entry.bib) }
 
 // How many runners would be shown if these misses were picked, in place of any that are now.
 pub fn count_with(misses: Misses) -> Int {
-  picked = Filter { ..@filter, misses }
-  @review.entries.count(entry => picked.passes(entry))
+  Filter { ..@filter, misses }.passing(@entries, @review).size
 }
 
 pub fn open_race(number: Int) {

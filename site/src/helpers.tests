@@ -75,3 +75,20 @@ pub fn tally(times: [Int], from: Int, width: Int = 60) -> Map<Int, Int> {
 }
 
 pub fn open_case(tab: BrowserTab, bib: Int) { tab.click(css(".case[data-bib='{bib}']")) }
+
+// Opens any runner's card, from their row of the results.
+pub fn open_runner(tab: BrowserTab, bib: Int) {
+  tab.type("Search", "{bib}")
+  tab.click(css("#results tbody button"))
+}
+
+pub fn save_hand_time(tab: BrowserTab, time: Str) {
+  tab.type("Hand time", time)
+  tab.click("Save")
+}
+
+// The official time, the missed mats and the status in a runner's row of the results.
+pub fn result_of(tab: BrowserTab, bib: Int) -> List<Text> {
+  tab.type("Search", "{bib}")
+  tab.texts(css("#results tbody tr > *"))[4..]
+}

@@ -4,29 +4,35 @@ import storage
 import ./desk
 import ./rules/awards { Verdict }
 import ./rules/runner { Division }
+import ./rules/timings
+import ./timekeeping
 
-data Ruling { race: Int, bib: Int, verdict: Verdict }
+// `timing` is the id of the runner's latest timing when the verdict was given.
+data Ruling { race: Int, bib: Int, verdict: Verdict, timing: Text? = none }
 Ruling is Json
 
 // Only :unsent outlasts a crash. Earlier versions saved in :local, so it starts from what's there.
 live saved_earlier = storage.slot("rulings", List<Ruling>())
 live saved = storage.slot("rulings", @saved_earlier.value, area: :unsent)
 
-pub live verdicts =
-  Map.of(@saved.value.filter(it => it.race == desk.race_number), it => (it.bib, it.verdict))
+pub live verdicts = Map.of(@saved.value.filter(it => applies(it)), it => (it.bib, it.verdict))
 
 pub live open_count = desk.flagged.count(entry => not @verdicts.has(entry.bib))
 
-pub live podiums =
-  Division.all.map(division => awards.podium(desk.review.entries, @verdicts, division))
+pub live podiums = Division.all.map(division => awards.podium(desk.entries, @verdicts, division))
+
+fn applies(ruling: Ruling) -> Bool {
+  ruling.race == desk.race_number
+    and timings.is_in_force(ruling.verdict, ruling.timing, timekeeping.latest(ruling.bib))
+}
 
 pub fn holds_up_award(bib: Int) -> Bool { @podiums.any(podium => podium.waiting_on.has(bib)) }
 
 // A verdict of none reopens the run.
 pub fn decide(bib: Int, verdict: Verdict?) {
-  race = desk.race_number
+  (race, timing) = (desk.race_number, timekeeping.latest(bib)?.id)
   @saved.change(rulings => {
     rulings.retain(it => it.race != race or it.bib != bib)
-    if verdict is some(given) { rulings.push(Ruling { race, bib, verdict: given }) }
+    if verdict is some(given) { rulings.push(Ruling { race, bib, verdict: given, timing }) }
   })
 }

@@ -2,6 +2,7 @@
 import ./format
 import ./rules/awards { Verdict }
 import ./rules/course { Mat, finish, mat_name, start, stretch_name }
+import ./rules/hand_time { Refusal }
 import ./rules/review { Entry, Gap }
 import ./rules/run { Crossing, Run, sightings }
 import ./rules/runner { Runner, Wave, recorded_at }
@@ -189,5 +190,15 @@ pub fn verdict(entry: Entry, given: Verdict) -> Text {
   match given {
     :withheld => "Withheld"
     :stands => if entry.run.official_time() is none { "Left untimed" } else { "Stands" }
+  }
+}
+
+pub fn refusal(why: Refusal) -> Text {
+  match why {
+    :not_a_time => "Write the time of day as HH:MM:SS, from 00:00:00 to 23:59:59."
+    :finish_was_read => "The finish mat read this runner."
+    :not_after_gun(wave) => "It must be later than their gun, at {format.exact_clock(wave.gun)}."
+    :not_after(mat, at) =>
+      "It must be later than their {mat_name(mat)} crossing, at {format.exact_clock(at)}."
   }
 }

@@ -1,7 +1,7 @@
 // Which runners the dashboard shows. A runner has to pass every part of the filter.
 import ../rules/course { Mat, Segment }
 import ../rules/outage { Outage }
-import ../rules/review { Entry, Gap }
+import ../rules/review { Entry, Gap, Review }
 import ../rules/runner { Wave }
 import ./pace_lines { plotted }
 
@@ -29,8 +29,21 @@ pub data Filter { brushes: Map<Segment, Band> = Map(), misses: Misses? = none, w
 
 pub fn Filter.is_empty(self) -> Bool { self == Filter {} }
 
-pub fn Filter.passes(self, entry: Entry) -> Bool {
+// The bibs of those who pass. `entries` are the review's, with their hand times.
+pub fn Filter.passing(self, entries: [Entry], review: Review) -> List<Int> {
+  require entries.size == review.entries.size
+
+  var bibs = List<Int>()
+  for i, entry in entries {
+    if @passes(entry, review.entries[i]) { bibs.push(entry.bib) }
+  }
+
+  bibs
+}
+
+// A brush goes by the pace line that's drawn, but misses go by the readings alone.
+fn Filter.passes(self, entry: Entry, as_read: Entry) -> Bool {
   if @wave is some(wave) and entry.run.runner.wave != wave { return false }
-  if @misses is some(misses) and not misses.includes(entry) { return false }
+  if @misses is some(misses) and not misses.includes(as_read) { return false }
   @brushes.all((segment, band) => entry.splits.get(segment) is some(split) and band.has(split.pace))
 }

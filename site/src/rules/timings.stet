@@ -6,6 +6,7 @@
 import json { Json }
 import ./awards { Verdict }
 import ./course { Time }
+import ./review { HandTimes }
 
 // The latest change to a runner's hand time. Each change has a new id, and a removal has no `at`.
 pub data Timing { race: Int, bib: Int, at: Time?, id: Text }
@@ -17,6 +18,18 @@ pub fn latest(timings: [Timing], race: Int, bib: Int) -> Timing? {
 
 pub fn time_of(timings: [Timing], race: Int, bib: Int) -> Time? {
   (try latest(timings, race, bib)).at
+}
+
+pub fn in_race(timings: [Timing], race: Int) -> HandTimes {
+  claim every bib: Int { result.get(bib) == time_of(timings, race, bib) }
+
+  var times = HandTimes()
+  for timing in timings {
+    if timing.race != race { continue }
+    if timing.at is some(at) { times[timing.bib] = at } else { _ = times.swap_remove(timing.bib) }
+  }
+
+  times
 }
 
 // Saves, changes or removes a hand time.

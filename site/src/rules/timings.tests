@@ -23,7 +23,7 @@ test "a change of time reopens just that run, unless it's withheld" (steps: List
       }
     }
 
-    for (race, bib), at in times { expect time_of(timings, race, bib) == at }
+    for (race, bib), at in times { expect in_race(timings, race).get(bib) == at }
     for (race, bib), (verdict, id) in given {
       expect is_in_force(verdict, id, latest(timings, race, bib))
         == ((verdicts.get((race, bib)) else none) == verdict)

@@ -1,15 +1,10 @@
-import test_tabs { BrowserTab, css, open_tab }
+import test_tabs { css, open_tab }
 import ../helpers {
-  bar_heights, is_showing, lost_at, open_case, open_race, tally, truth, was_lost_to_fault,
+  bar_heights, is_showing, lost_at, open_case, open_race, result_of, tally, truth,
+  was_lost_to_fault,
 }
 
 with test_tabs
-
-// The official time, the missed mats and the status in a runner's row of the results.
-fn result_of(tab: BrowserTab, bib: Int) -> List<Text> {
-  tab.type("Search", "{bib}")
-  tab.texts(css("#results tbody tr > *"))[4..]
-}
 
 test "each planted fault is listed with its times, and what it means for the results" {
   tab = open_tab("/")

@@ -6,7 +6,7 @@ h3 { display: flex; align-items: center; justify-content: space-between; margin:
 .winner { display: flex; align-items: center; gap: 0.5rem; padding: 0.15rem 0 }
 .winner .link { color: inherit }
 .winner .link:not(:hover) { text-decoration: none }
-.winner b { margin-left: auto }
+.winner b { margin-left: auto; white-space: nowrap }
 
 .medal { width: 1.3rem; border-radius: 50%; font-size: 0.75rem; font-weight: 700; line-height: 1.3rem; text-align: center; color: #221a05 }
 .place-1 { background: #f3d35e }

@@ -1,8 +1,9 @@
 // Each division's podium, and whether it can be announced. The filter doesn't apply here.
 import ../desk
-import ../format
 import ../rules/awards { Podium, place_among }
+import ../rules/review { Entry }
 import ../rulings
+import ../wording
 
 pub view Podiums() {
   <section id="awards" class="panel" aria-labelledby="awards-title">
@@ -33,7 +34,7 @@ view PodiumCard(podium: Podium) {
       <div class="winner">
         <span class="medal place-{place}">"{place}"</span>
         <RunnerLink bib={winner.bib}/>
-        <b>{format.duration(winner.seconds)}</b>
+        <b>{wording.outcome(entry_named(winner.bib).run)}</b>
       </div>
     }
     if not podium.is_ready() {
@@ -44,8 +45,10 @@ view PodiumCard(podium: Podium) {
   </div>
 }
 
-view RunnerLink(bib: Int) {
-  entry = desk.entry_for(bib) else panic("a podium names only this race's runners")
+fn entry_named(bib: Int) -> Entry {
+  desk.entry_for(bib) else panic("a podium names only this race's runners")
+}
 
-  <button class="link" on.click={desk.select(bib)}>{entry.run.runner.name}</button>
+view RunnerLink(bib: Int) {
+  <button class="link" on.click={desk.select(bib)}>{entry_named(bib).run.runner.name}</button>
 }

@@ -2,6 +2,7 @@ import test_tabs { BrowserTab, css, open_tab }
 import ../helpers { open_case, open_race, truth, was_missed }
 import ../invent/race
 import ../rules/runner { Division }
+import ../format
 
 with test_tabs
 

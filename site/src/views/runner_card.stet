@@ -3,9 +3,11 @@ import icons { Icon }
 import ../desk
 import ../format
 import ../rules/awards
+import ../rules/hand_time
 import ../rules/review { Entry }
 import ../rulings
 import ../wording { Finding }
+import ./hand_time_form { HandTimeForm }
 import ./splits_table { SplitsTable }
 import ./verdict { VerdictBadge, VerdictButtons }
 
@@ -36,6 +38,7 @@ pub view RunnerCard(entry: Entry) {
     }
     for finding in wording.doubts(entry) { <Note finding={finding} class="doubt"/> }
     if not entry.is_flagged() { <p class="status success">"Not flagged"</p> }
+    if hand_time.is_allowed_for(runner) { <HandTimeForm key={entry.bib} entry={entry}/> }
     if awards.takes_verdict(entry) or rulings.verdicts.has(entry.bib) {
       <VerdictButtons entry={entry}/>
     }

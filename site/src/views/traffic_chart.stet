@@ -9,7 +9,10 @@ import ../rules/review { Entry, Gap }
 import ./bars { Bars }
 import ./spotlight { Trail }
 
+// The chart is about the mats, so even its rings and the trail go by the readings alone.
 live day = traffic.race_day(desk.review.entries)
+live flagged = desk.flagged_among(desk.review.entries)
+live spotlit = desk.review.entries.first_where(entry => desk.spotlit?.bib == entry.bib)
 
 pub view TrafficChart() {
   <section class="panel traffic" aria-labelledby="traffic-title">
@@ -28,7 +31,7 @@ pub view TrafficChart() {
         </span>
       }
       for mat in 0..mat_count { <Lane mat={mat}/> }
-      if desk.spotlit is some(entry) { <Trail entry={entry} day={@day}/> }
+      if @spotlit is some(entry) { <Trail entry={entry} day={@day}/> }
     </div>
   </section>
 }
@@ -40,7 +43,7 @@ view Lane(mat: Mat) {
     for outage in desk.review.outages if outage.mat == mat key outage.from {
       <OutageBand outage={outage}/>
     }
-    for entry in desk.flagged {
+    for entry in @flagged {
       if entry.gap_at(mat) is some(gap) and gap.outage is none {
         <LoneMiss entry={entry} gap={gap}/>
       }

@@ -37,5 +37,7 @@ pub view VerdictBadge(entry: Entry) {
     <span class="badge" class.success={given == :stands}>{wording.verdict(entry, given)}</span>
   } else if rulings.holds_up_award(entry.bib) {
     <span class="badge danger"><Icon name={icons.trophy}/>"Award waits"</span>
+  } else if entry.run.is_hand_timed() and not entry.is_flagged() {
+    <span class="badge">"Hand timed"</span>
   }
 }

@@ -1,0 +1,128 @@
+import test_tabs { BrowserTab, css, open_tab }
+import ../helpers { open_case, open_race, open_runner, result_of, save_hand_time }
+
+with test_tabs
+
+fn women_55(tab: BrowserTab, part: Str) -> List<Text> {
+  tab.texts(css(".podium[data-division='women_55'] {part}"))
+}
+
+fn crossed(tab: BrowserTab) -> List<Text> { tab.texts(css(".splits tbody tr > :nth-child(2)")) }
+
+fn notes(tab: BrowserTab) -> List<Text> { tab.texts(css(".concern b, .excuse b, .doubt b")) }
+
+test "hand times put the right runner on the podium, and are kept for their race" {
+  set_time_limit(120s)
+  tab = open_tab("/")
+  open_case(tab, 1149)
+  tab.click("Withhold")
+  expect women_55(tab, ".waiting button").size == 3
+
+  open_runner(tab, 2233)
+  expect tab.value("Hand time") == "" and tab.is_disabled("Remove")
+  save_hand_time(tab, "11:38:49")
+  expect tab.texts(css("#official, #runner .badge")) == ["3:25:19 (hand)", "Hand timed"]
+  expect women_55(tab, ".waiting button") == ["Noor Kovač"]
+
+  open_runner(tab, 2214)
+  save_hand_time(tab, "11:40:07.2")
+  for _ in 0..2 {
+    open_runner(tab, 2214)
+    expect tab.texts(css(".splits tbody tr:last-child > *"))
+      == ["Finish", "11:40:08 (hand)", "4:52", "the crew"]
+    expect tab.texts(css("#official")) == ["3:26:50 (hand)"] and notes(tab) == []
+    expect tab.value("Hand time") == "" and tab.is_visible("Finished at 11:40:08 (hand).")
+    expect women_55(tab, ".winner > *")[6..] == ["3", "Yara Zielinski", "3:25:19 (hand)"]
+    expect women_55(tab, ".badge") == ["Ready"]
+    expect result_of(tab, 2233) == ["3:25:19 (hand)", "Finish", "Hand timed"]
+    tab.reload()
+  }
+
+  tab.click("Next race")
+  tab.click("Download all")
+  expect not tab.downloads()[0].text().contains("hand)")
+}
+
+test "a bad time is refused with a reason, and a runner whose finish was read has no field" {
+  set_time_limit(120s)
+  tab = open_tab("/")
+  open_runner(tab, 2214)
+  for text in ["3:26:50", "11:40", "11:60:00", "24:00:00", "≈ 11:40:15"] {
+    save_hand_time(tab, text)
+    expect tab.texts(css("#hand-time [role=alert]"))
+      == ["Write the time of day as HH:MM:SS, from 00:00:00 to 23:59:59."]
+  }
+
+  save_hand_time(tab, "03:26:50")
+  expect tab.is_visible("It must be later than their gun, at 08:10:00.")
+  save_hand_time(tab, "11:29:28")
+  expect tab.is_visible("It must be later than their 40K crossing, at 11:29:28.")
+  expect tab.texts(css("#official")) == ["Finish not read"]
+    and tab.stored(:unsent, "timings") is none
+
+  save_hand_time(tab, "11:29:29")
+  expect notes(tab) == ["Impossible pace over 40K–Finish"]
+  expect tab.count(css("#hand-time [role=alert]")) == 0
+  save_hand_time(tab, "21:40:08")
+  expect tab.has_text(css(".concern"), "is slower than a walk. Check the hand time.")
+
+  // What was typed for one runner isn't left in another's field.
+  save_hand_time(tab, "11:40")
+  open_runner(tab, 2233)
+  expect tab.value("Hand time") == "" and tab.count(css("#hand-time [role=alert]")) == 0
+  open_runner(tab, 1220)
+  expect tab.count(css("#hand-time")) == 0
+}
+
+test "a new time reopens a run that stood or was left untimed, but not one that's withheld" {
+  set_time_limit(120s)
+  tab = open_tab("/")
+  open_runner(tab, 2214)
+  tab.click("Leave untimed")
+  save_hand_time(tab, "11:36:00")
+  expect notes(tab) == ["Sudden surge over 40K–Finish"] and tab.is_disabled("Reopen")
+  expect women_55(tab, ".winner > *")[..3] == ["1", "Noor Kovač", "3:22:42 (hand)"]
+  expect women_55(tab, ".waiting button") == ["Noor Kovač"]
+
+  tab.click("Let it stand")
+  expect women_55(tab, ".badge") == ["Ready"]
+  save_hand_time(tab, "11:36:00")
+  expect women_55(tab, ".badge") == ["Ready"]
+  for time in ["11:36:01", "11:36:00"] {
+    save_hand_time(tab, time)
+    expect women_55(tab, ".waiting button") == ["Noor Kovač"]
+  }
+
+  tab.click("Let it stand")
+  tab.click("Remove")
+  expect result_of(tab, 2214) == ["Finish not read", "Finish", "Excused"]
+
+  save_hand_time(tab, "11:36:01")
+  tab.click("Withhold")
+  tab.click("Remove")
+  expect tab.texts(css("#official, #runner .badge")) == ["Finish not read", "Withheld"]
+  expect crossed(tab)[9] == "≈ 11:40:15"
+}
+
+test "a hand time clears the flag for an unread finish" {
+  tab = open_race(2)
+  open_case(tab, 1096)
+  expect notes(tab) == ["Not read at Finish"]
+  save_hand_time(tab, "10:50:28")
+  expect result_of(tab, 1096) == ["2:49:01 (hand)", "Finish", "Hand timed"]
+  expect notes(tab) == [] and tab.count(css(".case[data-bib='1096']")) == 0
+}
+
+test "one who vanished at 35K gets an estimate for 40K, which an outage may or may not excuse" {
+  set_time_limit(120s)
+  (number, bib, time, official, at_40k, note, status) = each(
+    (180, 2108, "11:51:06", "3:41:06 (gun, hand)", "≈ 11:39:39", "Excused at 40K", "Hand timed"),
+    (35, 1179, "11:13:03", "3:10:09 (hand)", "≈ 11:03:08", "Not read at 40K", "Flagged"),
+  )
+  tab = open_race(number)
+  open_runner(tab, bib)
+  expect tab.texts(css("#official")) == ["Last seen at 35K"]
+  save_hand_time(tab, time)
+  expect tab.texts(css("#official")) == [official] and crossed(tab)[8] == at_40k
+  expect notes(tab).has(note) and result_of(tab, bib)[2] == status
+}
