@@ -21,6 +21,9 @@ pub live review = Review(race.invent(@race_number).runners)
 // The same runners in the same order, judged with their hand times.
 pub live entries = @review.with_hand_times(timekeeping.hand_times)
 
+pub live hand_timed =
+  Set.of(@entries.filter_map(entry => if entry.run.is_hand_timed() { entry.bib } else { none }))
+
 pub live flagged = flagged_among(@entries)
 
 pub live everyone = Set.of(@review.entries.map(entry => entry.bib))

@@ -1,5 +1,7 @@
 import test_tabs { BrowserTab, css, open_tab }
-import ../helpers { open_case, open_race, open_runner, result_of, save_hand_time }
+import ../helpers {
+  brush, is_showing, open_case, open_race, open_runner, result_of, save_hand_time,
+}
 
 with test_tabs
 
@@ -108,9 +110,11 @@ test "a hand time clears the flag for an unread finish" {
   tab = open_race(2)
   open_case(tab, 1096)
   expect notes(tab) == ["Not read at Finish"]
+  misses = tab.texts(css(".mat"))
   save_hand_time(tab, "10:50:28")
   expect result_of(tab, 1096) == ["2:49:01 (hand)", "Finish", "Hand timed"]
   expect notes(tab) == [] and tab.count(css(".case[data-bib='1096']")) == 0
+  expect tab.texts(css(".mat")) == misses
 }
 
 test "one who vanished at 35K gets an estimate for 40K, which an outage may or may not excuse" {
@@ -125,4 +129,39 @@ test "one who vanished at 35K gets an estimate for 40K, which an outage may or m
   save_hand_time(tab, time)
   expect tab.texts(css("#official")) == [official] and crossed(tab)[8] == at_40k
   expect notes(tab).has(note) and result_of(tab, bib)[2] == status
+}
+
+test "the spreadsheet marks a hand time, and is exactly as it was once that's removed" {
+  set_time_limit(120s)
+  tab = open_tab("/")
+  line = css(".field [data-bib='1117'] .estimated")
+  tab.click("Download all")
+  open_runner(tab, 1117)
+  expect tab.texts(css("#official")) == ["Last seen at Half"] and tab.count(line) == 0
+
+  save_hand_time(tab, "11:10:00")
+  expect notes(tab) == ["Not read at 25K, 30K, 35K, 40K"] and tab.is_visible("25K: 82 missed")
+  expect (tab.attribute(line, "d") else "").contains("L900 ")
+  expect tab.texts(css(".figures b"))[2] == "18 of 18"
+  tab.click("Download all")
+  tab.click("Remove")
+  tab.click("Download all")
+
+  [before, timed, after] = tab.downloads().map(file => file.text()) else panic("there are three")
+  expect after == before and tab.count(line) == 0
+  expect timed.lines().filter(it => not before.contains(it)) == [
+    "1117,Arjun Abara,Men 40–54,A,3:08:06 (hand),Flagged,\"Not read at 25K, 30K, 35K, 40K\","
+      + "08:01:54,08:23:03,08:43:38,09:04:38,09:32:01,"
+      + "≈ 09:50:08,≈ 10:13:21,≈ 10:36:35,≈ 10:59:48,11:10:00 (hand)",
+  ]
+}
+
+test "a brush goes by the pace that a hand time gives" {
+  set_time_limit(120s)
+  tab = open_tab("/")
+  brush(tab, 8, 120, 150)
+  expect is_showing(tab, 0)
+  tab.click(css(".waiting button", text: "Noor Kovač"))
+  save_hand_time(tab, "11:29:29")
+  expect is_showing(tab, 1) and tab.is_visible("Finish: 1 missed")
 }

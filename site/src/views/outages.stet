@@ -3,14 +3,17 @@ import ../charts/filter { Misses }
 import ../charts/traffic { Minutes }
 import ../desk
 import ../format
-import ../rules/course { Mat, finish, mat_name, start }
+import ../rules/course { finish, mat_name, start }
 import ../rules/outage { Outage }
 import ./bars { Bars }
 
-fn consequence(mat: Mat) -> Str {
-  if mat == finish {
-    "They have no official time"
-  } else if mat == start {
+fn consequence(outage: Outage) -> Text {
+  if outage.mat == finish {
+    untimed = desk.review.entries.count(
+      entry => Misses.in_outage(outage).includes(entry) and not desk.hand_timed.has(entry.bib)
+    )
+    if untimed == 1 { "1 still has no time" } else { "{untimed} still have no time" }
+  } else if outage.mat == start {
     "They're timed from the gun"
   } else {
     "Official times stand"
@@ -46,7 +49,7 @@ view OutageCard(outage: Outage) {
       "{@likely} missed"
       if @maybe > 0 { ", maybe {@maybe} more" }
     </small>
-    <small class="muted">{consequence(outage.mat)}</small>
+    <small class="muted">{consequence(outage)}</small>
     <span class="close-up">
       <Bars mat={outage.mat} minutes={Minutes.around(outage.from, outage.to, 8)}/>
     </span>

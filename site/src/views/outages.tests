@@ -1,7 +1,7 @@
-import test_tabs { css, open_tab }
+import test_tabs { BrowserTab, css, open_tab }
 import ../helpers {
-  bar_heights, is_showing, lost_at, open_case, open_race, result_of, tally, truth,
-  was_lost_to_fault,
+  bar_heights, is_showing, lost_at, open_case, open_race, open_runner, result_of, save_hand_time,
+  tally, truth, was_lost_to_fault,
 }
 
 with test_tabs
@@ -18,7 +18,7 @@ test "each planted fault is listed with its times, and what it means for the res
 
   // The one more is bib 1173, who would have had to limp from 40K to meet the outage.
   expect tab.texts(css(".outage[data-mat='9'] > small"))
-    == ["{at_finish} missed, maybe 1 more", "They have no official time"]
+    == ["{at_finish} missed, maybe 1 more", "{at_finish + 1} still have no time"]
 }
 
 test "an outage's card and its band both show the runners whom it explains" {
@@ -151,4 +151,65 @@ test "a Finish outage excuses no other mat, and nobody who reached 40K after it"
   tab = open_race(number)
   open_case(tab, bib)
   expect tab.texts(css(".concern b")) == [concern]
+}
+
+test "a Finish outage's card counts down its runners who have no time, maybes included" {
+  set_time_limit(120s)
+  tab = open_tab("/")
+
+  // Bib 1173 is its "maybe". Bib 3260 was missed at the finish too, but not in the outage.
+  for (bib, time, left) in [
+    (2233, "11:38:49", 26), (2214, "11:40:07.2", 25), (3260, "12:40:00", 25),
+    (1173, "11:14:00", 24),
+  ] {
+    open_runner(tab, bib)
+    save_hand_time(tab, time)
+    expect tab.texts(css(".outage[data-mat='9'] > small"))
+      == ["26 missed, maybe 1 more", "{left} still have no time"]
+  }
+}
+
+// What the page says and draws about the mats, and whom each outage and count of misses shows.
+fn about_the_mats(tab: BrowserTab) -> List<Text> {
+  var found = tab.texts(css(".figures p"))[..2] + tab.texts(css(".mat, .toll, .hour, .scale"))
+  found += tab.texts(css(".outage > span:first-child"))
+  found.push("{tab.count(css(".ring"))} rings, {tab.count(css("#trail .stop.estimated"))} stops")
+  for mat in 0..10 {
+    for kind in ["recorded", "estimated"] {
+      found.push(
+        tab.attribute(css(".lane[data-mat='{mat}'] .{kind}"), "d") else panic("it's drawn")
+      )
+    }
+  }
+
+  for target in [
+    ".outage[data-mat='9']",
+    ".mats > :nth-child(9) .mat",
+    ".mats > :last-child .mat",
+  ] {
+    if tab.is_disabled(css(target)) { continue }
+    tab.click(css(target))
+    found += tab.texts(css("#showing, .wave .count"))
+    tab.click("Show everyone")
+  }
+
+  found
+}
+
+test "a hand time changes nothing that's shown about the mats" {
+  set_time_limit(120s)
+
+  // One was in the outage, one has a ring at the finish, and two had vanished before it.
+  (number, bib, time) = each(
+    (1, 2214, "23:00:00"),
+    (1, 3260, "12:40:00"),
+    (1, 1117, "11:10:00"),
+    (35, 1179, "11:13:03"),
+  )
+  tab = open_race(number)
+  open_runner(tab, bib)
+  before = about_the_mats(tab)
+  save_hand_time(tab, time)
+  expect tab.has_text(css("#official"), "(hand)")
+  expect about_the_mats(tab) == before
 }

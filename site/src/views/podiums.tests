@@ -146,3 +146,10 @@ test "verdicts that an earlier version saved are kept, until they're reopened" {
 
   expect tab.count(css(".case")) == 17 and tab.count(css(".case.decided")) == 0
 }
+
+test "a podium marks a time that runs from the gun" {
+  athlete = race.invent(4).athletes.first_where(it => it.bib == 2197) else panic("she ran")
+  time = format.duration(athlete.times[9] - athlete.wave.gun)
+  expect on_podium(open_race(4), :women_55, ".winner b").filter(it => it.contains("("))
+    == ["{time} (gun)"]
+}
