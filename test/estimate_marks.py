@@ -93,6 +93,7 @@ RULES = [
     (".key-line.estimated", "amber", amber("border")),
     (".key-bar.estimated", "amber", amber("background")),
     (".guessed", "amber", amber("color")),
+    (".due", "amber", amber("color")),
     (".projection", "amber", amber("color")),
     ("#official", "any color but amber", not_amber("color")),
 ]

@@ -4,7 +4,7 @@ main { display: grid; grid-template-columns: minmax(0, 1fr) clamp(22rem, 26vw, 2
 aside {
   position: sticky;
   top: 2.4rem;
-  grid-area: 1 / 2 / 4;
+  grid-area: 1 / 2 / 5;
   max-height: calc(100dvh - 7rem);
 }
 aside > :global(.panel) { max-height: inherit; overflow-y: auto; scrollbar-width: thin }

@@ -2,6 +2,7 @@ import widgets/tooltips
 import ./desk
 import ./views/brushes
 import ./views/filter_bar { FilterBar }
+import ./views/finish_times { FinishTimes }
 import ./views/masthead { Masthead }
 import ./views/outages { Outages }
 import ./views/pace_chart { PaceChart }
@@ -35,6 +36,7 @@ view Page() {
         if desk.selected is some(entry) { <RunnerCard entry={entry}/> }
       </aside>
       <Podiums/>
+      <FinishTimes/>
       <Results/>
     </main>
     <tooltips.Tooltips/>
