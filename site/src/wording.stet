@@ -3,6 +3,7 @@ import ./format
 import ./rules/awards { Verdict }
 import ./rules/course { Mat, finish, mat_name, start, stretch_name }
 import ./rules/hand_time { Refusal }
+import ./rules/paste { Problem }
 import ./rules/review { Entry, Gap }
 import ./rules/run { Crossing, Run, sightings }
 import ./rules/runner { Runner, Wave, recorded_at }
@@ -200,5 +201,14 @@ pub fn refusal(why: Refusal) -> Text {
     :not_after_gun(wave) => "It must be later than their gun, at {format.exact_clock(wave.gun)}."
     :not_after(mat, at) =>
       "It must be later than their {mat_name(mat)} crossing, at {format.exact_clock(at)}."
+  }
+}
+
+pub fn problem(found: Problem) -> Text {
+  match found {
+    :malformed => "Write a bib and a time, with a comma, a tab or spaces between them."
+    :unknown_bib(bib) => "Nobody in this race has bib {bib}."
+    :refused(why) => refusal(why)
+    :second_time(bib) => "An earlier line gives bib {bib} a different time."
   }
 }

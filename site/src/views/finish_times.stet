@@ -7,6 +7,7 @@ import ../format
 import ../rules/course { mat_name }
 import ../rules/untimed { Untimed }
 import ../rulings
+import ./paste_form { PasteForm }
 
 data UntimedRow { due: Text, bib: Int, name: Text, last_read: Text, award_waits: Bool }
 UntimedRow is fields.Fields
@@ -45,26 +46,29 @@ pub view FinishTimes() {
         if @hidden > 0 { " The filter hides {@hidden} more." }
       </p>
     </header>
-    <data_table.Table
-      table={@table}
-      label="Needs a finish time"
-      cards={false}
-      empty="None of the runners shown needs one."
-      class="untimed"
-    >
-      view cell(row, field) {
-        match field {
-          "due" => <span class="due">{row.due}</span>
-          "bib" => "{row.bib}"
-          "name" => <button class="link row-link" on.click={desk.select(row.bib)}>
-            {row.name}
-          </button>
-          "award_waits" => if row.award_waits {
-            <span class="badge danger"><Icon name={icons.trophy}/>"Award waits"</span>
+    <div class="sides">
+      <data_table.Table
+        table={@table}
+        label="Needs a finish time"
+        cards={false}
+        empty="None of the runners shown needs one."
+        class="untimed"
+      >
+        view cell(row, field) {
+          match field {
+            "due" => <span class="due">{row.due}</span>
+            "bib" => "{row.bib}"
+            "name" => <button class="link row-link" on.click={desk.select(row.bib)}>
+              {row.name}
+            </button>
+            "award_waits" => if row.award_waits {
+              <span class="badge danger"><Icon name={icons.trophy}/>"Award waits"</span>
+            }
+            else => "{@table.cell_text(row, field)}"
           }
-          else => "{@table.cell_text(row, field)}"
         }
-      }
-    </data_table.Table>
+      </data_table.Table>
+      <PasteForm key={desk.race_number}/>
+    </div>
   </section>
 }
