@@ -15,7 +15,7 @@ pub view Guide(on.close) {
       <p>
         <b>"Readings. "</b>
         "A mat often reads a chip several times. That's one crossing, timed by the first. "
-        "An official time runs from the start reading, or else the wave's gun, to the finish reading."
+        "An official time runs from the start reading, or else the wave's gun, to the finish reading or a hand time."
       </p>
       <p>
         <b>"Estimates. "</b>
@@ -34,6 +34,14 @@ pub view Guide(on.close) {
         "or slower than {format.pace(slowest_pace)}/km, "
         "a pace that cuts over a quarter off the runner's average so far, "
         "a start before the gun, or a miss that no outage explains."
+      </p>
+      <p>
+        <b>"Hand times. "</b>
+        "If a runner's finish wasn't read, enter the time of day from the finish camera on their card, like 11:38:49, "
+        "or paste many at once under “Needs a finish time”. "
+        "The run is judged as if the mat had read it then, and its time is marked (hand). "
+        "Adding, changing or removing one reopens the run, unless it's withheld. "
+        "It changes nothing about the mats, and a start can't be entered by hand."
       </p>
       <button class="primary" on.click={on.close()}>"Back to the race"</button>
     </div>

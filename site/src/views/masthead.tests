@@ -60,7 +60,7 @@ test "Escape closes the guide, and leaves the filter alone" {
   tab = open_tab("/")
   tab.click("Wave A")
   tab.click("How it works")
-  expect tab.is_visible("An hour until the awards")
+  expect tab.is_visible("An hour until the awards") and tab.is_visible("Hand times.")
   tab.press("escape")
   expect not tab.is_visible("An hour until the awards") and is_showing(tab, 240)
 }

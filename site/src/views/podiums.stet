@@ -10,7 +10,7 @@ pub view Podiums() {
     <header>
       <h2 id="awards-title">"Awards"</h2>
       <p>
-        "By official time, from the whole field. A podium waits on a winner who's in doubt, or a close rival with no chip time."
+        "By official time, from the whole field. A podium waits on a winner who's in doubt, or a close rival with no start or finish time."
       </p>
     </header>
     <div class="podiums">
