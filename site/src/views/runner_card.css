@@ -9,7 +9,7 @@ p { margin: 0 }
 .who h2 { font-size: 1.25rem }
 
 .time { display: grid; line-height: 1.25 }
-.time > div { display: flex; align-items: center; justify-content: space-between }
+.time > div { display: flex; flex-wrap: wrap; align-items: center; justify-content: space-between }
 .time strong { font-size: 1.8rem; letter-spacing: -0.02em }
 .projection { color: var(--estimate-text) }
 
