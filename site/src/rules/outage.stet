@@ -99,6 +99,9 @@ spec fn is_stray(down: Outage, silence: Outage, guess: Estimate) -> Bool {
 
 // Returns the likely outages, in course order and then by time.
 pub fn detect(runs: [Run]) -> List<Outage> {
+  // A hand time says nothing about the mats.
+  proved require every run in runs { run.runner.hand_time is none }
+
   // No mat is blamed without cause, and no cause is overlooked.
   claim every down in result { is_suspect(runs, down) }
   claim every silence: Outage {
@@ -113,6 +116,7 @@ pub fn detect(runs: [Run]) -> List<Outage> {
 }
 
 fn outages_at(runs: [Run], mat: Mat) -> List<Outage> {
+  proved require every run in runs { run.crossings[mat] is not :by_hand(_) }
   claim every down in result { is_suspect(runs, down) }
   claim every silence: Outage {
     if silence.mat == mat and is_suspect(runs, silence) and is_amid_traffic(runs, silence) {

@@ -31,9 +31,9 @@ pub fn Entry.is_flagged(self) -> Bool { @concerns.is_flagged() }
 pub fn Entry.gap_at(self, mat: Mat) -> Gap? { @gaps.first_where(gap => gap.mat == mat) }
 
 pub type Review { pub readonly entries: List<Entry>, pub readonly outages: List<Outage> }
-  claim @outages == outage.detect(@entries.map(entry => entry.run))
   // A hand time says nothing about the mats, so the outages come from the readings alone.
   claim every entry in @entries { entry.run.runner.hand_time is none }
+  claim @outages == outage.detect(@entries.map(entry => entry.run))
   // Runners are judged by the same outages that the page lists.
   claim every entry in @entries { is_judged_by(@outages, entry) }
 

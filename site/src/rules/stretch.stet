@@ -117,6 +117,10 @@ pub fn blurred_gain(run: Run) -> BlurredStretch? {
 
   seen = sightings(run.runner)
   for i in 1..seen.size {
+    invariant every done in seen[..min(i, seen.size)] {
+      every from in 0..done.mat { not gains_across_miss(run, from, done.mat) }
+    }
+
     (from, to, seconds) = (seen[i - 1].mat, seen[i].mat, Int(seen[i].at) - seen[i - 1].at)
     if to == from + 1 { continue }
     average = average_until(run, from) else continue

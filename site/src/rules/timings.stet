@@ -41,6 +41,14 @@ pub fn enter(edit timings: List<Timing>, change: Timing) {
     latest(timings, change.race, change.bib) == change
   }
 
+  // Any other change reopens a run that stood, even a change back to the time that it stood with.
+  // An earlier verdict can't name this change, whose id is new.
+  claim every given_on: Text? {
+    if time_of(old timings, change.race, change.bib) != change.at and given_on != change.id {
+      not is_in_force(:stands, given_on, latest(timings, change.race, change.bib))
+    }
+  }
+
   claim every race: Int {
     every bib: Int {
       if race != change.race or bib != change.bib {
@@ -62,19 +70,4 @@ pub fn is_in_force(verdict: Verdict, given_on: Text?, current: Timing?) -> Bool 
   claim if verdict == :stands { result == (given_on == current?.id) }
 
   verdict == :withheld or given_on == current?.id
-}
-
-// Any change to a runner's time reopens a run that stood, even one back to the time that it stood
-// with. The verdict can't name the change, since it was given before that had an id.
-pub proof fn change_reopens(before: List<Timing>, change: Timing, given_on: Text?) {
-  require time_of(before, change.race, change.bib) != change.at
-  require given_on != change.id
-
-  claim not is_in_force(:stands, given_on, latest(after(before, change), change.race, change.bib))
-}
-
-spec fn after(before: List<Timing>, change: Timing) -> List<Timing> {
-  var timings = before
-  enter(edit timings, change)
-  timings
 }
