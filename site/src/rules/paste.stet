@@ -49,8 +49,30 @@ pub fn read(entries: [Entry], lines: [Str]) -> Pasted {
     }
   }
 
+  // A paste is only rejected for a line that's at fault, and none that's bad by itself goes
+  // unnamed.
+  claim if result is :rejected(named) {
+    not named.is_empty() and every it in named { is_at_fault(entries, lines, it.number - 1) }
+  }
+
+  claim every index in 0..lines.size {
+    if read_line(entries, lines[index]) is :bad(problem) {
+      result is :rejected(named) and named.has(BadLine { number: index + 1, problem })
+    }
+  }
+
   var times = HandTimes(), skipped = Set<Int>(), bad = List<BadLine>()
   for index, text in lines {
+    invariant every done in lines[..index] {
+      not bad.is_empty() or is_taken(read_line(entries, done), times)
+    }
+
+    invariant every bib, at in times {
+      any done in lines[..index] { read_line(entries, done) == :timed(bib, at) }
+    }
+
+    invariant every it in bad { is_at_fault(entries, lines, it.number - 1) }
+
     number = index + 1
     match read_line(entries, text) {
       :blank => {}
@@ -71,5 +93,16 @@ spec fn is_taken(line: Line, times: HandTimes) -> Bool {
     :timed(bib, at) => times.get(bib) == at
     :bad(_) => false
     else => true
+  }
+}
+
+// The line is bad by itself, or an earlier one gives its runner a different time.
+spec fn is_at_fault(entries: [Entry], lines: [Str], index: Int) -> Bool {
+  0 <= index < lines.size and match read_line(entries, lines[index]) {
+    :bad(_) => true
+    :timed(bib, at) => any earlier in lines[..index] {
+      read_line(entries, earlier) is :timed(same, other) and same == bib and other != at
+    }
+    else => false
   }
 }
