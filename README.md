@@ -15,13 +15,15 @@ The counts are from the first 2,000 invented races.
 - **It takes five runners to show an outage.** Four faults had fewer, and 13 honest runners were flagged for them. The lull between two waves was listed twice, each time because a chip of the next wave failed at its gun.
 - **A podium waits for a contender last seen at 30K or later,** which costs a ruling in about one race in four. One who vanishes sooner holds nothing up.
 - **A run is judged against its earlier pace only.** A first 5K at 3:00/km and the rest at 6:00 isn't flagged, and a ten-minute stop early on makes the next stretch a "surge". No invented runner does either.
+- **A hand time is judged just as a reading is,** so a slip that still makes a plausible pace isn't caught. Someone who vanished before 40K and is then hand timed is flagged for each mat on the way that no outage explains.
 - **Someone who jumps their wave or beats 2:40/km can still be flagged just for a reading that an outage took,** if their other readings hide what they did. An early start in an outage and then a slow first 5K look like a chip that failed on the gun. No invented runner is flagged just for that.
 
 ## Using it
 
 - **Filter.** Drag up or down a segment to brush its pace, or use "Set a brush". Click a mat's missed count, an outage, a red ring or a wave. The charts, the list and the results follow. Escape backs out.
 - **Look.** Click a line or a name to see that runner's evidence, and their way through the mats' traffic.
-- **Decide.** Let each flagged run stand or withhold it, until every podium is ready. The browser keeps the verdicts, even through a crash, and the results download as a spreadsheet.
+- **Time.** Go down "Needs a finish time" with the finish camera's footage. Enter each time on the runner's card, or paste many at once.
+- **Decide.** Let each flagged run stand or withhold it, until every podium is ready. The browser keeps the verdicts and hand times, even through a crash, and the results download as a spreadsheet.
 - The arrows under the title invent other races. Two mats along the way fail in each. So does the finish in every odd race, the start in every fourth, and 40K in every fifth.
 
 ## Hand times
@@ -50,14 +52,14 @@ The rest:
 - An outage is a silence of at least a minute in which at least five runners were due. If the mat came on late or never came back, the outermost of them ends the silence. Nobody crosses the start between waves, so a failure that outlasts its wave is listed as lasting until the next.
 - Estimates spill over an outage's edges, so a silence beside one is dropped as its echo if it has fewer estimates a minute, fewer than five are over two minutes from the outage, and they could all have met the outage without a long stop.
 - A miss is excused if the runner *could* have been at that mat during an outage, since an estimate can be minutes out. That lets off a few faulty chips, which an outage's card counts as "maybe" if they're over two minutes from it. It counts those who vanished into it as "maybe" too.
-- A runner can take any length of time after their last reading. So an unread finish is excused by any listed Finish outage that ends at or after the soonest that they could have got there, at 2:40/km. They still have no official time, and a podium waits for them just as it would without the excuse.
+- A runner can take any length of time after their last reading. So an unread finish is excused by any listed Finish outage that ends at or after the soonest that they could have got there, at 2:40/km. The excuse gives no official time, and a podium waits for them just as it would without the excuse.
 - A run is flagged for a stretch faster than 2:40/km or slower than 20:00/km, a pace that cuts over a quarter off the runner's average so far, a start before the gun, or a miss that isn't excused. A surge or a long stop beside a missed mat is averaged with an honest segment, and can go unnoticed.
 - Where the start wasn't read, a surge or an early start is judged from the last moment at which the runner could have set off, as if they'd run to their first reading at 2:40/km. Their card then says "at best" or "at least". A mild surge can get past that. A start that their next pace puts over two minutes before the gun is estimated there, and is flagged as probably early, unless they could have waited for the gun and still met an outage.
-- A podium waits on a winner who's flagged, is timed from the gun, or gained over two minutes on their average across a missed mat. It also waits on a close rival who has no chip time. Waiting flags nobody. Ties share a place.
+- A podium waits on a winner who's flagged, is timed from the gun, or gained over two minutes on their average across a missed mat. It also waits on a close rival who has no start reading or no finish time. Waiting flags nobody. Ties share a place.
 
 ## The rules, and how they're checked
 
-The proofs are about values, for calls that return. No proof says what a view draws.
+The proofs are about values, for calls that return. No proof says what a view draws. A *known* crossing is a recorded one or a hand time. Where a rule about estimates, excuses, flags or podiums speaks of readings, a hand time counts as one at the finish.
 
 **Repeated readings count once.**
 
@@ -66,19 +68,19 @@ The proofs are about values, for calls that return. No proof says what a view dr
 
 **Estimates never change an official time.**
 
-- *Proved:* the official time is the finish reading less the start reading or the gun, and there's none without a finish reading. The text for a runner's card, their row of results and their spreadsheet cell is exactly that time, with "(gun)" just when the start wasn't read. Without a finish reading it's a reason, and never a time. Every winner's time is an official one.
+- *Proved:* the official time is the finish reading or else the hand time, less the start reading or the gun, and there's none without a known finish. The text for a runner's card, their row of results and their spreadsheet cell is exactly that time, with "gun" just when the start wasn't read, and "hand" just when the finish wasn't. Without a known finish it's a reason, and never a time. Every winner's time is an official one.
 - *Only tested:* that the views show that text, which reason is given, the time on a podium's card, and turning the cells into a file. Every time in two races' downloads is read back.
 
 **Estimates are always marked.**
 
-- *Proved:* a crossing counts as recorded just when the chip was read there. Any other mat before a runner's last reading has an estimate, as does the finish for someone read at 40K, and no other mat does. A runner's gaps, which the rings and the excuses come from, are just their estimated crossings. They have a split for each segment that they completed, which counts as measured just when both ends were read. The text of a crossing or a split, and a crossing's spreadsheet cell, begins with ≈ just when it's estimated.
+- *Proved:* a crossing counts as recorded just when the chip was read there. Any other mat before a runner's last known crossing has an estimate, as does an unknown finish for someone read at 40K, and no other mat does. A runner's gaps, which the rings and the excuses come from, are just their estimated crossings. They have a split for each segment that they completed, which counts as measured just when both ends are known. The text of a crossing or a split, and a crossing's spreadsheet cell, begins with ≈ just when it's estimated.
 - *Only tested:* the estimated times, that the views use that text, and the ≈ on a ring's tooltip, a projected finish, an early start and a mat's peak. So is which shapes are drawn as estimates, for every line of two races.
 - *Only tested, by `test/estimate_marks.py`:* that Chromium styles those shapes dashed or amber, and the measured ones neither, in light and dark and at two widths. It reads styles and not pixels, so it wouldn't see one shape hide another. A flagged runner's estimates are dashed in red.
 
 **Nobody is flagged solely for a miss during a detected outage.**
 
 - *Proved (`rules/fairness.stet`):* a runner who wouldn't be flagged if every mat worked isn't flagged when detected outages take any of their readings, whether they finished or dropped out. A reading that a listed outage took is never held against someone who waited for the gun and never beat 2:40/km, however slowly they ran and whichever other readings were lost. For any runner, a miss is either excused by a listed outage or held against them, and never both.
-- *Proved:* an unread finish after 40K is excused just when a Finish outage ends at or after the soonest that they could have got there. That's at 2:40/km, or at their estimate if they were running faster still.
+- *Proved:* an unread finish after 40K, with no hand time, is excused just when a Finish outage ends at or after the soonest that they could have got there. That's at 2:40/km, or at their estimate if they were running faster still.
 - *Where that stops:* it leaves out someone who started early or beat 2:40/km, as in the last of the known limits. For a chip that failed by itself at the start, it covers the misses and no other flag.
 - *Only tested:* that a wave jumper's lost start is excused, that the bounds at the other mats aren't too generous, the edges of meeting an outage there, and who counts as "maybe".
 
@@ -89,19 +91,39 @@ The proofs are about values, for calls that return. No proof says what a view dr
 
 **Implausible runs are listed.**
 
-- *Proved:* whatever the outages, a run is flagged if two of its crossings were recorded faster than 2:40/km or slower than 20:00/km apart, or its start was recorded before the gun. So is one whose pace between any two readings from 5K on cuts over a quarter off its average until then. No other stretch is flagged. Every flagged run has a reason in words, and a row says "Flagged" just when the run is flagged and has no verdict.
+- *Proved:* whatever the outages, a run is flagged if two of its known crossings are faster than 2:40/km or slower than 20:00/km apart, or its start was recorded before the gun. So is one whose pace between any two readings from 5K on cuts over a quarter off its average until then. No other stretch is flagged. Every flagged run has a reason in words, and a row says "Flagged" just when the run is flagged and has no verdict.
 - *Only tested:* which odd stretch a card names and what it calls it, and early starts that weren't read.
 
 **The podiums are right.**
 
-- *Proved:* the winners are just those in the division who have an official time, aren't withheld, and have fewer than three such runners ahead of them. They're in order of time, and each medal is one more than the number ahead. No podium is ready without a verdict on each winner who's flagged, timed from the gun, or gained over two minutes on their average across any missed mat, going by two readings from 5K on. It waits for anyone read at 30K or later who has no chip time, if two minutes off their likely time would earn a place. It waits for nobody else, and only on runs that the crew can still rule on. Whichever outages are listed, a runner whose finish wasn't read wins nothing, and is waited for alike.
+- *Proved:* the winners are just those in the division who have an official time, aren't withheld, and have fewer than three such runners ahead of them. They're in order of time, and each medal is one more than the number ahead. No podium is ready without a verdict on each winner who's flagged, timed from the gun, or gained over two minutes on their average across any missed mat, going by two readings from 5K on. It waits for anyone read at 30K or later whose start or finish isn't known, if two minutes off their likely time would earn a place. It waits for nobody else, and only on runs that the crew can still rule on. Whichever outages are listed, a runner with no known finish wins nothing, and is waited for alike.
 - *Only tested:* the likely time, and that nobody is listed twice. A rival whose likely time is over two minutes too slow can be passed over.
 
-The filters and the saved verdicts are only tested too, and `test/killed_browser.py` kills Chromium to see that the verdicts last. Twelve invented races are checked against the faults and cheats that were planted in them. Page tests read back the figures, lists and drawings, and compare them with what the invented runners really did. None of these rules rests on a check at run time.
+**A hand time replaces no reading, changes no outage, and is marked.**
+
+- *Proved:* a crossing that a chip gave keeps the chip's time. The outages are found from runs that have no hand time, and hand timed runs are judged by those outages. A crossing's text and its spreadsheet cell end in "(hand)" just when it's a hand time, and the official time is marked as above. A row says "Hand timed" just when the run is hand timed, with no flag and no verdict.
+- *Only tested:* that the counts, the traffic chart and the clicks on them go by the readings alone, and how many an outage's card says have no time. So is that a hand timed run gets the very estimates, flags and podium that a reading would give, which is compared for every set of missed mats and in four races.
+
+**Only a good time is saved.**
+
+- *Proved:* once its text is read as a time, it's accepted just when the finish wasn't read and it's later than the gun and every recorded crossing. A saved time that breaks that is ignored. A paste is accepted only if no line is bad and no bib has two times, and then it gives just the times in its lines. Otherwise it names a line, and only lines that are at fault.
+- *Only tested:* reading a time's text and rounding it, splitting a line, which lines are skipped, the reasons given, and that a rejected paste saves nothing.
+
+**"Let it stand" never covers a later time, and a removed time leaves no trace.**
+
+- *Proved:* a run stands only while the change of time that its verdict names is the runner's latest, so any later change reopens it. That takes each change's random id to be new. A withheld run stays withheld, the same time again changes nothing, and nobody else's time changes. A runner with no hand time, or a removed one, is judged exactly as the readings alone have them.
+- *Only tested:* that the page saves each verdict with the change that it was given on. That's tried with two tabs, and with every mix of older and newer saves that a crash could leave of three changes.
+
+**Everyone who needs a time is listed.**
+
+- *Proved:* the list has just those read at 30K or later who have no finish reading, hand time or verdict, in order of when they're due and then of bib.
+- *Only tested:* when they're due, the rest of each row, and that the list follows the filter.
+
+The filters and the saving are only tested too, and `test/killed_browser.py` kills Chromium to see that the verdicts and hand times last. Twelve invented races are checked against the faults and cheats that were planted in them. Page tests read back the figures, lists and drawings, and compare them with what the invented runners really did. None of these rules rests on a check at run time.
 
 ## The code
 
-In site/src, `rules/` is the review, `invent/` makes the races, and `charts/` has the geometry and the filter. None of those has vars or views. `desk.stet` and `rulings.stet` hold the state, and `views/` draws it.
+In site/src, `rules/` is the review, `invent/` makes the races, and `charts/` has the geometry and the filter. None of those has vars or views. `desk.stet`, `rulings.stet` and `timekeeping.stet` hold the state, and `views/` draws it.
 
 The page uses Stet's look, data table, dialog, popover, range slider, tooltips and icons. It leaves out these parts that might have fitted:
 
@@ -109,5 +131,6 @@ The page uses Stet's look, data table, dialog, popover, range slider, tooltips a
 - panes, because they fill their parent, and this page scrolls;
 - tabs, because linked charts have to be seen together;
 - combobox, because the table's search finds a runner;
-- toasts, because a verdict shows where it's made, and Reopen undoes it;
+- the data table's grid, because a paste goes by bib and not by row, and a row leaves the list once it's timed;
+- toasts, because a verdict or a hand time shows where it's made, and Reopen or Remove undoes it;
 - shortcuts, because Escape is the only one.
