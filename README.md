@@ -44,6 +44,19 @@ The rest:
 - **Verdicts.** Adding, changing or removing one reopens a run that stood or was left untimed, but not one that's withheld. Saving the same time again changes nothing.
 - **The mats.** The outages, the counts of readings, crossings and misses, the traffic chart with its rings and a runner's trail, and whom a click on those shows all go by the readings alone. A brush goes by the pace lines, which do use hand times. A Finish outage's card says how many of its runners, "maybe" included, still have no time.
 
+## A fast second half
+
+The first half runs from where the official time begins to the crossing of Half, and the second from there to the finish or a hand time. A run is flagged "Fast second half" if the second is more than six minutes quicker. Someone with no official time has no halves. Two rules must always hold:
+
+- Nobody has this concern unless their second half is more than six minutes quicker than their first.
+- The check changes no official time, and adds or removes no other concern.
+
+The rest:
+
+- **Order.** It comes after an impossible pace, a surge or a long stop, and before an early start or a miss, on the card, in the spreadsheet and in "Needs a second look".
+- **Marks.** The card gives both halves with the concern. A first half from the gun ends in "(gun)", and a second half to a hand time in "(hand)". If Half wasn't read, the halves meet at its estimate, and both begin with ≈.
+- **An outage is never the reason.** Timing from the gun adds the wait at the start to the first half, and an estimate of Half can be minutes out. Here the brief's rule about outages outranks the check. So if a miss at the start or at Half is excused, the second half also has to be over six minutes quicker with that crossing at its estimate, and at every moment of an outage at which the runner could have been there. A miss that isn't excused gets no such allowance, and is flagged anyway.
+
 ## What the brief left open
 
 - The course passes each mat once, so all of a chip's readings at a mat are one crossing, timed by the earliest.
@@ -53,7 +66,7 @@ The rest:
 - Estimates spill over an outage's edges, so a silence beside one is dropped as its echo if it has fewer estimates a minute, fewer than five are over two minutes from the outage, and they could all have met the outage without a long stop.
 - A miss is excused if the runner *could* have been at that mat during an outage, since an estimate can be minutes out. That lets off a few faulty chips, which an outage's card counts as "maybe" if they're over two minutes from it. It counts those who vanished into it as "maybe" too.
 - A runner can take any length of time after their last reading. So an unread finish is excused by any listed Finish outage that ends at or after the soonest that they could have got there, at 2:40/km. The excuse gives no official time, and a podium waits for them just as it would without the excuse.
-- A run is flagged for a stretch faster than 2:40/km or slower than 20:00/km, a pace that cuts over a quarter off the runner's average so far, a start before the gun, or a miss that isn't excused. A surge or a long stop beside a missed mat is averaged with an honest segment, and can go unnoticed.
+- A run is flagged for a stretch faster than 2:40/km or slower than 20:00/km, a pace that cuts over a quarter off the runner's average so far, a fast second half, a start before the gun, or a miss that isn't excused. A surge or a long stop beside a missed mat is averaged with an honest segment, and can go unnoticed.
 - Where the start wasn't read, a surge or an early start is judged from the last moment at which the runner could have set off, as if they'd run to their first reading at 2:40/km. Their card then says "at best" or "at least". A mild surge can get past that. A start that their next pace puts over two minutes before the gun is estimated there, and is flagged as probably early, unless they could have waited for the gun and still met an outage.
 - A podium waits on a winner who's flagged, is timed from the gun, or gained over two minutes on their average across a missed mat. It also waits on a close rival who has no start reading or no finish time. Waiting flags nobody. Ties share a place.
 
