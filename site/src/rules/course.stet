@@ -8,6 +8,7 @@ pub type Mat = Int where 0 <= it < mat_count
 pub type Segment = Int where 0 <= it < segment_count
 
 pub const start: Mat = 0
+pub const half: Mat = 4
 pub const finish: Mat = mat_count - 1
 
 // A time of day, in seconds since midnight.
@@ -61,4 +62,5 @@ pub fn seconds_at(from: Mat, to: Mat, seconds_per_km: Int) -> Int {
 
 expect pace(start, finish, 3 * 3600) == 256
 expect seconds_at(1, 3, 300) == 3000
+expect mat_name(half) == "Half"
 expect segment_name(3) == "15K–Half"
