@@ -1,7 +1,8 @@
 // Puts what the review found about a runner into words.
 import ./format
 import ./rules/awards { Verdict }
-import ./rules/course { Mat, finish, mat_name, start, stretch_name }
+import ./rules/course { Mat, finish, half, mat_name, start, stretch_name }
+import ./rules/halves { Halves }
 import ./rules/hand_time { Refusal }
 import ./rules/paste { Problem }
 import ./rules/review { Entry, Gap }
@@ -18,6 +19,10 @@ pub fn findings(entry: Entry) -> List<Finding> {
 
   var found = List<Finding>()
   if entry.concerns.stretch is some(stretch) { found.push(odd_stretch(stretch, entry.run)) }
+  if entry.concerns.fast_second_half is some(halves) {
+    found.push(fast_second_half(halves, entry.run))
+  }
+
   if entry.concerns.seconds_early is some(seconds) {
     wave = entry.run.runner.wave
     lead = (if has_start(entry.run) { "" } else { "at least " }) + format.duration(seconds)
@@ -80,6 +85,23 @@ fn odd_stretch(stretch: OddStretch, run: Run) -> Finding {
         },
     }
   }
+}
+
+fn fast_second_half(halves: Halves, run: Run) -> Finding {
+  first = half_time(halves.first, run) + marks(not has_start(run), false)
+  second = half_time(halves.second, run) + marks(false, run.is_hand_timed())
+  Finding {
+    headline: "Fast second half",
+    detail: "The first half took {first}, and the second {second}.",
+  }
+}
+
+// Both halves are estimates if the crossing between them is.
+fn half_time(seconds: Int, run: Run) -> Text {
+  claim result.starts_with("≈") == (run.crossings[half] is :estimated(_))
+
+  time = format.duration(seconds)
+  if run.crossings[half] is :estimated(_) { format.approximate(time) } else { time }
 }
 
 // Why a missed reading isn't held against the runner, or none if it is.

@@ -1,8 +1,8 @@
 import ./rules/awards { podium }
-import ./rules/course { mat_count, seconds_at }
+import ./rules/course { Time, mat_count, seconds_at }
 import ./rules/review { Review }
 import ./rules/runner { Reading, Runner }
-import ./rules/samples { gun, hand_timed, shifted, steady, steady_run }
+import ./rules/samples { gun, hand_timed, shifted, sped_up, steady, steady_run }
 import ./sheet
 
 fn first_detail(runner: Runner) -> Text { findings(Review([runner]).entries[0])[0].detail }
@@ -20,12 +20,22 @@ test "a surge on any segment from 5K on is flagged by name, and holds up the pod
   )
   saving = seconds_at(segment, segment + 1, 300) - seconds_at(segment, segment + 1, 210)
   entries = Review([shifted(steady(1), segment + 1, -saving)]).entries
-  expect findings(entries[0]) == [
+  var expected: List<Finding> = [
     Finding {
       headline: "Sudden surge over {name}",
       detail: "3:30/km, after averaging 5:00/km until then.",
     },
   ]
+
+  // Over a whole 5 km after Half, it saves 7:30.
+  if 5 <= segment <= 7 {
+    expected.push(Finding {
+      headline: "Fast second half",
+      detail: "The first half took 1:45:29, and the second 1:37:59.",
+    })
+  }
+
+  expect findings(entries[0]) == expected
   expect podium(entries, Map(), :women).waiting_on == [1]
 }
 
@@ -82,4 +92,24 @@ test "a hand time is marked, and so is the official time that it gives" {
   expect outcome(run) == "3:37:19 (hand)" and crossing_time(run.crossings[9]) == "11:38:49 (hand)"
   expect outcome(Run(hand_timed(steady(1, missing: [0, 9]), at))) == "3:38:49 (gun, hand)"
   expect outcome(Run(hand_timed(steady(1), at))) == "3:30:58"
+}
+
+test "a fast second half is given after an odd stretch, and before an early start or a miss" {
+  entry = Review([shifted(steady(1, delay: -1, missing: [2]), 7, -400)]).entries[0]
+  expect findings(entry).map(it => it.headline)
+    == ["Sudden surge over 30K–35K", "Fast second half", "Started before wave A", "Not read at 10K"]
+}
+
+test "a half is marked if it rests on the gun, an estimate or a hand time" {
+  expect first_detail(sped_up(steady(1), 400))
+    == "The first half took 1:45:29, and the second 1:38:49."
+  expect first_detail(steady(1, delay: 400, missing: [0]))
+    == "The first half took 1:52:09 (gun), and the second 1:45:29."
+  expect first_detail(sped_up(steady(1, missing: [4]), 600))
+    == "The first half took ≈ 1:44:22, and the second ≈ 1:36:36."
+
+  review = Review([sped_up(steady(1, missing: [9]), 400)])
+  timed = review.with_hand_times(Map.of([1], bib => (bib, Time(gun + 12_258))))
+  expect findings(timed[0])[0].detail
+    == "The first half took 1:45:29, and the second 1:38:49 (hand)."
 }

@@ -1,12 +1,14 @@
 // Decides which runs need a second look, and why.
 import ./course { Mat, finish, mat_count, meters, start }
 import ./estimate { Estimate }
+import ./halves { Halves }
 import ./outage { Outage }
 import ./run { Run }
 import ./stretch { OddStretch, is_surge }
 
 pub data Concerns {
   stretch: OddStretch?,
+  fast_second_half: Halves? = none,
   // How long before their wave's gun the runner crossed the start. If that wasn't read, it's the
   // least that their next reading allows.
   seconds_early: Int?,
@@ -18,7 +20,10 @@ pub data Concerns {
 }
 
 pub fn Concerns.is_flagged(self) -> Bool {
-  @stretch is not none or @started_early() or not @unexplained.is_empty()
+  @stretch is not none
+    or @fast_second_half is not none
+    or @started_early()
+    or not @unexplained.is_empty()
 }
 
 pub fn Concerns.started_early(self) -> Bool {
@@ -31,7 +36,8 @@ pub fn Concerns.rank(self) -> Int {
     some(:too_fast) => 0
     some(:surge(_)) => 1
     some(:stall) => 2
-    none => if @started_early() { 3 } else { 4 }
+    none if @fast_second_half is not none => 3
+    none => if @started_early() { 4 } else { 5 }
   }
 }
 
@@ -64,6 +70,7 @@ pub fn concerns(run: Run, outages: [Outage]) -> Concerns {
 
   Concerns {
     stretch: stretch.oddest(run),
+    fast_second_half: halves.fast_second_half(run, outages),
     seconds_early: seconds_early(run),
     likely_seconds_early: likely_seconds_early(run, outages),
     unexplained: unexplained_misses(run, outages),

@@ -1,5 +1,5 @@
 import ./runner { Runner }
-import ./samples { gun, shifted, steady, steady_run }
+import ./samples { gun, shifted, sped_up, steady, steady_run }
 
 // A steady runner passes 10K in the middle of this.
 const down = Outage { mat: 2, from: gun + 2900, to: gun + 3100 }
@@ -64,7 +64,9 @@ test "an outage at the start doesn't hide a surge" {
 }
 
 test "with no start reading, a surge has to be one whenever the runner started" {
-  expect not without_start(7, -460).is_flagged()
+  halves = Halves { first: 6389, second: 5869 }
+  expect without_start(7, -460)
+    == Concerns { stretch: none, fast_second_half: halves, seconds_early: none, unexplained: [] }
   expect without_start(7, -465).stretch?.pace == 207
 }
 
@@ -125,4 +127,35 @@ test "a Finish outage doesn't excuse a long stop that was recorded" {
   expect concerns(Run(shifted(steady(1), 9, 1977)), [later]).stretch?.oddity == :stall
   found = concerns(Run(shifted(steady(1, missing: [9]), 8, 4501)), [later])
   expect found.stretch?.oddity == :stall and found.unexplained == []
+}
+
+test "a fast second half flags a run by itself" {
+  found = concerns(Run(sped_up(steady(1), 361)), [])
+  halves = Halves { first: 6329, second: 5968 }
+  expect found
+    == Concerns { stretch: none, fast_second_half: halves, seconds_early: none, unexplained: [] }
+  expect found.is_flagged()
+}
+
+test "an outage at Half doesn't flag a runner whose estimate there is too late" {
+  // They lose five minutes just after Half, and an even pace puts three of them before it.
+  real = sped_up(shifted(steady(1), 5, 300), 600)
+  seen = Run(Runner { ..real, readings: real.readings.filter(it => it.mat != 4) })
+  expect not concerns(Run(real), []).is_flagged()
+  expect concerns(seen, []).fast_second_half is not none
+  expect not concerns(seen, [Outage { mat: 4, from: gun + 6320, to: gun + 6620 }]).is_flagged()
+}
+
+test "a fast second half ranks after an odd stretch, and before an early start or a miss" {
+  runners = [
+    shifted(steady(1), 7, -800),
+    shifted(steady(2), 7, -400),
+    shifted(steady(3, pace: 1100), 2, 600),
+    sped_up(steady(4, delay: -1, missing: [2]), 361),
+    steady(5, delay: -1, missing: [2]),
+    steady(6, missing: [2]),
+  ]
+  found = runners.map(runner => concerns(Run(runner), []))
+  expect found[..4].all(it => it.fast_second_half is not none)
+  expect found.map(it => it.rank()) == [0, 1, 2, 3, 4, 5]
 }

@@ -1,6 +1,10 @@
 // Compares the two halves of a run.
 import ./course { finish, half, start }
+import ./outage { Outage }
 import ./run { Run }
+
+// A second half may be this many seconds quicker than the first, and no more.
+pub const allowed_gain = 6 * 60
 
 // The seconds that each half took.
 pub data Halves { first: Int, second: Int }
@@ -23,4 +27,27 @@ pub fn halves(run: Run) -> Halves? {
   time = try run.official_time()
   second = (try run.crossings[finish].known_time()) - (try run.crossings[half].best_time())
   Halves { first: time.seconds - second, second }
+}
+
+// Returns the halves if the second is too quick, unless an excused miss could be the reason.
+pub fn fast_second_half(run: Run, outages: [Outage]) -> Halves? {
+  found = try halves(run)
+
+  // An earlier Half both shortens the first half and lengthens the second.
+  doubt = doubt_at_start(run, outages) + 2 * doubt_at_half(run, outages)
+  if found.first - found.second - doubt > allowed_gain { found } else { none }
+}
+
+// How long after the gun a runner who's excused at the start may have set off.
+fn doubt_at_start(run: Run, outages: [Outage]) -> Int {
+  :estimated(guess) = run.crossings[start] else return 0
+  last = outages.filter(it => it.explains(start, guess)).max_by(it => it.to) else return 0
+  max(0, max(guess.at, min(last.to, guess.latest)) - run.runner.wave.gun)
+}
+
+// How long before their estimate a runner who's excused at Half may have passed it.
+fn doubt_at_half(run: Run, outages: [Outage]) -> Int {
+  :estimated(guess) = run.crossings[half] else return 0
+  first = outages.filter(it => it.explains(half, guess)).min_by(it => it.from) else return 0
+  max(0, guess.at - max(first.from, guess.earliest))
 }

@@ -1,5 +1,5 @@
 // Small, regular runs for the tests of the rules.
-import ./course { Mat, Time, mat_count, meters }
+import ./course { Mat, Time, half, mat_count, meters }
 import ./run { Run }
 import ./runner { Reading, Runner }
 
@@ -26,6 +26,17 @@ pub fn hand_timed(take runner: Runner, at: Time) -> Runner { Runner { ..runner, 
 pub fn shifted(take runner: Runner, mat: Mat, seconds: Int) -> Runner {
   for edit reading in runner.readings {
     if reading.mat >= mat { reading.at += seconds }
+  }
+
+  runner
+}
+
+// The same runner, but this many seconds quicker after Half, spread evenly over the way.
+pub fn sped_up(take runner: Runner, seconds: Int) -> Runner {
+  for edit reading in runner.readings {
+    if reading.mat > half {
+      reading.at -= seconds * (meters(reading.mat) - meters(half)) / 21_097
+    }
   }
 
   runner

@@ -63,7 +63,7 @@ test "a bad time is refused with a reason, and a runner whose finish was read ha
     and tab.stored(:unsent, "timings") is none
 
   save_hand_time(tab, "11:29:29")
-  expect notes(tab) == ["Impossible pace over 40K–Finish"]
+  expect notes(tab) == ["Impossible pace over 40K–Finish", "Fast second half"]
   expect tab.count(css("#hand-time [role=alert]")) == 0
   save_hand_time(tab, "21:40:08")
   expect tab.has_text(css(".concern"), "is slower than a walk. Check the hand time.")

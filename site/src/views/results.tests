@@ -45,7 +45,7 @@ test "the download has everyone, with verdicts, and with estimates marked" {
     == "Bib,Name,Division,Wave,Official time,Status,Concerns,Start,5K,10K,15K,Half,25K,30K,35K,40K,Finish"
   expect lines[61]
     == "1061,Elena Rahman,Women 40–54,A,2:57:42,Withheld,"
-      + "Impossible pace over 25K–35K; Not read at 30K,"
+      + "Impossible pace over 25K–35K; Fast second half; Not read at 30K,"
       + "08:01:05,08:25:17,08:48:45,09:12:41,09:43:36,10:01:59,≈ 10:12:39,10:23:19,10:48:12,10:58:47"
 }
 

@@ -30,7 +30,8 @@ test "a shortcut's card gives the evidence, and marks every estimate" {
 
   // She started at 08:01:05, took 1,280 s from 25K to 35K, and finished at 10:58:47.
   expect tab.texts(css("#official")) == ["2:57:42"]
-  expect tab.texts(css(".concern b")) == ["Impossible pace over 25K–35K", "Not read at 30K"]
+  expect tab.texts(css(".concern b"))
+    == ["Impossible pace over 25K–35K", "Fast second half", "Not read at 30K"]
   expect tab.has_text(css("#runner"), "2:08/km is faster than the marathon record.")
   expect split_column(tab, 2) == [
     "08:01:05", "08:25:17", "08:48:45", "09:12:41", "09:43:36", "10:01:59", "≈ 10:12:39",
