@@ -2,6 +2,7 @@
 import widgets/dialog
 import ../format
 import ../rules/course { fastest_human_pace, slowest_pace }
+import ../rules/halves { allowed_gain }
 import ../rules/outage { least_gaps, least_silence }
 
 pub view Guide(on.close) {
@@ -33,7 +34,13 @@ pub view Guide(on.close) {
         "A run is flagged for a stretch faster than {format.pace(fastest_human_pace)}/km "
         "or slower than {format.pace(slowest_pace)}/km, "
         "a pace that cuts over a quarter off the runner's average so far, "
-        "a start before the gun, or a miss that no outage explains."
+        "a fast second half, a start before the gun, or a miss that no outage explains."
+      </p>
+      <p>
+        <b>"Fast second half. "</b>
+        "The second half was more than {allowed_gain / 60} minutes quicker than the first. "
+        "They meet at Half, and add up to the official time. "
+        "If a miss at the start or at Half is excused, it has to hold whenever in the outage they crossed."
       </p>
       <p>
         <b>"Hand times. "</b>
