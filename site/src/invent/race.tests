@@ -1,4 +1,5 @@
 import ../rules/awards
+import ../rules/halves { halves }
 import ../rules/review { Review }
 import ../rules/runner { Division }
 
@@ -89,8 +90,28 @@ test "the review finds the planted faults and stories, and nothing else" {
 
     if entry.run.official_time() is some(time) and not time.is_from_gun {
       expect time.seconds == athlete.times[finish] - athlete.times[0]
+      if entry.gap_at(4) is none {
+        expect (entry.concerns.fast_second_half is not none) == (true_gain(athlete) > 360)
+      }
     }
   }
+}
+
+// How much quicker their second half really was than their first.
+fn true_gain(athlete: Athlete) -> Int {
+  (athlete.times[4] - athlete.times[start]) - (athlete.times[finish] - athlete.times[4])
+}
+
+test "an excused start gives nobody a fast second half that they didn't run" {
+  // From the gun, each gained over six minutes. Only the last really did, with a lift.
+  (number, bib) = each((24, 3301), (68, 3259), (68, 3319), (1080, 3297), (1040, 2118))
+  race = invent(number)
+  i = race.athletes.find_where(it => it.bib == bib) else panic("they ran")
+  entry = Review(race.runners).entries[i]
+  expect entry.gap_at(start)?.outage is not none
+  expect halves(entry.run) is some(found) and found.first - found.second > 360
+  expect entry.is_flagged() == (bib == 2118)
+    and (true_gain(race.athletes[i]) > 360) == (bib == 2118)
 }
 
 test "a true winner who loses their chip time is waited for, however they paced the race" {

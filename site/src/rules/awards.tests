@@ -1,7 +1,7 @@
 import ./course { Mat, seconds_at }
 import ./review { Review }
 import ./runner { Runner }
-import ./samples { shifted, steady }
+import ./samples { shifted, sped_up, steady }
 
 fn podium_with(extra: Runner, verdict: Verdict? = none) -> Podium {
   field = [
@@ -33,6 +33,12 @@ test "a flagged winner holds up the podium until there's a verdict" {
   expect podium_with(flagged, verdict: :withheld).bibs() == [1, 2, 3]
   expect podium_with(flagged, verdict: each(Verdict.stands, Verdict.withheld)).is_ready()
   expect podium_with(steady(9, pace: 271, missing: [3])).is_ready()
+}
+
+test "so does a winner with a fast second half" {
+  expect podium_with(sped_up(steady(9, pace: 270), 360)).is_ready()
+  fast = sped_up(steady(9, pace: 270), 361)
+  expect podium_with(fast).waiting_on == [9] and podium_with(fast, verdict: :stands).is_ready()
 }
 
 test "an estimated finish wins nothing, but holds up a podium that it's close to" {
