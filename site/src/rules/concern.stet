@@ -1,7 +1,7 @@
 // Decides which runs need a second look, and why.
-import ./course { Mat, finish, mat_count, meters, start }
+import ./course { Mat, finish, half, mat_count, meters, start }
 import ./estimate { Estimate }
-import ./halves { Halves }
+import ./halves { Halves, are_halves_of }
 import ./outage { Outage }
 import ./run { Run }
 import ./stretch { OddStretch, is_surge }
@@ -46,12 +46,14 @@ pub fn concerns(run: Run, outages: [Outage]) -> Concerns {
   // the gun.
   claim every to in 0..mat_count {
     every from in 0..to {
-      if is_beyond_belief(run, from, to) or is_surge(run, from, to) { result.is_flagged() }
+      if is_beyond_belief(run, from, to) or is_surge(run, from, to) {
+        result.stretch is not none and result.is_flagged()
+      }
     }
   }
 
   claim if run.crossings[start] is :recorded(at) and at < run.runner.wave.gun {
-    result.is_flagged()
+    result.seconds_early == run.runner.wave.gun - at and result.is_flagged()
   }
 
   // No other stretch is held against a runner.
@@ -59,6 +61,25 @@ pub fn concerns(run: Run, outages: [Outage]) -> Concerns {
     odd.from < odd.to
       and (is_beyond_belief(run, odd.from, odd.to) or is_surge(run, odd.from, odd.to))
   }
+
+  // Nobody has a fast second half unless it's over six minutes quicker than their first.
+  claim if result.fast_second_half is some(found) {
+    are_halves_of(run, found) and found.first - found.second > 360
+  }
+
+  // Anyone whose is that quick is flagged for it, unless they're excused at the start or at Half.
+  claim if halves.halves(run) is some(found)
+      and found.first - found.second > 360
+      and (run.crossings[start] is :recorded(_) or result.unexplained.has(start))
+      and (run.crossings[half] is :recorded(_) or result.unexplained.has(half)) {
+    result.fast_second_half == found and result.is_flagged()
+  }
+
+  // The halves have no say in any other concern.
+  claim result.stretch == stretch.oddest(run)
+    and result.seconds_early == seconds_early(run)
+    and result.likely_seconds_early == likely_seconds_early(run, outages)
+    and result.unexplained == unexplained_misses(run, outages)
 
   // A Finish outage excuses an unread finish unless it was over before they could have got there.
   claim if run.crossings[finish] is :estimated(guess) {

@@ -1,6 +1,7 @@
 // Proves, from the runner's side, that nobody is flagged because a mat was down.
 import ./concern { concerns }
-import ./course { Mat, fastest_human_pace, mat_count, seconds_at, start }
+import ./course { Mat, fastest_human_pace, half, mat_count, seconds_at, start }
+import ./halves { is_too_quick }
 import ./outage { Outage }
 import ./run { Run, could_pass }
 import ./stretch { judge }
@@ -79,6 +80,11 @@ pub proof fn outages_add_no_concern(real: Run, seen: Run, outages: [Outage]) {
   require lost_only_to(outages, real, seen)
   require is_possible(real)
   claim if concerns(real, []).stretch is none { concerns(seen, outages).stretch is none }
+  claim if real.crossings[half] is not :estimated(_)
+      and concerns(real, []).fast_second_half is none {
+    concerns(seen, outages).fast_second_half is none
+  }
+
   claim concerns(seen, outages).seconds_early is none
   claim concerns(seen, outages).likely_seconds_early is none
   claim every mat in 0..mat_count {
@@ -102,6 +108,24 @@ pub proof fn outages_add_no_concern(real: Run, seen: Run, outages: [Outage]) {
   }
 
   lost_start_is_not_early(real, seen, outages)
+  if real.crossings[half] is :recorded(_) { fast_half_was_really_run(real, seen, outages) }
+}
+
+// Whatever the outages took, a runner with a fast second half really ran one, going by when they
+// crossed the start and Half, and not by the gun or an estimate.
+pub proof fn fast_half_was_really_run(real: Run, seen: Run, outages: [Outage]) {
+  require lost_only_to(outages, real, seen)
+  require is_possible(real)
+  require real.crossings[half] is :recorded(_)
+  claim if concerns(seen, outages).fast_second_half is not none {
+    real.crossings[start] is :recorded(started)
+      and real.crossings[half] is :recorded(halfway)
+      and is_too_quick(real, started, halfway)
+  }
+
+  :recorded(started) = real.crossings[start] else return
+  :recorded(halfway) = real.crossings[half] else return
+  prove could_pass(seen.runner, start, started) and could_pass(seen.runner, half, halfway)
 }
 
 // They really started after the gun and in an outage, so that outage gives them the benefit of the

@@ -1,5 +1,5 @@
 // Compares the two halves of a run.
-import ./course { finish, half, start }
+import ./course { Mat, finish, half, start }
 import ./outage { Outage }
 import ./run { Run }
 
@@ -29,12 +29,70 @@ pub fn halves(run: Run) -> Halves? {
   Halves { first: time.seconds - second, second }
 }
 
+// The second half is over six minutes quicker if they set off and passed Half at these times.
+pub spec fn is_too_quick(run: Run, started: Int, halfway: Int) -> Bool {
+  run.crossings[finish].known_time() is some(finished)
+    and finished - halfway + 360 < halfway - started
+}
+
+// The times that a crossing is tried at. There's the one that the halves go by, and if a miss is
+// excused, its estimate and every moment of an outage at which the runner could have been there.
+spec fn is_tried(run: Run, outages: [Outage], mat: Mat, at: Int) -> Bool {
+  match run.crossings[mat] {
+    :recorded(time) | :by_hand(time) => at == time
+    :estimated(guess) => at == (if mat == start { Int(run.runner.wave.gun) } else { guess.at })
+      or any down in outages {
+        down.explains(mat, guess)
+          and (at == guess.at or max(down.from, guess.earliest) <= at <= min(down.to, guess.latest))
+      }
+    :not_reached => false
+  }
+}
+
 // Returns the halves if the second is too quick, unless an excused miss could be the reason.
 pub fn fast_second_half(run: Run, outages: [Outage]) -> Halves? {
+  claim if result is some(found) {
+    are_halves_of(run, found) and found.first - found.second > 360
+  }
+
+  // It holds at every time that's tried, and nobody for whom it does is let off.
+  claim if result is not none {
+    every started: Int {
+      every halfway: Int {
+        if is_tried(run, outages, start, started) and is_tried(run, outages, half, halfway) {
+          is_too_quick(run, started, halfway)
+        }
+      }
+    }
+  }
+
+  claim if result is none
+      and run.official_time() is not none
+      and every down in outages { down.from <= down.to } {
+    any started: Int {
+      any halfway: Int {
+        is_tried(run, outages, start, started)
+          and is_tried(run, outages, half, halfway)
+          and not is_too_quick(run, started, halfway)
+      }
+    }
+  }
+
   found = try halves(run)
 
   // An earlier Half both shortens the first half and lengthens the second.
   doubt = doubt_at_start(run, outages) + 2 * doubt_at_half(run, outages)
+  proof {
+    started =
+      (run.crossings[start].recorded_time() else run.runner.wave.gun) + doubt_at_start(run, outages)
+    halfway = (run.crossings[half].best_time() else 0) - doubt_at_half(run, outages)
+    prove if every down in outages { down.from <= down.to } {
+      is_tried(run, outages, start, started) and is_tried(run, outages, half, halfway)
+    }
+
+    prove is_too_quick(run, started, halfway) == (found.first - found.second - doubt > 360)
+  }
+
   if found.first - found.second - doubt > allowed_gain { found } else { none }
 }
 
