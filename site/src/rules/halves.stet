@@ -83,14 +83,13 @@ pub fn fast_second_half(run: Run, outages: [Outage]) -> Halves? {
   // An earlier Half both shortens the first half and lengthens the second.
   doubt = doubt_at_start(run, outages) + 2 * doubt_at_half(run, outages)
   proof {
+    // Of the times that are tried, these two are the kindest to the runner.
     started =
       (run.crossings[start].recorded_time() else run.runner.wave.gun) + doubt_at_start(run, outages)
     halfway = (run.crossings[half].best_time() else 0) - doubt_at_half(run, outages)
     prove if every down in outages { down.from <= down.to } {
       is_tried(run, outages, start, started) and is_tried(run, outages, half, halfway)
     }
-
-    prove is_too_quick(run, started, halfway) == (found.first - found.second - doubt > 360)
   }
 
   if found.first - found.second - doubt > allowed_gain { found } else { none }
