@@ -10,7 +10,8 @@ A timing crew's dashboard for the hour before the awards. It draws 1,200 invente
 The counts are from the first 2,000 invented races.
 
 - **A Finish outage lets off chips that failed before it,** however long before, since they look just like a runner who lingered. In races with such an outage, it excuses 527 of the 1,038 chips that failed at the finish by themselves.
-- **A fast stretch across a missed mat isn't flagged,** or an outage would get honest runners flagged. So 127 of 6,000 lifts aren't listed, nor 21 of 2,000 long stops. A podium waits for a winner who gained over two minutes there, which caught all 13 lifts that won a place. A smaller gain gets past, and so does one across 5K.
+- **A fast stretch across a missed mat isn't flagged,** or an outage would get honest runners flagged. A fast second half gives some away, but 55 of 6,000 lifts aren't listed, nor 21 of 2,000 long stops. A podium waits for a winner who gained over two minutes there, which caught all 4 of those lifts that won a place. A smaller gain gets past, and so does one across 5K.
+- **A miss at the start or at Half blurs the halves.** Going by the gun alone would flag 187 honest runners for a Start outage, so an excused runner gets [an allowance](#a-fast-second-half) that the ticket didn't ask for. Six of the unlisted lifts really had a fast second half, which the estimate of Half hides. With no excuse, the gun or the estimate is taken as it is, so 7 runners who are flagged for an unread start also have a fast second half that they didn't run.
 - **A start that only looks early isn't flagged if the mat was also down after the gun.** So 28 of 6,000 wave jumpers aren't listed, and their gun time is minutes too good. Their cards warn of it, and a podium waits for them.
 - **It takes five runners to show an outage.** Four faults had fewer, and 13 honest runners were flagged for them. The lull between two waves was listed twice, each time because a chip of the next wave failed at its gun.
 - **A podium waits for a contender last seen at 30K or later,** which costs a ruling in about one race in four. One who vanishes sooner holds nothing up.
@@ -86,7 +87,7 @@ The proofs are about values, for calls that return. No proof says what a view dr
 
 **Estimates are always marked.**
 
-- *Proved:* a crossing counts as recorded just when the chip was read there. Any other mat before a runner's last known crossing has an estimate, as does an unknown finish for someone read at 40K, and no other mat does. A runner's gaps, which the rings and the excuses come from, are just their estimated crossings. They have a split for each segment that they completed, which counts as measured just when both ends are known. The text of a crossing or a split, and a crossing's spreadsheet cell, begins with ≈ just when it's estimated.
+- *Proved:* a crossing counts as recorded just when the chip was read there. Any other mat before a runner's last known crossing has an estimate, as does an unknown finish for someone read at 40K, and no other mat does. A runner's gaps, which the rings and the excuses come from, are just their estimated crossings. They have a split for each segment that they completed, which counts as measured just when both ends are known. The text of a crossing, a split or a half, and a crossing's spreadsheet cell, begins with ≈ just when it's estimated.
 - *Only tested:* the estimated times, that the views use that text, and the ≈ on a ring's tooltip, a projected finish, an early start and a mat's peak. So is which shapes are drawn as estimates, for every line of two races.
 - *Only tested, by `test/estimate_marks.py`:* that Chromium styles those shapes dashed or amber, and the measured ones neither, in light and dark and at two widths. It reads styles and not pixels, so it wouldn't see one shape hide another. A flagged runner's estimates are dashed in red.
 
@@ -94,7 +95,7 @@ The proofs are about values, for calls that return. No proof says what a view dr
 
 - *Proved (`rules/fairness.stet`):* a runner who wouldn't be flagged if every mat worked isn't flagged when detected outages take any of their readings, whether they finished or dropped out. A reading that a listed outage took is never held against someone who waited for the gun and never beat 2:40/km, however slowly they ran and whichever other readings were lost. For any runner, a miss is either excused by a listed outage or held against them, and never both.
 - *Proved:* an unread finish after 40K, with no hand time, is excused just when a Finish outage ends at or after the soonest that they could have got there. That's at 2:40/km, or at their estimate if they were running faster still.
-- *Where that stops:* it leaves out someone who started early or beat 2:40/km, as in the last of the known limits. For a chip that failed by itself at the start, it covers the misses and no other flag.
+- *Where that stops:* it leaves out someone who started early or beat 2:40/km, as in the last of the known limits. For a chip that failed by itself at the start, it covers the misses and no other flag. For one that did at Half, it doesn't cover a fast second half.
 - *Only tested:* that a wave jumper's lost start is excused, that the bounds at the other mats aren't too generous, the edges of meeting an outage there, and who counts as "maybe".
 
 **Outages are found.**
@@ -106,6 +107,12 @@ The proofs are about values, for calls that return. No proof says what a view dr
 
 - *Proved:* whatever the outages, a run is flagged if two of its known crossings are faster than 2:40/km or slower than 20:00/km apart, or its start was recorded before the gun. So is one whose pace between any two readings from 5K on cuts over a quarter off its average until then. No other stretch is flagged. Every flagged run has a reason in words, and a row says "Flagged" just when the run is flagged and has no verdict.
 - *Only tested:* which odd stretch a card names and what it calls it, and early starts that weren't read.
+
+**A fast second half is flagged, and changes nothing else.**
+
+- *Proved:* a runner has halves just when they have an official time, and the two add up to it. Nobody has the concern unless the second is over six minutes quicker. Everyone whose second half is that quick has it and is flagged, unless they're excused at the start or at Half, and then they have it just when it also holds at the estimate and throughout the outages that they could have met. The official time and the other concerns are worked out without the halves.
+- *Proved (`rules/fairness.stet`):* someone who waited for the gun, never beat 2:40/km and lost readings only to detected outages has the concern only if they really ran such a second half, going by when they truly crossed the start and Half.
+- *Only tested:* where the concern comes on the card, in the spreadsheet and in the list, the times and the "(gun)" and "(hand)" in its text, and the red line.
 
 **The podiums are right.**
 
