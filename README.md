@@ -73,7 +73,9 @@ The rest:
 
 ## The rules, and how they're checked
 
-The proofs are about values, for calls that return. No proof says what a view draws. A *known* crossing is a recorded one or a hand time. Where a rule about estimates, excuses, flags or podiums speaks of readings, a hand time counts as one at the finish.
+The proofs cover the answers that the rules give. For every rule, it's only tested that the page hands it the right runners, verdicts and hand times, and shows its answer. No proof rules out a panic or a hang.
+
+A *known* crossing is a recorded one or a hand time. Where a rule about estimates, excuses, flags or podiums speaks of readings, a hand time counts as one at the finish. A *miss* is an unread mat before a runner's last known crossing, or an unknown finish after a reading at 40K. So someone missed at both 40K and the finish has no miss at either, and looks like a dropout until they're hand timed.
 
 **Repeated readings count once.**
 
@@ -83,20 +85,20 @@ The proofs are about values, for calls that return. No proof says what a view dr
 **Estimates never change an official time.**
 
 - *Proved:* the official time is the finish reading or else the hand time, less the start reading or the gun, and there's none without a known finish. The text for a runner's card, their row of results and their spreadsheet cell is exactly that time, with "gun" just when the start wasn't read, and "hand" just when the finish wasn't. Without a known finish it's a reason, and never a time. Every winner's time is an official one.
-- *Only tested:* that the views show that text, which reason is given, the time on a podium's card, and turning the cells into a file. Every time in two races' downloads is read back.
+- *Only tested:* which reason is given, the time on a podium's card, and turning the cells into a file. Every time in two races' downloads is read back.
 
 **Estimates are always marked.**
 
-- *Proved:* a crossing counts as recorded just when the chip was read there. Any other mat before a runner's last known crossing has an estimate, as does an unknown finish for someone read at 40K, and no other mat does. A runner's gaps, which the rings and the excuses come from, are just their estimated crossings. They have a split for each segment that they completed, which counts as measured just when both ends are known. The text of a crossing, a split or a half, and a crossing's spreadsheet cell, begins with ≈ just when it's estimated.
-- *Only tested:* the estimated times, that the views use that text, and the ≈ on a ring's tooltip, a projected finish, an early start and a mat's peak. So is which shapes are drawn as estimates, for every line of two races.
+- *Proved:* a crossing counts as recorded just when the chip was read there. Every miss has an estimate, and no other crossing does. A runner has a split for each segment that they completed, which counts as measured just when both ends are known. The text of a crossing, a split or a half, and a crossing's spreadsheet cell, begins with ≈ just when it's estimated.
+- *Only tested:* the estimated times, and the ≈ on a ring's tooltip, a projected finish, an early start and a mat's peak. So is which shapes are drawn as estimates, for every line of two races.
 - *Only tested, by `test/estimate_marks.py`:* that Chromium styles those shapes dashed or amber, and the measured ones neither, in light and dark and at two widths. It reads styles and not pixels, so it wouldn't see one shape hide another. A flagged runner's estimates are dashed in red.
 
 **Nobody is flagged solely for a miss during a detected outage.**
 
-- *Proved (`rules/fairness.stet`):* a runner who wouldn't be flagged if every mat worked isn't flagged when detected outages take any of their readings, whether they finished or dropped out. A reading that a listed outage took is never held against someone who waited for the gun and never beat 2:40/km, however slowly they ran and whichever other readings were lost. For any runner, a miss is either excused by a listed outage or held against them, and never both.
+- *Proved (`rules/fairness.stet`):* a runner who wouldn't be flagged if every mat worked isn't flagged when detected outages take any of their readings, whether they finished or dropped out. A reading that a listed outage took is never held against someone who waited for the gun and never beat 2:40/km, however slowly they ran and whichever other readings were lost. Every miss is either excused by a listed outage or held against the runner, and never both.
 - *Proved:* an unread finish after 40K, with no hand time, is excused just when a Finish outage ends at or after the soonest that they could have got there. That's at 2:40/km, or at their estimate if they were running faster still.
-- *Where that stops:* it leaves out someone who started early or beat 2:40/km, as in the last of the known limits. For a chip that failed by itself at the start, it covers the misses and no other flag. For one that did at Half, it doesn't cover a fast second half.
-- *Only tested:* that a wave jumper's lost start is excused, that the bounds at the other mats aren't too generous, the edges of meeting an outage there, and who counts as "maybe".
+- *Not proved:* that an outage adds no concern for someone who started early or beat 2:40/km (see the last of the known limits), or whose own chip failed at the start. Nor that it adds no fast second half for someone whose own chip failed at Half.
+- *Only tested:* that a wave jumper's lost start is excused, that excuses before the finish aren't too generous, and who counts as "maybe".
 
 **Outages are found.**
 
@@ -105,18 +107,19 @@ The proofs are about values, for calls that return. No proof says what a view dr
 
 **Implausible runs are listed.**
 
-- *Proved:* whatever the outages, a run is flagged if two of its known crossings are faster than 2:40/km or slower than 20:00/km apart, or its start was recorded before the gun. So is one whose pace between any two readings from 5K on cuts over a quarter off its average until then. No other stretch is flagged. Every flagged run has a reason in words, and a row says "Flagged" just when the run is flagged and has no verdict.
-- *Only tested:* which odd stretch a card names and what it calls it, and early starts that weren't read.
+- *Proved:* whatever the outages, a run is flagged if two of its known crossings are faster than 2:40/km or slower than 20:00/km apart, or its start was recorded before the gun. So is one whose pace between any two readings from 5K on cuts over a quarter off its average until then. If the start wasn't read, that's the best that the average could have been, so a mild surge can get past. No other stretch is flagged. Every flagged run has a reason in words, and a row says "Flagged" just when the run is flagged and has no verdict.
+- *Only tested:* that "Needs a second look" has every flagged run, which odd stretch a card names and what it calls it, and early starts that weren't read.
 
 **A fast second half is flagged, and changes nothing else.**
 
-- *Proved:* a runner has halves just when they have an official time, and the two add up to it. Nobody has the concern unless the second is over six minutes quicker. Everyone whose second half is that quick has it and is flagged, unless they're excused at the start or at Half, and then they have it just when it also holds at the estimate and throughout the outages that they could have met. The official time and the other concerns are worked out without the halves.
+- *Proved:* a runner has halves just when they have an official time, and the two add up to it. Nobody has the concern unless the second is over six minutes quicker, going by the gun if the start wasn't read, and by the estimate if Half wasn't. Everyone whose second half is that quick is flagged for it, unless they're excused at the start or at Half. The official time and the other concerns are worked out without the halves.
 - *Proved (`rules/fairness.stet`):* someone who waited for the gun, never beat 2:40/km and lost readings only to detected outages has the concern only if they really ran such a second half, going by when they truly crossed the start and Half.
-- *Only tested:* where the concern comes on the card, in the spreadsheet and in the list, the times and the "(gun)" and "(hand)" in its text, and the red line.
+- *Only tested:* that a runner who's excused at the start or at Half is flagged when their gain outlasts [the allowance](#a-fast-second-half). The allowance itself is proved, but not that it decides their flag. Also only tested are where the concern comes on the card, in the spreadsheet and in the list, the times and the "(gun)" and "(hand)" in its text, and the red line.
 
 **The podiums are right.**
 
-- *Proved:* the winners are just those in the division who have an official time, aren't withheld, and have fewer than three such runners ahead of them. They're in order of time, and each medal is one more than the number ahead. No podium is ready without a verdict on each winner who's flagged, timed from the gun, or gained over two minutes on their average across any missed mat, going by two readings from 5K on. It waits for anyone read at 30K or later whose start or finish isn't known, if two minutes off their likely time would earn a place. It waits for nobody else, and only on runs that the crew can still rule on. Whichever outages are listed, a runner with no known finish wins nothing, and is waited for alike.
+- *Proved:* the winners are just those in the division who have an official time, aren't withheld, and have fewer than three such runners ahead of them. They're in order of time, and each medal is one more than the number ahead.
+- *Proved:* no podium is ready without a verdict on each winner who's flagged, timed from the gun, or gained over two minutes on their average across any missed mat, going by two readings from 5K on. It waits for anyone read at 30K or later whose start or finish isn't known, if two minutes off their likely time would earn a place. It waits for nobody else, and only on runs that the crew can still rule on. Whichever outages are listed, a runner with no known finish wins nothing, and an excuse never ends the wait for them.
 - *Only tested:* the likely time, and that nobody is listed twice. A rival whose likely time is over two minutes too slow can be passed over.
 
 **A hand time replaces no reading, changes no outage, and is marked.**
@@ -126,13 +129,13 @@ The proofs are about values, for calls that return. No proof says what a view dr
 
 **Only a good time is saved.**
 
-- *Proved:* once its text is read as a time, it's accepted just when the finish wasn't read and it's later than the gun and every recorded crossing. A saved time that breaks that is ignored. A paste is accepted only if no line is bad and no bib has two times, and then it gives just the times in its lines. Otherwise it names a line, and only lines that are at fault.
-- *Only tested:* reading a time's text and rounding it, splitting a line, which lines are skipped, the reasons given, and that a rejected paste saves nothing.
+- *Proved:* once its text is read as a time, it's accepted just when the finish wasn't read and it's later than the gun and every recorded crossing. A saved time that breaks that is ignored. Once its lines are read, a paste is accepted just when none is bad and no bib has two times. It then gives just those lines' times, and none that the runner's card would refuse. Otherwise it names every bad line, and no line that isn't at fault.
+- *Only tested:* reading a time's text and rounding it, reading a line's bib and time, which lines are bad or skipped, the reasons given, and that a rejected paste saves nothing.
 
 **"Let it stand" never covers a later time, and a removed time leaves no trace.**
 
-- *Proved:* a run stands only while the change of time that its verdict names is the runner's latest, so any later change reopens it. That takes each change's random id to be new. A withheld run stays withheld, the same time again changes nothing, and nobody else's time changes. A runner with no hand time, or a removed one, is judged exactly as the readings alone have them.
-- *Only tested:* that the page saves each verdict with the change that it was given on. That's tried with two tabs, and with every mix of older and newer saves that a crash could leave of three changes.
+- *Proved:* a run stands only until its hand time is next added, changed or removed, even if it's then changed back. Each change has a random id, and the proof assumes that none repeats. A withheld run stays withheld, the same time again changes nothing, and nobody else's time changes. A runner with no hand time, or a removed one, is judged exactly as the readings alone have them.
+- *Only tested:* that the page saves each verdict with the change that it was given on, and sets it aside after a later one. That's tried with two tabs, and with every mix of older and newer saves that a crash could leave of three changes.
 
 **Everyone who needs a time is listed.**
 
