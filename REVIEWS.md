@@ -30,3 +30,40 @@ README.md names each of these, so they aren't counted as bugs. Each could hurt s
 5. **A Finish outage excuses a chip that failed long before it.** Race 5's 1117 finished at 10:49, and is excused by an outage at 12:21.
 6. **A fault with under five runners due in it gets honest runners flagged.** Race 1279's 2143 is one of 13.
 7. **An unread start can add a fast second half that wasn't run.** Race 563's 3316 is shown 7:48 quicker from the gun, and really gained 3:19.
+
+## 2027-01-08, a second look (f38db76)
+
+Two small and rare bugs, neither of which changes a time, a podium or who is flagged. The code is as the first review saw it, so its Escape bug hasn't been fixed.
+
+### What I tried
+
+- **Races 1 to 6,000,** in a native build, with a crew that deals only with whoever a podium waits on, until all six are ready. It withholds cheats, hand times finishers truly, and lets the rest stand. No cheat moved up to a medal unseen, and no podium passed over a true winner without waiting. I also compared each listed outage with the real faults, and the cards' notes with what the runners did.
+- **Upgrades in Chromium,** from the first version with verdicts and from the one before this ticket. Verdicts and hand times stayed, and reopened runs stayed open.
+- **Crashes:** two in a row, one as the page opens, one after a "Reopen", three tabs opened after one, and a verdict given straight after one with the processor slowed six times. Also a frozen tab, and one brought back by the Back button. Nothing was lost by mouse. Only a script could click before the saves came back, and its verdict wasn't kept.
+- **160 random steps in two real tabs and two races,** of hand times, pastes, verdicts and reloads, with the spreadsheet checked against a model after each.
+- **Input:** double clicks on "Save" and "Remove" at four widths, a drag released off the chart or mixed with a right click, "Set a brush" by keyboard, taps on a phone, searches without accents, and a paste of 20,000 lines, which took two seconds.
+
+### Bugs
+
+To reach a far race, run `sessionStorage.race = 3451` in the browser's console, and reload.
+
+**1. A real outage is left out, and a minute when the mat was working is listed in its place.**
+
+- *Input:* open race 3451, and read "Likely mat outages".
+- *Right answer:* a Finish outage from 12:13:29 to 12:16:28. The mat read nobody in those three minutes, and nine runners' estimates fall in them. It was really down from 12:13:53 to 12:16:23, when all 17 of the missed runners crossed. SPEC.md has the page group the gaps into likely outages, and README.md means to drop the echo beside one, not the outage itself.
+- *What it did:* its only Finish outage is "12:16–12:17", which is "Silent from 12:16:28 to 12:17:29". The mat was working then, and nobody crossed it. All 17 are excused, but by the wrong minute, so bib 3053's card says "They probably didn't pass then" of a runner whom the fault plainly hid.
+- It's the only such race of the 6,000.
+
+**2. A start that a listed outage took is held against the runner.**
+
+- *Input:* open race 3600, and bib 4102's card. He jumped his wave and crossed the start at 08:21:42, within the listed Start outage of 08:20:38 to 08:22:10.
+- *Right answer:* "Excused at Start", beside "Probably started before wave D". README.md says that a miss is excused if the runner could have been at the mat during an outage, and that a wave jumper's lost start is excused.
+- *What it did:* the card says "Not read at Start. No outage accounts for it. Check that they passed there." He's rightly flagged for the early start, so the harm is a false second charge.
+- Race 3828's 4195 is the same. Those are the only two in the 6,000 races.
+
+### For the owner to decide
+
+These follow README.md, so they aren't counted as bugs. They add to the first review's seven.
+
+1. **An unread start often costs an honest runner a medal, and the crew can't mend it.** In race 16, Astrid Baptiste (2273) really won Women 55+ in 3:26:25. The Start outage leaves her with 3:29:55 from the gun, and no medal. The podium waits for her, but the only choices are "Let it stand" and "Withhold", since a start can't be entered by hand. Her card doesn't say why the award waits, or what she likely ran. In the first 2,000 races, 265 true medalists lose out like this, and it happens in 176 of the 500 races whose start mat fails.
+2. **A card names only one odd stretch, so a surge hides a badly wrong hand time.** In race 67, bib 2209 was due at about 11:28:48. Give him 13:30:00, which is 60:05/km from 40K. His card still gives only his surge, without the "Long stop" and "Check the hand time" that another runner would get.
