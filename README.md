@@ -9,6 +9,7 @@ A timing crew's dashboard for the hour before the awards. It draws 1,200 invente
 
 The counts are from the first 2,000 invented races.
 
+- **An unread start can cost a medal.** The runner is timed from the gun, which adds their wait at the start, and a start can't be entered by hand. The podium waits for them, and their card gives their time from the estimated start, but the crew can only let the gun time stand or withhold it.
 - **A Finish outage lets off chips that failed before it,** however long before, since they look just like a runner who lingered. In races with such an outage, it excuses 527 of the 1,038 chips that failed at the finish by themselves.
 - **A fast stretch across a missed mat isn't flagged,** or an outage would get honest runners flagged. A fast second half gives some away, but 55 of 6,000 lifts aren't listed, nor 21 of 2,000 long stops. A podium waits for a winner who gained over two minutes there, which caught all 4 of those lifts that won a place. A smaller gain gets past, and so does one across 5K.
 - **A miss at the start or at Half blurs the halves.** Going by the gun alone would flag 187 honest runners for a Start outage, so an excused runner gets [an allowance](#a-fast-second-half) that the ticket didn't ask for. Six of the unlisted lifts really had a fast second half, which the estimate of Half hides. With no excuse, the gun or the estimate is taken as it is, so 7 runners who are flagged for an unread start also have a fast second half that they didn't run.
@@ -57,6 +58,13 @@ The rest:
 - **Order.** It comes after an impossible pace, a surge or a long stop, and before an early start or a miss, on the card, in the spreadsheet and in "Needs a second look".
 - **Marks.** The card gives both halves with the concern. A first half from the gun ends in "(gun)", and a second half to a hand time in "(hand)". If Half wasn't read, the halves meet at its estimate, and both begin with ≈.
 - **An outage is never the reason.** Timing from the gun adds the wait at the start to the first half, and an estimate of Half can be minutes out. Here the brief's rule about outages outranks the check. So if a miss at the start or at Half is excused, the second half also has to be over six minutes quicker with that crossing at its estimate, and at every moment of an outage at which the runner could have been there. A miss that isn't excused gets no such allowance, and is flagged anyway.
+
+## Why an award waits
+
+- A card that says "Award waits" also says why: the runner holds a place and is in doubt, or else they could take one. The reason goes when the wait does.
+- Anyone with an official time but no start reading also has their time from the estimated start on their card, whatever their verdict. It runs to the finish reading or the hand time, begins with ≈, and is called not official.
+
+One rule must always hold: an estimated time is always marked, and never changes an official time or a podium's winners.
 
 ## What the brief left open
 
