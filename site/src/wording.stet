@@ -190,6 +190,17 @@ pub fn outcome(run: Run) -> Text {
   "Last seen at {mat_name(last.mat)}"
 }
 
+// What a runner who's timed from the gun likely took.
+pub fn from_estimated_start(run: Run) -> Text? {
+  claim (result is not none) == (run.official_time() is some(time) and time.is_from_gun)
+  claim if result is some(text) {
+    text.starts_with("≈") and text.ends_with(", which isn't official.")
+  }
+
+  time = format.approximate(format.duration(try run.seconds_from_estimated_start()))
+  "{time} from their estimated start, which isn't official."
+}
+
 pub fn crossing_time(crossing: Crossing) -> Text {
   claim result.starts_with("≈") == (crossing is :estimated(_))
   claim result.ends_with(" (hand)") == (crossing is :by_hand(_))

@@ -220,6 +220,18 @@ pub spec fn has_both_ends(runner: Runner) -> Bool {
   recorded_at(runner.readings, start) is not none and runner.known_at(finish) is not none
 }
 
+// The time from the estimated start, for a runner who's timed from the gun. It's never official.
+pub fn Run.seconds_from_estimated_start(self) -> Int? {
+  claim (result is not none) == (@official_time() is some(time) and time.is_from_gun)
+  claim if result is some(seconds) {
+    @crossings[start] is :estimated(guess)
+      and @runner.known_at(finish) is some(finished)
+      and seconds == finished - guess.at
+  }
+
+  (try @crossings[finish].known_time()) - (try @crossings[start].estimate()).at
+}
+
 // The likely time of a runner whose finish wasn't read. It's never official.
 pub fn Run.projected_seconds(self) -> Int? {
   :estimated(guess) = @crossings[finish] else return none

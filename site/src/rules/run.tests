@@ -12,6 +12,15 @@ test "an estimated start isn't used: the runner is timed from the gun" {
   expect run.official_time() == OfficialTime { seconds: 12_748, is_from_gun: true }
 }
 
+test "only a runner who's timed from the gun has a time from their estimated start" {
+  expect steady_run(1, delay: 90, missing: [0]).seconds_from_estimated_start() == 12_658
+  expect steady_run(1, delay: -400, missing: [0]).seconds_from_estimated_start() == 12_658
+  by_hand = Run(hand_timed(steady(1, delay: 90, missing: [0, 9]), gun + 13_000))
+  expect by_hand.seconds_from_estimated_start() == 12_910
+  expect steady_run(1, delay: 90, missing: [1]).seconds_from_estimated_start() is none
+  expect steady_run(1, delay: 90, missing: [0, 9]).seconds_from_estimated_start() is none
+}
+
 test "an estimated finish gives a projection, and no official time" {
   run = steady_run(1, delay: 90, missing: [9])
   expect run.official_time() is none

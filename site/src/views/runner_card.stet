@@ -31,6 +31,9 @@ pub view RunnerCard(entry: Entry) {
           "On pace for {format.approximate(format.duration(seconds))}, which isn't official."
         </small>
       }
+      if wording.from_estimated_start(entry.run) is some(text) {
+        <small class="projection">{text}</small>
+      }
     </div>
     for finding in wording.findings(entry) { <Note finding={finding} class="concern"/> }
     for finding in entry.gaps.filter_map(wording.excuse) {

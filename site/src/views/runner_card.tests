@@ -1,5 +1,7 @@
 import test_tabs { BrowserTab, css, open_tab }
-import ../helpers { is_showing, open_case, truth }
+import ../helpers {
+  is_showing, open_case, open_race, open_runner, result_of, save_hand_time, truth,
+}
 
 with test_tabs
 
@@ -67,6 +69,35 @@ test "an estimated start or finish is never the official time" {
   expect tab.texts(css("#official")) == ["Finish not read"]
   expect tab.is_visible("On pace for ≈ 3:11:01, which isn't official.")
   expect tab.has_text(css(".excuse"), "They probably didn't pass then, but could have.")
+}
+
+test "a time from the gun comes with one from the estimated start, which isn't official" {
+  set_time_limit(120s)
+
+  // The second jumped his wave, so his estimate is the longer time.
+  (number, bib, official, estimate) =
+    each((16, 2273, "3:29:55 (gun)", "≈ 3:25:56"), (12, 3285, "4:23:02 (gun)", "≈ 4:28:38"))
+  tab = open_race(number)
+  open_runner(tab, bib)
+  expected: List<Text> = [official, "{estimate} from their estimated start, which isn't official."]
+  expect tab.texts(css("#official, .projection")) == expected
+  expect result_of(tab, bib)[0] == official and result_of(tab, bib)[2] == "Excused"
+  tab.click("Let it stand")
+  expect tab.texts(css("#official, .projection")) == expected
+}
+
+test "a time from the estimated start needs an official time, and a start that wasn't read" {
+  set_time_limit(120s)
+  tab = open_race(180)
+  open_runner(tab, 2108)
+  expect tab.texts(css("#official, .projection")) == ["Last seen at 35K"]
+  save_hand_time(tab, "11:51:06")
+  expect split_column(tab, 2)[0] == "≈ 08:11:56"
+  expect tab.texts(css("#official, .projection"))
+    == ["3:41:06 (gun, hand)", "≈ 3:39:10 from their estimated start, which isn't official."]
+
+  open_runner(tab, 1001)
+  expect tab.count(css("#official")) == 1 and tab.count(css(".projection")) == 0
 }
 
 test "the arrows step through the list, and Escape closes the card before the filter" {
