@@ -2,7 +2,7 @@
 import json { Json }
 import storage
 import ./desk
-import ./rules/awards { Verdict }
+import ./rules/awards { Verdict, Wait }
 import ./rules/runner { Division }
 import ./rules/timings
 import ./timekeeping
@@ -26,7 +26,9 @@ fn applies(ruling: Ruling) -> Bool {
     and timings.is_in_force(ruling.verdict, ruling.timing, timekeeping.latest(ruling.bib))
 }
 
-pub fn holds_up_award(bib: Int) -> Bool { @podiums.any(podium => podium.waiting_on.has(bib)) }
+pub fn wait_for(bib: Int) -> Wait? { @podiums.filter_map(podium => podium.wait_for(bib)).first() }
+
+pub fn holds_up_award(bib: Int) -> Bool { wait_for(bib) is not none }
 
 // A verdict of none reopens the run.
 pub fn decide(bib: Int, verdict: Verdict?) {

@@ -1,6 +1,6 @@
 // Puts what the review found about a runner into words.
 import ./format
-import ./rules/awards { Verdict }
+import ./rules/awards { Verdict, Wait }
 import ./rules/course { Mat, finish, half, mat_name, start, stretch_name }
 import ./rules/halves { Halves }
 import ./rules/hand_time { Refusal }
@@ -225,6 +225,11 @@ pub fn verdict(entry: Entry, given: Verdict) -> Text {
     :withheld => "Withheld"
     :stands => if entry.run.official_time() is none { "Left untimed" } else { "Stands" }
   }
+}
+
+pub table wait(why: Wait) -> Str {
+  :holds_place_in_doubt => "The award waits because they hold a place and are in doubt."
+  :could_take_place => "The award waits because they could take a place."
 }
 
 pub fn refusal(why: Refusal) -> Text {

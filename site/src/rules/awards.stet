@@ -22,6 +22,14 @@ pub data Podium { key division: Division, winners: List<Finisher>, waiting_on: L
 
 pub fn Podium.is_ready(self) -> Bool { @waiting_on.is_empty() }
 
+// Why a podium waits on a runner.
+pub type Wait = holds_place_in_doubt | could_take_place
+
+pub fn Podium.wait_for(self, bib: Int) -> Wait? {
+  if not @waiting_on.has(bib) { return none }
+  if @winners.any(winner => winner.bib == bib) { :holds_place_in_doubt } else { :could_take_place }
+}
+
 // Runners with the same time share a place.
 pub fn place_among(finishers: [Finisher], seconds: Int) -> Int {
   1 + finishers.count(other => other.seconds < seconds)
@@ -136,6 +144,29 @@ pub fn podium(entries: [Entry], verdicts: Verdicts, division: Division) -> Podiu
     winners: fastest(finishers),
     waiting_on: undecided(field, verdicts, finishers),
   }
+}
+
+// Every wait has a reason, and it's true of the runner who has that bib.
+pub proof fn wait_has_true_reason(
+  entries: [Entry],
+  verdicts: Verdicts,
+  division: Division,
+  entry: Entry,
+) {
+  require entries.has(entry) and every other in entries { other.bib != entry.bib or other == entry }
+
+  spec found = podium(entries, verdicts, division)
+  spec holds_place = entry.run.official_time() is some(time)
+    and count_ahead(entries, verdicts, division, time.seconds) < 3
+  claim match found.wait_for(entry.bib) {
+    none => not found.waiting_on.has(entry.bib)
+    some(:holds_place_in_doubt) => holds_place and is_in_doubt(entry)
+    some(:could_take_place) => not holds_place
+      and entry.run.likely_seconds() is some(seconds)
+      and count_ahead(entries, verdicts, division, seconds - 120) < 3
+  }
+
+  claim if not found.waiting_on.has(entry.bib) { found.wait_for(entry.bib) is none }
 }
 
 // Judge the same runs by other outages. Someone with no finish reading or hand time still has no

@@ -72,6 +72,19 @@ test "a runner who loses a place by being timed from the gun holds up the podium
   expect late.bibs() == [1, 2, 3] and late.waiting_on == [9]
 }
 
+test "a wait is for a place that's held in doubt, or else for one that could be taken" {
+  expect podium_with(steady(9, pace: 270, missing: [3])).wait_for(9) == :holds_place_in_doubt
+  expect podium_with(steady(9, pace: 200, missing: [9])).wait_for(9) == :could_take_place
+
+  // From the gun, one ties for third, and the other is a second behind.
+  delay = each(211, 212)
+  from_gun = steady(9, delay: delay, pace: 265, missing: [0])
+  expect podium_with(from_gun).wait_for(9)
+    == if delay == 211 { Wait.holds_place_in_doubt } else { Wait.could_take_place }
+  expect podium_with(from_gun).wait_for(1) is none
+  expect podium_with(from_gun, verdict: :stands).wait_for(9) is none
+}
+
 test "a winner timed from the gun holds up the podium, however slow their likely time is" {
   var field = List.filled_by(6, i => steady(i, delay: i * 20, missing: [0]))
   field.push(steady(9, delay: -590, pace: 310, missing: [0]))

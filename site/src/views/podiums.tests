@@ -1,5 +1,5 @@
 import test_tabs { BrowserTab, css, open_tab }
-import ../helpers { open_case, open_race, truth, was_missed }
+import ../helpers { open_case, open_race, open_runner, save_hand_time, truth, was_missed }
 import ../invent/race
 import ../rules/runner { Division }
 import ../format
@@ -56,6 +56,35 @@ test "a contender whose finish was lost in the outage is waited for, but isn't f
   expect tab.texts(css("#official")) == ["Finish not read"] and tab.is_visible("Not flagged")
   tab.click("Leave untimed")
   expect on_podium(tab, :women_55, ".waiting button") == ["Sana Novak", "Yara Zielinski"]
+}
+
+const holds_place = "The award waits because they hold a place and are in doubt."
+const could_take_place = "The award waits because they could take a place."
+
+fn wait_on_card(tab: BrowserTab) -> List<Text> { tab.texts(css("#runner :is(.badge, .wait)")) }
+
+test "a card says why its award waits, and follows the podium as it changes" {
+  set_time_limit(120s)
+  tab = open_tab("/")
+  open_runner(tab, 1149)
+  expect wait_on_card(tab) == ["Award waits", holds_place]
+  open_runner(tab, 1033)
+  expect wait_on_card(tab) == []
+  open_runner(tab, 2214)
+  expect wait_on_card(tab) == ["Award waits", could_take_place]
+  save_hand_time(tab, "11:36:00")
+  expect wait_on_card(tab) == ["Award waits", holds_place]
+}
+
+test "a true winner whose start an outage took could take a place, but wins none by an estimate" {
+  set_time_limit(120s)
+  tab = open_race(16)
+  winning: List<Text> = ["3:26:54", "3:28:02", "3:29:15"]
+  open_runner(tab, 2273)
+  expect wait_on_card(tab) == ["Award waits", could_take_place]
+  expect on_podium(tab, :women_55, ".winner b") == winning
+  tab.click("Let it stand")
+  expect wait_on_card(tab) == ["Stands"] and on_podium(tab, :women_55, ".winner b") == winning
 }
 
 test "a contender who was missed at both 40K and the finish is waited for" {

@@ -12,6 +12,7 @@ p { margin: 0 }
 .time > div { display: flex; flex-wrap: wrap; align-items: center; justify-content: space-between }
 .time strong { font-size: 1.8rem; letter-spacing: -0.02em }
 .projection { color: var(--estimate-text) }
+.wait { font-size: 0.88rem; font-weight: 600; line-height: 1.35; color: var(--flag) }
 
 .concern { --tone: var(--flag) }
 .excuse, .doubt { --tone: var(--estimate-text) }

@@ -35,6 +35,7 @@ pub view RunnerCard(entry: Entry) {
         <small class="projection">{text}</small>
       }
     </div>
+    if rulings.wait_for(entry.bib) is some(why) { <p class="wait">{wording.wait(why)}</p> }
     for finding in wording.findings(entry) { <Note finding={finding} class="concern"/> }
     for finding in entry.gaps.filter_map(wording.excuse) {
       <Note finding={finding} class="excuse"/>
