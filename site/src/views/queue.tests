@@ -78,3 +78,47 @@ test "a runner whose first half is only long because the start mat was down isn'
   tab = open_race(24)
   expect result_of(tab, 3301)[2] == "Excused" and tab.count(css(".case[data-bib='3301']")) == 0
 }
+
+// The runner's concerns, from a fresh download of the spreadsheet.
+fn in_spreadsheet(tab: BrowserTab, bib: Int) -> Text? {
+  tab.click("Download all")
+  file = try tab.downloads().last()
+  csv.rows(file.text(), ',').first_where(cells => cells[0] == "{bib}").map(cells => cells[6])
+}
+
+fn asking_to_check(tab: BrowserTab) -> List<Text> {
+  tab.texts(css(".concern", showing: "Check the hand time."))
+    .map(it => it.cut_text("Finish").0 + "Finish")
+}
+
+test "a surge and an odd last stretch are both named, and the list goes by the surge" {
+  set_time_limit(120s)
+  surge = "Sudden surge over 25K–30K"
+  (stop, too_fast) = ("Long stop over 40K–Finish", "Impossible pace over 40K–Finish")
+  tab = open_race(67)
+  order = tab.texts(css(".case .bib"))
+  for (time, named) in [
+    ("13:30:00", "{surge}; {stop}"),
+    ("12:02:01", "{surge}; {stop}"),
+    ("12:02:00", "{surge}"),
+    ("11:20:00", "{surge}; {too_fast}; Fast second half"),
+    ("11:28:27", "{surge}; Fast second half"),
+  ] {
+    open_case(tab, 2209)
+    save_hand_time(tab, time)
+    expect in_spreadsheet(tab, 2209) == named and tab.texts(css(".concern b")).join("; ") == named
+    expect tab.texts(css(".concern b")).filter(it => it.ends_with("Finish")) == asking_to_check(tab)
+    tab.click("Back to the list")
+    expect tab.texts(css(".case[data-bib='2209'] > small")) == [surge]
+    expect tab.texts(css(".case .bib")) == order
+  }
+}
+
+test "with no earlier odd stretch, only the fastest one to the finish is named" {
+  set_time_limit(120s)
+  tab = open_tab("/")
+  open_runner(tab, 2214)
+  save_hand_time(tab, "13:30:00")
+  expect in_spreadsheet(tab, 2214) == "Long stop over 35K–Finish"
+  expect asking_to_check(tab) == ["Long stop over 35K–Finish"]
+}
