@@ -1,8 +1,9 @@
 import ./rules/awards { podium }
-import ./rules/course { Time, mat_count, seconds_at }
+import ./rules/course { Segment, Time, mat_count, seconds_at }
 import ./rules/review { Review }
 import ./rules/runner { Reading, Runner }
 import ./rules/samples { gun, hand_timed, shifted, sped_up, steady, steady_run }
+import ./rules/stretch { judge }
 import ./sheet
 
 fn first_detail(runner: Runner) -> Text { findings(Review([runner]).entries[0])[0].detail }
@@ -37,6 +38,63 @@ test "a surge on any segment from 5K on is flagged by name, and holds up the pod
 
   expect findings(entries[0]) == expected
   expect podium(entries, Map(), :women).waiting_on == [1]
+}
+
+table Effort | pace: Int {
+  even       | 300
+  surging    | 200
+  impossible | 100
+  stopping   | 1300
+  resting    | 4000
+}
+
+data Spell { segment: Segment, effort: Effort }
+type Spells = List<Spell> where it.size <= 3
+type Unread = List<Segment> where it.size <= 3
+
+// The run is even but for its spells and its last segment. The mats that begin `unread` missed it.
+fn uneven(spells: Spells, closing: Effort, unread: Unread, is_by_hand: Bool) -> Entry {
+  var efforts = List.filled(finish, Effort.even), runner = steady(1)
+  for spell in spells { efforts[spell.segment] = spell.effort }
+  efforts[finish - 1] = closing
+  for segment, effort in efforts {
+    runner = shifted(runner, segment + 1, seconds_at(segment, segment + 1, effort.pace - 300))
+  }
+
+  times = Map.of([runner.readings[finish].at], at => (1, at))
+  runner.readings.retain(it => if it.mat == finish {
+    not is_by_hand
+  } else {
+    not unread.any(mat => mat == it.mat)
+  })
+
+  Review([runner]).with_hand_times(times)[0]
+}
+
+test "an odd stretch earlier in a run and an odd last stretch never hide each other" (
+  spells: Spells,
+  closing: Effort,
+  unread: Unread,
+  is_by_hand: Bool,
+) {
+  entry = uneven(spells, closing, unread, is_by_hand)
+  seen = sightings(entry.run.runner)
+  var odd = List<OddStretch>()
+  for i, to in seen {
+    odd += seen[..i].filter_map(from => judge(entry.run, from.mat, to.mat))
+  }
+
+  earlier = odd.filter(it => it.to != finish).min_by(it => it.pace)
+  last = odd.first_where(it => it.from == seen[seen.size - 2].mat)
+  expected = if earlier is none { [odd.min_by(it => it.pace), none] } else { [earlier, last] }
+
+  named = findings(entry).filter(it => it.headline.contains(" over "))
+  expect expected.filter_map(found => found.map(it => stretch_name(it.from, it.to)))
+    == named.map(it => copy (it.headline.cut_text(" over ").1 else ""))
+  for finding in named {
+    expect finding.detail.ends_with(" Check the hand time.")
+      == (is_by_hand and finding.headline.ends_with("–Finish"))
+  }
 }
 
 test "a winner who gained time across her second missed mat is excused, but waited for" {
