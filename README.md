@@ -16,7 +16,7 @@ The counts are from the first 2,000 invented races.
 - **A start that only looks early isn't flagged if the mat was also down after the gun.** So 28 of 6,000 wave jumpers aren't listed, and their gun time is minutes too good. Their cards warn of it, and a podium waits for them.
 - **It takes five runners to show an outage.** Four faults had fewer, and 13 honest runners were flagged for them. The lull between two waves was listed twice, each time because a chip of the next wave failed at its gun.
 - **A podium waits for a contender last seen at 30K or later,** which costs a ruling in about one race in four. One who vanishes sooner holds nothing up.
-- **A run is judged against its earlier pace only.** A first 5K at 3:00/km and the rest at 6:00 isn't flagged, and a ten-minute stop early on makes the next stretch a "surge". No invented runner does either.
+- **A run is judged against its earlier pace only.** A first 5K at 3:00/km and the rest at 6:00 isn't flagged, and a ten-minute stop early on makes the next stretch a "surge". A longer one can make the last stretch a "surge" too. No invented runner does either.
 - **A hand time is judged just as a reading is,** so a slip that still makes a plausible pace isn't caught. Someone who vanished before 40K and is then hand timed is flagged for each mat on the way that no outage explains.
 - **Someone who jumps their wave or beats 2:40/km can still be flagged just for a reading that an outage took,** if their other readings hide what they did. An early start in an outage and then a slow first 5K look like a chip that failed on the gun. No invented runner is flagged just for that.
 
@@ -45,6 +45,14 @@ The rest:
 - **Marks.** The official time reads "3:25:19 (hand)" or "3:41:06 (gun, hand)", and the crossing "11:38:49 (hand)". With no flag and no verdict, the status is "Hand timed". The results' "Missed at" has every mat that they passed unread, the finish included.
 - **Verdicts.** Adding, changing or removing one reopens a run that stood or was left untimed, but not one that's withheld. Saving the same time again changes nothing.
 - **The mats.** The outages, the counts of readings, crossings and misses, the traffic chart with its rings and a runner's trail, and whom a click on those shows all go by the readings alone. A brush goes by the pace lines, which do use hand times. A Finish outage's card says how many of its runners, "maybe" included, still have no time.
+
+## Odd stretches
+
+A stretch is *odd* if it's an impossible pace, a surge or a long stop. The *last stretch* runs from a runner's last reading before the finish to the finish. One rule must always hold: an odd stretch earlier in a run never hides an odd last stretch, nor the other way round.
+
+- If any stretch that ends before the finish is odd, the fastest of those is named. If the last stretch is odd too, it's named straight after, on the card and in the spreadsheet. "Needs a second look" goes by the first.
+- If no earlier stretch is odd, the fastest odd one that ends at the finish is named, which may begin before the last stretch does.
+- Any named stretch that ends at a hand time says "Check the hand time."
 
 ## A fast second half
 

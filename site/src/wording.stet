@@ -19,6 +19,7 @@ pub fn findings(entry: Entry) -> List<Finding> {
 
   var found = List<Finding>()
   if entry.concerns.stretch is some(stretch) { found.push(odd_stretch(stretch, entry.run)) }
+  if entry.concerns.last_stretch is some(stretch) { found.push(odd_stretch(stretch, entry.run)) }
   if entry.concerns.fast_second_half is some(halves) {
     found.push(fast_second_half(halves, entry.run))
   }
@@ -66,23 +67,26 @@ fn ahead_of_gun(estimated_lead: Int, wave: Wave) -> Text {
 fn odd_stretch(stretch: OddStretch, run: Run) -> Finding {
   name = stretch_name(stretch.from, stretch.to)
   pace = "{format.pace(stretch.pace)}/km"
+  advice = if run.crossings[stretch.to] is :by_hand(_) {
+    " Check the hand time."
+  } else if stretch.oddity == :stall {
+    " The chip may have been read late."
+  } else {
+    ""
+  }
+
   match stretch.oddity {
     :too_fast => Finding {
       headline: "Impossible pace over {name}",
-      detail: "{pace} is faster than the marathon record.",
+      detail: "{pace} is faster than the marathon record.{advice}",
     }
     :surge(average) => Finding {
       headline: "Sudden surge over {name}",
-      detail: "{pace}, {after_averaging(average, run)}.",
+      detail: "{pace}, {after_averaging(average, run)}.{advice}",
     }
     :stall => Finding {
       headline: "Long stop over {name}",
-      detail: "{pace} is slower than a walk. "
-        + if run.crossings[stretch.to] is :by_hand(_) {
-          "Check the hand time."
-        } else {
-          "The chip may have been read late."
-        },
+      detail: "{pace} is slower than a walk.{advice}",
     }
   }
 }
@@ -229,7 +233,7 @@ pub fn verdict(entry: Entry, given: Verdict) -> Text {
 
 pub table wait(why: Wait) -> Str {
   :holds_place_in_doubt => "The award waits because they hold a place and are in doubt."
-  :could_take_place => "The award waits because they could take a place."
+  :could_take_place     => "The award waits because they could take a place."
 }
 
 pub fn refusal(why: Refusal) -> Text {

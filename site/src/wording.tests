@@ -53,12 +53,15 @@ type Spells = List<Spell> where it.size <= 3
 type Unread = List<Segment> where it.size <= 3
 
 // The run is even but for its spells and its last segment. The mats that begin `unread` missed it.
-fn uneven(spells: Spells, closing: Effort, unread: Unread, is_by_hand: Bool) -> Entry {
+// It's none if they'd finish after midnight, which no reading or hand time can say.
+fn uneven(spells: Spells, closing: Effort, unread: Unread, is_by_hand: Bool) -> Entry? {
   var efforts = List.filled(finish, Effort.even), runner = steady(1)
   for spell in spells { efforts[spell.segment] = spell.effort }
   efforts[finish - 1] = closing
   for segment, effort in efforts {
-    runner = shifted(runner, segment + 1, seconds_at(segment, segment + 1, effort.pace - 300))
+    lost = seconds_at(segment, segment + 1, effort.pace - 300)
+    if Time.of(runner.readings[finish].at + lost) is none { return none }
+    runner = shifted(runner, segment + 1, lost)
   }
 
   times = Map.of([runner.readings[finish].at], at => (1, at))
@@ -77,7 +80,7 @@ test "an odd stretch earlier in a run and an odd last stretch never hide each ot
   unread: Unread,
   is_by_hand: Bool,
 ) {
-  entry = uneven(spells, closing, unread, is_by_hand)
+  entry = uneven(spells, closing, unread, is_by_hand) else return
   seen = sightings(entry.run.runner)
   var odd = List<OddStretch>()
   for i, to in seen {

@@ -8,6 +8,8 @@ import ./stretch { OddStretch, is_surge }
 
 pub data Concerns {
   stretch: OddStretch?,
+  // An odd last stretch, where `stretch` is an earlier one.
+  last_stretch: OddStretch? = none,
   fast_second_half: Halves? = none,
   // How long before their wave's gun the runner crossed the start. If that wasn't read, it's the
   // least that their next reading allows.
@@ -21,6 +23,7 @@ pub data Concerns {
 
 pub fn Concerns.is_flagged(self) -> Bool {
   @stretch is not none
+    or @last_stretch is not none
     or @fast_second_half is not none
     or @started_early()
     or not @unexplained.is_empty()
@@ -89,8 +92,14 @@ pub fn concerns(run: Run, outages: [Outage]) -> Concerns {
       }
   }
 
+  oddest = stretch.oddest(run)
   Concerns {
-    stretch: stretch.oddest(run),
+    stretch: oddest,
+    last_stretch: if oddest is some(odd) and odd.to < finish {
+      stretch.judge_last(run)
+    } else {
+      none
+    },
     fast_second_half: halves.fast_second_half(run, outages),
     seconds_early: seconds_early(run),
     likely_seconds_early: likely_seconds_early(run, outages),

@@ -1,7 +1,7 @@
 // Looks for a stretch of a run that's hard to believe. It goes by known crossings alone, and a
 // hand time counts here as a reading at the finish.
 import ./course {
-  Mat, fastest_human_pace, mat_count, meters, pace, seconds_at, slowest_pace, start,
+  Mat, fastest_human_pace, finish, mat_count, meters, pace, seconds_at, slowest_pace, start,
 }
 import ./estimate { usual_error }
 import ./run { Run, sightings }
@@ -57,8 +57,9 @@ fn average_until(run: Run, mat: Mat) -> Int? {
   pace(start, mat, (try run.crossings[mat].known_time()) - started)
 }
 
-// Returns the fastest of the run's odd stretches. Every pair of mats is tried, and not only
-// neighbors, so that losing a reading can't bring to light a stretch that wasn't judged before.
+// Returns the fastest of the odd stretches that end before the finish, or else the fastest that ends
+// there. Every pair of mats is tried, and not only neighbors, so that losing a reading can't bring
+// to light a stretch that wasn't judged before.
 pub fn oddest(run: Run) -> OddStretch? {
   claim (result is none) == every to in 0..mat_count {
     every from in 0..to { judge(run, from, to) is none }
@@ -83,7 +84,13 @@ pub fn oddest(run: Run) -> OddStretch? {
     }
   }
 
-  found.min_by(stretch => stretch.pace)
+  found.min_by(stretch => (stretch.to == finish, stretch.pace))
+}
+
+// Judges the stretch from the runner's last reading before the finish to the finish.
+pub fn judge_last(run: Run) -> OddStretch? {
+  from = try run.crossings[..finish].find_last_where(it => it.known_time() is not none)
+  judge(run, from, finish)
 }
 
 // A stretch across a missed mat, and the runner's average pace before it.
