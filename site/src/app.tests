@@ -1,5 +1,5 @@
-import test_tabs { css, open_tab }
-import ./helpers { chips, open_case, open_race }
+import test_tabs { BrowserTab, css, open_tab }
+import ./helpers { chips, is_showing, open_case, open_race, open_runner, save_hand_time }
 import ./invent/race
 
 with test_tabs
@@ -93,4 +93,39 @@ test "whichever popup is open, Escape closes it and nothing else" {
 
   tab.press("escape")
   expect tab.count(css("#runner")) == 0 and chips(tab) == ["Wave A"]
+}
+
+// Only Chromium takes the focus from a button that's disabled, and measuring moves a test there.
+fn open_in_chromium() -> BrowserTab {
+  tab = open_tab("/")
+  tab.resize(1280, 800)
+  expect tab.bounding_box(css("#showing")).width > 0.0
+  tab
+}
+
+fn closes_card_then_filter(tab: BrowserTab, shown: Int) {
+  expect tab.count(css("#runner")) == 1
+  tab.press("escape")
+  expect tab.count(css("#runner")) == 0 and is_showing(tab, shown)
+  tab.press("escape")
+  expect is_showing(tab, 1200)
+}
+
+test "Escape closes just the card, after a button on it has disabled itself" {
+  set_time_limit(180s)
+  (next, previous) = ("Next flagged run", "Previous flagged run")
+  tab = open_in_chromium()
+  for labels in [[next, next, next].list(), [next, previous], ["Let it stand", "Reopen"]] {
+    tab.click("Wave A")
+    open_case(tab, 1061)
+    for label in labels { tab.click(label) }
+    expect tab.is_disabled(labels[labels.size - 1])
+    closes_card_then_filter(tab, 240)
+  }
+
+  tab.click("Wave B")
+  open_runner(tab, 2214)
+  save_hand_time(tab, "11:40:08")
+  tab.click("Remove")
+  closes_card_then_filter(tab, 320)
 }
