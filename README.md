@@ -22,7 +22,8 @@ The counts are from the first 2,000 invented races.
 
 ## Using it
 
-- **Filter.** Drag up or down a segment to brush its pace, or use "Set a brush". Click a mat's missed count, an outage, a red ring or a wave. The charts, the list and the results follow. Escape backs out.
+- **Filter.** Drag up or down a segment to brush its pace, or use "Set a brush". Click a mat's missed count, an outage, a red ring or a wave. The charts, the list and the results follow.
+- **Back out.** One Escape backs out of one thing, whatever was clicked before it and however long it's held: a popup, a drag, the card, and then the filter. In a text field, the key is left to the field.
 - **Look.** Click a line or a name to see that runner's evidence, and their way through the mats' traffic.
 - **Time.** Go down "Needs a finish time" with the finish camera's footage. Enter each time on the runner's card, or paste many at once.
 - **Decide.** Let each flagged run stand or withhold it, until every podium is ready. The browser keeps the verdicts and hand times, even through a crash, and the results download as a spreadsheet.

@@ -22,7 +22,17 @@ fn back_out() {
 }
 
 view Page() {
-  <div class="desk" on.keydown.escape={if not event.in_text_field { back_out() }}>
+  var is_escape_down = false
+
+  // One press can be heard several times. It repeats while it's held, and if a disabled button has
+  // dropped the focus, it's sent to the card and then again to the page once the card has closed.
+  fn hear_escape(event: KeyEvent) {
+    if @is_escape_down or event.repeat or event.in_text_field { return }
+    @is_escape_down = true
+    back_out()
+  }
+
+  <div class="desk" on.keydown.escape={hear_escape(event)} on.keyup={@is_escape_down = false}>
     <Masthead/>
     <FilterBar/>
     <main>

@@ -132,9 +132,7 @@ test "Escape closes just the card, after a button on it has disabled itself" {
 
 // What there is to back out of, with the next to go last.
 fn layers(tab: BrowserTab) -> List<Str> {
-  [".filter-chip", "#runner", "dialog, [popover=auto]:popover-open"].filter(
-    it => tab.count(css(it)) > 0
-  )
+  [".filter-chip", "#runner", "dialog, :popover-open"].filter(it => tab.count(css(it)) > 0)
 }
 
 fn backs_out_of_one_thing(tab: BrowserTab, is_held: Bool) {
