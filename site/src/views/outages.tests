@@ -213,3 +213,26 @@ test "a hand time changes nothing that's shown about the mats" {
   expect tab.has_text(css("#official"), "(hand)")
   expect about_the_mats(tab) == before
 }
+
+fn silences_at(tab: BrowserTab, mat: Int) -> Text? {
+  tab.attribute(css(".lane[data-mat='{mat}'] .band"), "data-tip")
+}
+
+test "a Finish outage is listed, and not the busier minute after it" {
+  set_time_limit(120s)
+  tab = open_race(3451)
+  expect lost_at(3451, 9).size == 17
+  expect tab.texts(css(".outage[data-mat='9'] > :is(span:first-child, .toll)"))
+    == ["Finish 12:13–12:16", "17 missed"]
+  expect silences_at(tab, 9) == "Silent from 12:13:29 to 12:16:28"
+  open_runner(tab, 3053)
+  expect tab.texts(css(".excuse")).last()
+    == "Excused at Finish The mat was down 12:13–12:16, about when they would have passed."
+}
+
+test "a Start outage is listed, and not the lull after it, which has more estimates in all" {
+  set_time_limit(120s)
+  tab = open_race(92)
+  expect tab.count(css(".outage[data-mat='0']")) == 1
+  expect silences_at(tab, 0) == "Silent from 08:13:01 to 08:14:34"
+}
