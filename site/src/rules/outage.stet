@@ -1,5 +1,5 @@
 // Finds the times when a mat was down.
-import ./course { Mat, finish, mat_count }
+import ./course { Mat, finish, mat_count, start }
 import ./estimate { Estimate, usual_error }
 import ./run { Run }
 
@@ -78,7 +78,7 @@ pub spec fn is_amid_traffic(runs: [Run], silence: Outage) -> Bool {
 }
 
 // Everyone who was due in the silence is excused by `down`, and all but four at most were due
-// within two minutes of it.
+// within two minutes of it. Past the start, `down` has at least as many runners due in it.
 pub spec fn accounts_for(down: Outage, runs: [Run], silence: Outage) -> Bool {
   excuses_all = every run in runs {
     if run.due_at(silence.mat) is some(guess) and silence.from < guess.at < silence.to {
@@ -86,7 +86,9 @@ pub spec fn accounts_for(down: Outage, runs: [Run], silence: Outage) -> Bool {
     }
   }
 
-  excuses_all and count_strays(down, runs, silence) < 5
+  is_no_smaller =
+    runs.count(run => falls_in(run, down)) >= runs.count(run => falls_in(run, silence))
+  excuses_all and count_strays(down, runs, silence) < 5 and (silence.mat == start or is_no_smaller)
 }
 
 spec fn count_strays(down: Outage, runs: [Run], silence: Outage) -> Int {
@@ -177,6 +179,12 @@ fn guesses_at(runs: [Run], mat: Mat) -> List<Estimate> {
     }
   }
 
+  claim every silence: Outage {
+    if silence.mat == mat {
+      result.count(it => silence.spans(it.at)) == runs.count(run => falls_in(run, silence))
+    }
+  }
+
   var guesses = List<Estimate>()
   for run in runs {
     if run.due_at(mat) is some(guess) { guesses.push(guess) }
@@ -238,9 +246,12 @@ fn Outage.echoes_any(self, others: [Outage], guesses: [Estimate]) -> Bool {
 }
 
 spec fn takes_over(kept: Outage, echo: Outage, guesses: [Estimate]) -> Bool {
-  guesses.count(guess => is_stray(kept, echo, guess)) < 5 and every guess in guesses {
-    if echo.spans(guess.at) { kept.meets(echo.mat, guess) }
-  }
+  is_no_smaller = guesses.count(it => kept.spans(it.at)) >= guesses.count(it => echo.spans(it.at))
+  (echo.mat == start or is_no_smaller)
+    and guesses.count(guess => is_stray(kept, echo, guess)) < 5
+    and every guess in guesses {
+      if echo.spans(guess.at) { kept.meets(echo.mat, guess) }
+    }
 }
 
 // Estimates spill over an outage's edges, and can make a lull beside it look like another. The lull

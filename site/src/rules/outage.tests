@@ -73,6 +73,38 @@ test "the echo is the one with fewer estimates a minute, and a tie keeps both" {
   expect detect(passing([0, 120, 180], bunch(50, count: 9) + bunch(130))) == [short]
 }
 
+// Neither is long enough for an estimate in it to be over two minutes from the other.
+type Length = Int where 60 <= it <= 120
+type Missed = Int where 5 <= it <= 9
+data Silence { seconds: Length, missed: Missed }
+
+test "of two neighboring silences, the one with more estimates stays, or at the start more a minute" (
+  mat: Mat,
+  first: Silence,
+  second: Silence,
+) {
+  (middle, end) = (first.seconds, first.seconds + second.seconds)
+  runs = [0, middle, end].map(at => steady_run(at, delay: at))
+    + (bunch(20, count: first.missed) + bunch(middle + 20, count: second.missed)).map(
+      at => steady_run(at, delay: at, missing: [mat])
+    )
+
+  lead = if mat == start {
+    first.missed * second.seconds - second.missed * first.seconds
+  } else {
+    first.missed - second.missed
+  }
+
+  zero = gun + course.meters(mat) * 300 / 1000
+  var expected = List<Outage>()
+  if lead >= 0 { expected.push(Outage { mat, from: zero, to: zero + middle }) }
+  if lead <= 0 {
+    expected.push(Outage { mat, from: zero + middle, to: zero + end })
+  }
+
+  expect detect(runs) == expected
+}
+
 test "a silence stays if its runners were too fast to have met the outage beside it" {
   // At 3:00 a kilometer, they can be at most 100 s ahead of their estimates.
   (readings, lost) = ([0, 300, 420], bunch(100, count: 20))
