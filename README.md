@@ -15,6 +15,7 @@ The counts are from the first 2,000 invented races.
 - **A miss at the start or at Half blurs the halves.** Going by the gun alone would flag 187 honest runners for a Start outage, so an excused runner gets [an allowance](#a-fast-second-half) that the ticket didn't ask for. Six of the unlisted lifts really had a fast second half, which the estimate of Half hides. With no excuse, the gun or the estimate is taken as it is, so 7 runners who are flagged for an unread start also have a fast second half that they didn't run.
 - **A start that only looks early isn't flagged if the mat was also down after the gun.** So 28 of 6,000 wave jumpers aren't listed, and their gun time is minutes too good. Their cards warn of it, and a podium waits for them.
 - **It takes five runners to show an outage.** Four faults had fewer, and 13 honest runners were flagged for them. The lull between two waves was listed twice, each time because a chip of the next wave failed at its gun.
+- **The wrong one of two neighboring silences can still be listed.** The readings can't always settle which was the outage, and the echo may have caught more of the estimates.
 - **A podium waits for a contender last seen at 30K or later,** which costs a ruling in about one race in four. One who vanishes sooner holds nothing up.
 - **A run is judged against its earlier pace only.** A first 5K at 3:00/km and the rest at 6:00 isn't flagged, and a ten-minute stop early on makes the next stretch a "surge". A longer one can make the last stretch a "surge" too. No invented runner does either.
 - **A hand time is judged just as a reading is,** so a slip that still makes a plausible pace isn't caught. Someone who vanished before 40K and is then hand timed is flagged for each mat on the way that no outage explains.
@@ -81,7 +82,7 @@ One rule must always hold: an estimated time is always marked, and never changes
 - A runner whose start wasn't read is timed from their wave's gun. One whose finish wasn't read has no official time until the crew enters a hand time.
 - A missed crossing is estimated at an even pace from the nearest readings. A runner last seen before 40K is taken to have stopped, which isn't flagged. If that was at 30K or 35K they may only have been missed, so they're still *due* at the later mats, at their last pace.
 - An outage is a silence of at least a minute in which at least five runners were due. If the mat came on late or never came back, the outermost of them ends the silence. Nobody crosses the start between waves, so a failure that outlasts its wave is listed as lasting until the next.
-- Estimates spill over an outage's edges, so a silence beside one is dropped as its echo if it has fewer estimates a minute, fewer than five are over two minutes from the outage, and they could all have met the outage without a long stop.
+- Estimates spill over an outage's edges, so a silence beside one is dropped as its echo if it has fewer estimates in all, fewer than five are over two minutes from the outage, and they could all have met the outage without a long stop. With equal numbers, both stay. At the start, where the lull between waves is long, it has to have fewer a minute instead.
 - A miss is excused if the runner *could* have been at that mat during an outage, since an estimate can be minutes out. That lets off a few faulty chips, which an outage's card counts as "maybe" if they're over two minutes from it. It counts those who vanished into it as "maybe" too.
 - A runner can take any length of time after their last reading. So an unread finish is excused by any listed Finish outage that ends at or after the soonest that they could have got there, at 2:40/km. The excuse gives no official time, and a podium waits for them just as it would without the excuse.
 - A run is flagged for a stretch faster than 2:40/km or slower than 20:00/km, a pace that cuts over a quarter off the runner's average so far, a fast second half, a start before the gun, or a miss that isn't excused. A surge or a long stop beside a missed mat is averaged with an honest segment, and can go unnoticed.

@@ -255,12 +255,16 @@ spec fn takes_over(kept: Outage, echo: Outage, guesses: [Estimate]) -> Bool {
 }
 
 // Estimates spill over an outage's edges, and can make a lull beside it look like another. The lull
-// has fewer estimates a minute, but it needn't be shorter: the one between two waves often isn't.
+// has fewer estimates. The long one between two waves may not, so the start goes by fewer a minute.
 fn Outage.is_echo_of(self, other: Outage, guesses: [Estimate]) -> Bool {
   claim if result { takes_over(other, self, guesses) }
 
   (own, others) = (guesses.count(it => @spans(it.at)), guesses.count(it => other.spans(it.at)))
-  is_quieter = own * (other.to - other.from) < others * (@to - @from)
+  is_quieter = if @mat == start {
+    own * (other.to - other.from) < others * (@to - @from)
+  } else {
+    own < others
+  }
 
   // A few estimates are always far out, but it would take this many to blame the mat afresh.
   strays = guesses.count(it => @spans(it.at) and other.distance(it.at) > usual_error)

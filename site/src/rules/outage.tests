@@ -66,11 +66,18 @@ test "a lull is an outage's echo until five of its estimates are over two minute
   expect detect(passing(readings, lost + bunch(275))) == [at_10k(0, 400), down]
 }
 
-test "the echo is the one with fewer estimates a minute, and a tie keeps both" {
-  (long, short) = (at_10k(0, 120), at_10k(120, 180))
-  expect detect(passing([0, 120, 180], bunch(50, count: 11) + bunch(130))) == [long]
-  expect detect(passing([0, 120, 180], bunch(50, count: 10) + bunch(130))) == [long, short]
-  expect detect(passing([0, 120, 180], bunch(50, count: 9) + bunch(130))) == [short]
+test "the echo has fewer estimates in all, or at the start fewer a minute, and a tie keeps both" {
+  (mat, count, lengths) = each(
+    (0, 11, [120].list()),
+    (0, 10, [120, 60]),
+    (0, 9, [60]),
+    (2, 9, [120]),
+    (2, 6, [120]),
+    (2, 5, [120, 60]),
+  )
+  runs = [0, 120, 180].map(at => steady_run(at, delay: at))
+    + (bunch(50, count: count) + bunch(130)).map(at => steady_run(at, delay: at, missing: [mat]))
+  expect detect(runs).map(it => it.to - it.from) == lengths
 }
 
 // Neither is long enough for an estimate in it to be over two minutes from the other.
@@ -78,7 +85,7 @@ type Length = Int where 60 <= it <= 120
 type Missed = Int where 5 <= it <= 9
 data Silence { seconds: Length, missed: Missed }
 
-test "of two neighboring silences, the one with more estimates stays, or at the start more a minute" (
+test "of two neighboring silences at any mat, only the quieter is dropped" (
   mat: Mat,
   first: Silence,
   second: Silence,
