@@ -114,6 +114,25 @@ test "a wave jumper whose start was lost in an outage isn't flagged for the miss
     == ["Probably started before wave D", "Excused at Start"]
 }
 
+test "a wave jumper is excused by a Start outage that was over well before their estimate" {
+  set_time_limit(120s)
+  (number, bib, time) = each((3600, 4102, "4:54:20 (gun)"), (3828, 4195, "4:48:17 (gun)"))
+  expect lost_at(number, 0).any(it => it.bib == bib and it.story == :jumps_wave)
+
+  tab = open_race(number)
+  open_case(tab, bib)
+  expect tab.texts(css(".concern b")) == ["Probably started before wave D"]
+  expect tab.texts(css(".excuse b")).first() == "Excused at Start"
+  expect result_of(tab, bib)[0] == time and result_of(tab, bib)[2] == "Flagged"
+}
+
+test "an unread start is still held against a runner in a race with no Start outage" {
+  set_time_limit(120s)
+  tab = open_race(563)
+  open_case(tab, 3316)
+  expect tab.texts(css(".concern b")) == ["Fast second half", "Not read at Start"]
+}
+
 test "a runner who lingered after 40K, and then crossed in a Finish outage, is excused" {
   set_time_limit(120s)
   (number, bib, estimate) = each((809, 3240, "≈ 12:00:45"), (2259, 3118, "≈ 12:00:57"))
