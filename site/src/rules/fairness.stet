@@ -28,19 +28,23 @@ spec fn lost_only_to(outages: [Outage], real: Run, seen: Run) -> Bool {
   }
 }
 
-// They started on or after the gun, and never beat 2:40/km. They may have been as slow as they
-// like.
+// They never beat 2:40/km, though they may have been as slow as they like.
+spec fn has_human_pace(run: Run) -> Bool {
+  every to in 0..mat_count {
+    every from in 0..to {
+      if run.crossings[from].known_time() is some(left)
+          and run.crossings[to].known_time() is some(arrived) {
+        arrived - left >= seconds_at(from, to, fastest_human_pace)
+      }
+    }
+  }
+}
+
+// They also started on or after the gun.
 spec fn is_possible(run: Run) -> Bool {
   run.crossings[start] is :recorded(started)
     and started >= run.runner.wave.gun
-    and every to in 0..mat_count {
-      every from in 0..to {
-        if run.crossings[from].known_time() is some(left)
-            and run.crossings[to].known_time() is some(arrived) {
-          arrived - left >= seconds_at(from, to, fastest_human_pace)
-        }
-      }
-    }
+    and has_human_pace(run)
 }
 
 // A reading that an outage took is never held against a runner, however slowly they ran, and
@@ -54,6 +58,17 @@ pub proof fn lost_reading_is_excused(real: Run, seen: Run, outages: [Outage], ma
   at = real.crossings[mat].known_time() else return
   if seen.crossings[mat] is not :estimated(_) { return }
   prove could_pass(seen.runner, mat, at)
+}
+
+// Someone who's flagged for an early start isn't also charged with a start that an outage took,
+// however early they set off, and however far out their estimate is.
+pub proof fn early_lost_start_is_excused(real: Run, seen: Run, outages: [Outage]) {
+  require is_part_of(seen, real)
+  require has_human_pace(real)
+  require crossed_while_down(outages, real, start)
+  claim if concerns(seen, outages).started_early() {
+    not concerns(seen, outages).unexplained.has(start)
+  }
 }
 
 // A runner who wouldn't have been flagged isn't flagged now, whether they finished or dropped out,
