@@ -67,7 +67,7 @@ The rest:
 
 - **Order.** It comes after an impossible pace, a surge or a long stop, and before an early start or a miss, on the card, in the spreadsheet and in "Needs a second look".
 - **Marks.** The card gives both halves with the concern. A first half from the gun ends in "(gun)", and a second half to a hand time in "(hand)". If Half wasn't read, the halves meet at its estimate, and both begin with ≈.
-- **An outage is never the reason.** Timing from the gun adds the wait at the start to the first half, and an estimate of Half can be minutes out. Here the brief's rule about outages outranks the check. So if a miss at the start or at Half is excused, the second half also has to be over six minutes quicker with that crossing at its estimate, and at every moment of an outage at which the runner could have been there. A miss that isn't excused gets no such allowance, and is flagged anyway.
+- **An outage is never the reason.** Timing from the gun adds the wait at the start to the first half, and an estimate of Half can be minutes out. Here the brief's rule about outages outranks the check. So if a miss at the start or at Half is excused, the second half also has to be over six minutes quicker with that crossing at its estimate, and at every moment of an outage at which the runner could have been there. A miss that isn't excused gets no such allowance, and is flagged anyway. Nor does a Start outage that was over before the runner's gun give one.
 
 ## Why an award waits
 
@@ -84,6 +84,7 @@ One rule must always hold: an estimated time is always marked, and never changes
 - An outage is a silence of at least a minute in which at least five runners were due. If the mat came on late or never came back, the outermost of them ends the silence. Nobody crosses the start between waves, so a failure that outlasts its wave is listed as lasting until the next.
 - Estimates spill over an outage's edges, so a silence beside one is dropped as its echo if it has fewer estimates in all, fewer than five are over two minutes from the outage, and they could all have met the outage without a long stop. With equal numbers, both stay. At the start, where the lull between waves is long, it has to have fewer a minute instead.
 - A miss is excused if the runner *could* have been at that mat during an outage, since an estimate can be minutes out. That lets off a few faulty chips, which an outage's card counts as "maybe" if they're over two minutes from it. It counts those who vanished into it as "maybe" too.
+- Someone who's flagged for starting, or probably starting, before their wave could have set off at any earlier time. So their unread start is excused by any listed Start outage that began at or before the last moment at which they could have set off. They stay flagged for the early start.
 - A runner can take any length of time after their last reading. So an unread finish is excused by any listed Finish outage that ends at or after the soonest that they could have got there, at 2:40/km. The excuse gives no official time, and a podium waits for them just as it would without the excuse.
 - A run is flagged for a stretch faster than 2:40/km or slower than 20:00/km, a pace that cuts over a quarter off the runner's average so far, a fast second half, a start before the gun, or a miss that isn't excused. A surge or a long stop beside a missed mat is averaged with an honest segment, and can go unnoticed.
 - Where the start wasn't read, a surge or an early start is judged from the last moment at which the runner could have set off, as if they'd run to their first reading at 2:40/km. Their card then says "at best" or "at least". A mild surge can get past that. A start that their next pace puts over two minutes before the gun is estimated there, and is flagged as probably early, unless they could have waited for the gun and still met an outage.

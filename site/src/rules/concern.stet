@@ -131,17 +131,47 @@ fn likely_seconds_early(run: Run, outages: [Outage]) -> Int? {
   run.estimated_lead()
 }
 
+// They could have been at the mat while it was down. Someone who's flagged for an early start could
+// have set off at any time up to the last that their first reading allows.
+pub spec fn is_excused_by(down: Outage, run: Run, outages: [Outage], mat: Mat) -> Bool {
+  :estimated(guess) = run.crossings[mat] else return false
+  is_early = seconds_early(run) is not none or likely_seconds_early(run, outages) is not none
+  down.explains(mat, guess)
+    or (mat == start
+      and is_early
+      and down.mat == start
+      and run.latest_start() is some(latest)
+      and down.from <= latest)
+}
+
+// The outage that a miss is put down to. If several could explain it, it's the nearest.
+pub fn excusing(outages: [Outage], run: Run, mat: Mat) -> Outage? {
+  claim (result is none) == every down in outages { not is_excused_by(down, run, outages, mat) }
+  claim if result is some(down) { outages.has(down) and is_excused_by(down, run, outages, mat) }
+
+  guess = try run.crossings[mat].estimate()
+  if mat != start or (seconds_early(run) is none and likely_seconds_early(run, outages) is none) {
+    return outage.explaining(outages, mat, guess)
+  }
+
+  latest = try run.latest_start()
+  outages
+    .filter(it => it.explains(start, guess) or (it.mat == start and it.from <= latest))
+    .min_by(it => it.distance(guess.at))
+}
+
 fn unexplained_misses(run: Run, outages: [Outage]) -> List<Mat> {
   claim every mat in 0..mat_count {
     result.has(mat)
-      == (run.crossings[mat] is :estimated(guess)
-        and every down in outages { not down.explains(mat, guess) })
+      == (run.crossings[mat] is :estimated(_)
+        and every down in outages { not is_excused_by(down, run, outages, mat) })
   }
 
   var mats = List<Mat>()
   for mat in 0..mat_count {
-    :estimated(guess) = run.crossings[mat] else continue
-    if outage.explaining(outages, mat, guess) is none { mats.push(mat) }
+    if run.crossings[mat] is :estimated(_) and excusing(outages, run, mat) is none {
+      mats.push(mat)
+    }
   }
 
   mats

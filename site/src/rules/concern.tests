@@ -90,6 +90,39 @@ test "a start that looks early is flagged only if the mat worked for as long as 
   expect concerns(run, [before_gun, after_gun]).is_flagged() == (from == 301)
 }
 
+test "an early starter's unread start is excused by any Start outage that was long before it" {
+  long_before = Outage { mat: start, from: gun - 1800, to: gun - 1700 }
+  (delay, pace) = each((-400, 300), (-590, 250))
+  run = steady_run(1, delay: delay, pace: pace, missing: [0])
+  expect concerns(run, []).started_early() and concerns(run, []).unexplained == [0]
+  expect concerns(run, [long_before]) == Concerns { ..concerns(run, []), unexplained: [] }
+  expect concerns(run, [Outage { ..long_before, mat: 1 }]).unexplained == [0]
+}
+
+test "a Start outage before the gun excuses no other mat, and nobody who isn't flagged as early" {
+  long_before = Outage { mat: start, from: gun - 1800, to: gun - 1700 }
+  expect concerns(steady_run(1, delay: -120, missing: [0]), [long_before]).unexplained == [0]
+  expect concerns(steady_run(1, delay: -121, missing: [0]), [long_before]).unexplained == []
+  expect concerns(steady_run(1, delay: -400, missing: [0, 3]), [long_before]).unexplained == [3]
+}
+
+test "an early starter isn't excused by an outage that began once they must have set off" {
+  // One was at 5K 660 s after the gun, and one at 10K after 1,460 s. Both had left 140 s before it.
+  run = each(
+    steady_run(1, delay: -590, pace: 250, missing: [0]),
+    steady_run(1, delay: -540, pace: 200, missing: [0, 1]),
+  )
+  lag = each(0, 1)
+  found = concerns(run, [Outage { mat: start, from: gun - 140 + lag, to: gun - 60 }])
+  expect found.seconds_early == 140 and found.unexplained.has(start) == (lag == 1)
+}
+
+test "an early start is put down to the nearest outage that could have taken it" {
+  run = steady_run(1, delay: -400, missing: [0])
+  outages = [-1800, -700, -100].map(at => Outage { mat: start, from: gun + at, to: gun + at + 90 })
+  expect excusing(outages, run, start) == outages[1]
+}
+
 test "a runner who loses a reading to an outage and drops out later isn't flagged" {
   // If 10K was the last mat that they crossed, nothing shows that they got there.
   last = each(2..=7)

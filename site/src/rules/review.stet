@@ -1,5 +1,5 @@
 // Everything that follows from a race's readings.
-import ./concern { Concerns, concerns }
+import ./concern { Concerns, concerns, excusing, is_excused_by }
 import ./course { Mat, Time, mat_count }
 import ./estimate { usual_error }
 import ./hand_time { can_be_given }
@@ -67,8 +67,8 @@ pub spec fn are_gaps_of(run: Run, outages: [Outage], found: [Gap]) -> Bool {
 // The gap has its estimate's time, and names an outage that explains it if any does.
 pub spec fn is_gap_of(run: Run, outages: [Outage], gap: Gap) -> Bool {
   run.crossings[gap.mat] is :estimated(guess) and gap.at == guess.at and match gap.outage {
-    some(down) => outages.has(down) and down.explains(gap.mat, guess)
-    none => every down in outages { not down.explains(gap.mat, guess) }
+    some(down) => outages.has(down) and is_excused_by(down, run, outages, gap.mat)
+    none => every down in outages { not is_excused_by(down, run, outages, gap.mat) }
   }
 }
 
@@ -127,7 +127,7 @@ fn gaps(run: Run, outages: [Outage]) -> List<Gap> {
   var found = List<Gap>()
   for mat in 0..mat_count {
     :estimated(guess) = run.crossings[mat] else continue
-    found.push(Gap { mat, at: guess.at, outage: outage.explaining(outages, mat, guess) })
+    found.push(Gap { mat, at: guess.at, outage: excusing(outages, run, mat) })
   }
 
   found

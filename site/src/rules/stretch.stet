@@ -57,9 +57,9 @@ fn average_until(run: Run, mat: Mat) -> Int? {
   pace(start, mat, (try run.crossings[mat].known_time()) - started)
 }
 
-// Returns the fastest of the odd stretches that end before the finish, or else the fastest that ends
-// there. Every pair of mats is tried, and not only neighbors, so that losing a reading can't bring
-// to light a stretch that wasn't judged before.
+// Returns the fastest of the odd stretches that end before the finish, or else the fastest that
+// ends there. Every pair of mats is tried, and not only neighbors, so that losing a reading can't
+// bring to light a stretch that wasn't judged before.
 pub fn oddest(run: Run) -> OddStretch? {
   claim (result is none) == every to in 0..mat_count {
     every from in 0..to { judge(run, from, to) is none }
