@@ -4,7 +4,7 @@ import ./estimate { Estimate }
 import ./halves { Halves, are_halves_of }
 import ./outage { Outage }
 import ./run { Run }
-import ./stretch { OddStretch, is_surge }
+import ./stretch { OddStretch, is_last_reading, is_surge }
 
 pub data Concerns {
   stretch: OddStretch?,
@@ -49,9 +49,7 @@ pub fn concerns(run: Run, outages: [Outage]) -> Concerns {
   // the gun.
   claim every to in 0..mat_count {
     every from in 0..to {
-      if is_beyond_belief(run, from, to) or is_surge(run, from, to) {
-        result.stretch is not none and result.is_flagged()
-      }
+      if is_odd(run, from, to) { result.stretch is not none and result.is_flagged() }
     }
   }
 
@@ -59,11 +57,30 @@ pub fn concerns(run: Run, outages: [Outage]) -> Concerns {
     result.seconds_early == run.runner.wave.gun - at and result.is_flagged()
   }
 
-  // No other stretch is held against a runner.
-  claim if result.stretch is some(odd) {
-    odd.from < odd.to
-      and (is_beyond_belief(run, odd.from, odd.to) or is_surge(run, odd.from, odd.to))
+  // An odd last stretch doesn't hide an earlier one.
+  claim every to in 0..finish {
+    every from in 0..to {
+      if is_odd(run, from, to) { result.stretch is some(first) and first.to < finish }
+    }
   }
+
+  // Nor does an earlier one hide it.
+  claim every from in 0..finish {
+    if is_last_reading(run, from) and is_odd(run, from, finish) {
+      result.stretch?.to == finish or result.last_stretch?.from == from
+    }
+  }
+
+  // No other stretch is held against a runner.
+  claim if result.last_stretch is some(last) {
+    last.to == finish
+      and is_last_reading(run, last.from)
+      and is_odd(run, last.from, finish)
+      and result.stretch is some(first)
+      and first.to < finish
+  }
+
+  claim if result.stretch is some(odd) { odd.from < odd.to and is_odd(run, odd.from, odd.to) }
 
   // Nobody has a fast second half unless it's over six minutes quicker than their first.
   claim if result.fast_second_half is some(found) {
@@ -113,6 +130,10 @@ pub spec fn is_beyond_belief(run: Run, from: Mat, to: Mat) -> Bool {
   run.crossings[from].known_time() is some(left)
     and run.crossings[to].known_time() is some(arrived)
     and not (distance * 160 / 1000 <= arrived - left <= distance * 1200 / 1000)
+}
+
+pub spec fn is_odd(run: Run, from: Mat, to: Mat) -> Bool {
+  is_beyond_belief(run, from, to) or is_surge(run, from, to)
 }
 
 fn seconds_early(run: Run) -> Int? {

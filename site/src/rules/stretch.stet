@@ -69,22 +69,40 @@ pub fn oddest(run: Run) -> OddStretch? {
     odd.from < odd.to and judge(run, odd.from, odd.to) is not none
   }
 
+  claim every to in 0..finish {
+    every from in 0..to {
+      if judge(run, from, to) is some(other) {
+        result is some(odd) and odd.to < finish and odd.pace <= other.pace
+      }
+    }
+  }
+
   var found = List<OddStretch>()
   for to in 0..mat_count {
-    invariant found.is_empty() == every end in 0..to {
-      every from in 0..end { judge(run, from, end) is none }
+    invariant every end in 0..to {
+      every from in 0..end {
+        if judge(run, from, end) is some(odd) { found.has(odd) }
+      }
     }
 
-    spec was_empty = found.is_empty()
+    spec earlier = found
     for from in 0..to {
-      invariant found.is_empty()
-        == (was_empty and every done in 0..from { judge(run, done, to) is none })
+      invariant every odd in earlier { found.has(odd) }
+      invariant every done in 0..from {
+        if judge(run, done, to) is some(odd) { found.has(odd) }
+      }
 
       if judge(run, from, to) is some(stretch) { found.push(stretch) }
     }
   }
 
   found.min_by(stretch => (stretch.to == finish, stretch.pace))
+}
+
+pub spec fn is_last_reading(run: Run, mat: Mat) -> Bool {
+  mat < finish
+    and run.crossings[mat].known_time() is not none
+    and every later in mat + 1..finish { run.crossings[later].known_time() is none }
 }
 
 // Judges the stretch from the runner's last reading before the finish to the finish.
