@@ -109,25 +109,28 @@ A *known* crossing is a recorded one or a hand time. Where a rule about estimate
 **Estimates are always marked.**
 
 - *Proved:* a crossing counts as recorded just when the chip was read there. Every miss has an estimate, and no other crossing does. A runner has a split for each segment that they completed, which counts as measured just when both ends are known. The text of a crossing, a split or a half, and a crossing's spreadsheet cell, begins with ≈ just when it's estimated.
-- *Only tested:* the estimated times, and the ≈ on a ring's tooltip, a projected finish, an early start and a mat's peak. So is which shapes are drawn as estimates, for every line of two races.
+- *Proved:* a runner has a time from their estimated start just when they're timed from the gun. It's their finish less that estimate, and its text begins with ≈ and says that it isn't official.
+- *Only tested:* the estimated times, the figure in that text, and the ≈ on a ring's tooltip, a projected finish, an early start and a mat's peak. So is which shapes are drawn as estimates, for every line of two races.
 - *Only tested, by `test/estimate_marks.py`:* that Chromium styles those shapes dashed or amber, and the measured ones neither, in light and dark and at two widths. It reads styles and not pixels, so it wouldn't see one shape hide another. A flagged runner's estimates are dashed in red.
 
 **Nobody is flagged solely for a miss during a detected outage.**
 
 - *Proved (`rules/fairness.stet`):* a runner who wouldn't be flagged if every mat worked isn't flagged when detected outages take any of their readings, whether they finished or dropped out. A reading that a listed outage took is never held against someone who waited for the gun and never beat 2:40/km, however slowly they ran and whichever other readings were lost. Every miss is either excused by a listed outage or held against the runner, and never both.
+- *Proved:* someone who's flagged for an early start, and never beat 2:40/km, isn't also charged with a start that a listed outage took. Their unread start is excused by any Start outage that began by the last moment at which they could have set off.
 - *Proved:* an unread finish after 40K, with no hand time, is excused just when a Finish outage ends at or after the soonest that they could have got there. That's at 2:40/km, or at their estimate if they were running faster still.
 - *Not proved:* that an outage adds no concern for someone who started early or beat 2:40/km (see the last of the known limits), or whose own chip failed at the start. Nor that it adds no fast second half for someone whose own chip failed at Half.
-- *Only tested:* that a wave jumper's lost start is excused, that excuses before the finish aren't too generous, and who counts as "maybe".
+- *Only tested:* that a wave jumper who isn't flagged as early has their lost start excused, which of several outages is named, that excuses before the finish aren't too generous, and who counts as "maybe".
 
 **Outages are found.**
 
-- *Proved:* each listed outage is a minute or more in which that mat recorded nobody and five or more runners were due. For every such silence between the mat's first and last runners, there's a listed outage that excuses everyone due in it, and is within two minutes of all but four at most. Runners are judged by those same outages.
-- *Only tested:* when a runner who vanished was due, an outage's exact ends and its counts, their order, that echoes are dropped, and that the outages match the mats that really failed.
+- *Proved:* each listed outage is a minute or more in which that mat recorded nobody and five or more runners were due. For every such silence between the mat's first and last runners, there's a listed outage that excuses everyone due in it, and is within two minutes of all but four at most. Past the start, that outage has at least as many runners due in it. Runners are judged by those same outages.
+- *Only tested:* when a runner who vanished was due, an outage's exact ends and its counts, their order, that echoes are dropped and ties kept, and that the outages match the mats that really failed.
 
 **Implausible runs are listed.**
 
 - *Proved:* whatever the outages, a run is flagged if two of its known crossings are faster than 2:40/km or slower than 20:00/km apart, or its start was recorded before the gun. So is one whose pace between any two readings from 5K on cuts over a quarter off its average until then. If the start wasn't read, that's the best that the average could have been, so a mild surge can get past. No other stretch is flagged. Every flagged run has a reason in words, and a row says "Flagged" just when the run is flagged and has no verdict.
-- *Only tested:* that "Needs a second look" has every flagged run, which odd stretch a card names and what it calls it, and early starts that weren't read.
+- *Proved:* if any stretch before the finish is odd, the first concern is the fastest of those. If the last stretch is odd, it's a concern too, or else the first concern already ends at the finish. A second odd stretch is only ever the last one.
+- *Only tested:* that "Needs a second look" has every flagged run, that the card and the spreadsheet name both stretches and in what order, which one is named when none is earlier, what each is called, "Check the hand time.", and early starts that weren't read.
 
 **A fast second half is flagged, and changes nothing else.**
 
@@ -139,7 +142,8 @@ A *known* crossing is a recorded one or a hand time. Where a rule about estimate
 
 - *Proved:* the winners are just those in the division who have an official time, aren't withheld, and have fewer than three such runners ahead of them. They're in order of time, and each medal is one more than the number ahead.
 - *Proved:* no podium is ready without a verdict on each winner who's flagged, timed from the gun, or gained over two minutes on their average across any missed mat, going by two readings from 5K on. It waits for anyone read at 30K or later whose start or finish isn't known, if two minutes off their likely time would earn a place. It waits for nobody else, and only on runs that the crew can still rule on. Whichever outages are listed, a runner with no known finish wins nothing, and an excuse never ends the wait for them.
-- *Only tested:* the likely time, and that nobody is listed twice. A rival whose likely time is over two minutes too slow can be passed over.
+- *Proved,* if no two runners share a bib: a runner has a reason for a wait just when their podium waits on them. It's that they hold a place in doubt only if they do, and otherwise they hold none and two minutes off their likely time would earn one.
+- *Only tested:* the reason's words, the likely time, and that nobody is listed twice. A rival whose likely time is over two minutes too slow can be passed over.
 
 **A hand time replaces no reading, changes no outage, and is marked.**
 
@@ -161,7 +165,7 @@ A *known* crossing is a recorded one or a hand time. Where a rule about estimate
 - *Proved:* the list has just those read at 30K or later who have no finish reading, hand time or verdict, in order of when they're due and then of bib.
 - *Only tested:* when they're due, the rest of each row, and that the list follows the filter.
 
-The filters and the saving are only tested too, and `test/killed_browser.py` kills Chromium to see that the verdicts and hand times last. Twelve invented races are checked against the faults and cheats that were planted in them. Page tests read back the figures, lists and drawings, and compare them with what the invented runners really did. None of these rules rests on a check at run time.
+Escape is only tested, in Chromium, after each button on a card and with the key held down. The filters and the saving are only tested too, and `test/killed_browser.py` kills Chromium to see that the verdicts and hand times last. Twelve invented races are checked against the faults and cheats that were planted in them. Page tests read back the figures, lists and drawings, and compare them with what the invented runners really did. None of these rules rests on a check at run time.
 
 ## The code
 
