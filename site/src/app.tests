@@ -1,5 +1,7 @@
 import test_tabs { BrowserTab, css, open_tab }
-import ./helpers { chips, is_showing, open_case, open_race, open_runner, save_hand_time }
+import ./helpers {
+  chips, is_showing, open_case, open_in_chromium, open_race, open_runner, save_hand_time,
+}
 import ./invent/race
 
 with test_tabs
@@ -74,8 +76,7 @@ test "opening a runner and closing them doesn't move the page" {
 
 test "whichever popup is open, Escape closes it and nothing else" {
   set_time_limit(180s)
-  tab = open_tab("/")
-  tab.resize(1280, 800)
+  tab = open_in_chromium()
   tab.click("Wave A")
   open_case(tab, 1061)
   expect tab.bounding_box(css("#runner")).width > 0.0
@@ -93,14 +94,6 @@ test "whichever popup is open, Escape closes it and nothing else" {
 
   tab.press("escape")
   expect tab.count(css("#runner")) == 0 and chips(tab) == ["Wave A"]
-}
-
-// Only Chromium takes the focus from a button that's disabled, and measuring moves a test there.
-fn open_in_chromium() -> BrowserTab {
-  tab = open_tab("/")
-  tab.resize(1280, 800)
-  expect tab.bounding_box(css("#showing")).width > 0.0
-  tab
 }
 
 fn closes_card_then_filter(tab: BrowserTab, shown: Int) {

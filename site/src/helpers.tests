@@ -1,8 +1,10 @@
 // What the page tests share. They work out their answers from what the invented runners really
 // did, which the page never sees, and not with the page's own rules.
-import test_tabs { BrowserTab, css, open_blank_tab }
+import csv
+import test_tabs { BrowserTab, css, open_blank_tab, open_tab }
 import ./invent/athletes { Athlete }
 import ./invent/race
+import ./rules/runner { Division }
 
 pub const truth = race.invent(1)
 
@@ -29,6 +31,16 @@ pub fn open_race(number: Int) -> BrowserTab {
   tab = open_blank_tab()
   tab.store(:session, "race", "{number}")
   tab.visit("/")
+  tab
+}
+
+// Measuring something moves a test to Chromium. Only Chromium takes the focus from a button that's
+// disabled, and the simulated browser takes many seconds to open a popup on a page with so many
+// lines.
+pub fn open_in_chromium() -> BrowserTab {
+  tab = open_tab("/")
+  tab.resize(1280, 800)
+  expect tab.bounding_box(css("#showing")).width > 0.0
   tab
 }
 
@@ -87,8 +99,56 @@ pub fn save_hand_time(tab: BrowserTab, time: Str) {
   tab.click("Save")
 }
 
-// The official time, the missed mats and the status in a runner's row of the results.
-pub fn result_of(tab: BrowserTab, bib: Int) -> List<Text> {
+// The headlines of the open card's notes, in order.
+pub fn notes(tab: BrowserTab) -> List<Text> { tab.texts(css(".concern b, .excuse b, .doubt b")) }
+
+pub type SplitColumn = mat | crossed | pace | source
+
+// A column of the open card's splits, which has a row for each mat.
+pub fn split_column(tab: BrowserTab, column: SplitColumn) -> List<Text> {
+  tab.texts(css(".splits tbody tr > :nth-child({Int(column) + 1})"))
+}
+
+pub fn on_podium(tab: BrowserTab, division: Division, part: Str) -> List<Text> {
+  tab.texts(css(".podium[data-division='{division.name}'] {part}"))
+}
+
+pub data ShownResult { time: Text, missed: Text, status: Text }
+
+// Searches the results for a runner, and reads their row.
+pub fn result_of(tab: BrowserTab, bib: Int) -> ShownResult {
   tab.type("Search", "{bib}")
-  tab.texts(css("#results tbody tr > *"))[4..]
+  [_, _, _, _, time, missed, status] =
+    tab.texts(css("#results tbody tr > *")) else panic("a bib finds one row")
+  ShownResult { time, missed, status }
+}
+
+pub data SheetRow {
+  bib: Text,
+  name: Text,
+  division: Text,
+  wave: Text,
+  time: Text,
+  status: Text,
+  concerns: Text,
+  crossings: List<Text>,
+}
+
+// `rows` has the runners, and not the headings.
+pub data Spreadsheet { text: Text, rows: List<SheetRow> }
+
+pub fn Spreadsheet.row_of(self, bib: Int) -> SheetRow {
+  @rows.first_where(row => row.bib == "{bib}") else panic("every runner has a row")
+}
+
+pub fn download_spreadsheet(tab: BrowserTab) -> Spreadsheet {
+  earlier = tab.downloads().size
+  tab.click("Download all")
+  text = tab.downloads()[earlier].text()
+  rows = csv.rows(text, ',')[1..].map(cells => {
+    [bib, name, division, wave, time, status, concerns, ..] = cells else panic("a row is whole")
+    SheetRow { bib, name, division, wave, time, status, concerns, crossings: cells[7..] }
+  })
+
+  Spreadsheet { text, rows }
 }

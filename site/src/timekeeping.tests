@@ -1,5 +1,5 @@
 import test_tabs { BrowserTab, css, open_tab }
-import ./helpers { open_runner, result_of, save_hand_time }
+import ./helpers { ShownResult, open_runner, result_of, save_hand_time }
 
 with test_tabs
 
@@ -23,7 +23,7 @@ test "whichever saves a crash takes, a run stands only with the time that it sto
     for j, ruling in rulings {
       tab.store(:unsent, "timings", timing)
       tab.store(:unsent, "rulings", ruling)
-      expect result_of(tab, 2214)[2] == if i == j { "Stands" } else { "Flagged" }
+      expect result_of(tab, 2214).status == if i == j { "Stands" } else { "Flagged" }
     }
   }
 }
@@ -32,13 +32,13 @@ test "a verdict that an earlier version saved doesn't cover a hand time, or come
   set_time_limit(120s)
   tab = open_tab("/")
   tab.store(:unsent, "rulings", `[{"race":1,"bib":2214,"verdict":"stands"}]`)
-  expect result_of(tab, 2214)[2] == "Left untimed"
+  expect result_of(tab, 2214).status == "Left untimed"
   open_runner(tab, 2214)
   save_hand_time(tab, "11:36:00")
-  expect result_of(tab, 2214)[2] == "Flagged"
+  expect result_of(tab, 2214).status == "Flagged"
   tab.click("Remove")
   tab.reload()
-  expect result_of(tab, 2214)[2] == "Excused"
+  expect result_of(tab, 2214).status == "Excused"
 }
 
 test "hand times from two tabs are both kept, and one tab's change reopens the other's verdict" {
@@ -50,10 +50,13 @@ test "hand times from two tabs are both kept, and one tab's change reopens the o
   save_hand_time(second, "11:38:49")
   first.click("Let it stand")
   open_runner(second, 2214)
-  expect result_of(second, 2214) == ["3:22:42 (hand)", "Finish", "Stands"]
+  expect result_of(second, 2214)
+    == ShownResult { time: "3:22:42 (hand)", missed: "Finish", status: "Stands" }
   save_hand_time(second, "11:36:01")
-  expect result_of(first, 2214) == ["3:22:43 (hand)", "Finish", "Flagged"]
-  expect result_of(first, 2233) == ["3:25:19 (hand)", "Finish", "Hand timed"]
+  expect result_of(first, 2214)
+    == ShownResult { time: "3:22:43 (hand)", missed: "Finish", status: "Flagged" }
+  expect result_of(first, 2233)
+    == ShownResult { time: "3:25:19 (hand)", missed: "Finish", status: "Hand timed" }
 }
 
 test "the crew is told if the browser can't save a time" {

@@ -1,10 +1,9 @@
 import test_tabs { BrowserTab, css, open_tab }
-import ../helpers { chips, is_showing }
+import ../helpers { chips, is_showing, open_in_chromium }
 
 with test_tabs
 
-// Measuring the form also moves these tests to Chromium. The simulated browser takes many seconds
-// to open a popover on a page with so many lines.
+// It opens below its button.
 fn open_form(tab: BrowserTab) {
   button = tab.bounding_box("Set a brush")
   tab.click("Set a brush")
@@ -13,7 +12,7 @@ fn open_form(tab: BrowserTab) {
 
 test "the form brushes a segment" {
   set_time_limit(120s)
-  tab = open_tab("/")
+  tab = open_in_chromium()
   open_form(tab)
   tab.type("Segment", "35K–40K")
   tab.type("Fastest", "160")
@@ -25,7 +24,7 @@ test "the form brushes a segment" {
 
 test "a form that's left half filled changes nothing" {
   set_time_limit(120s)
-  tab = open_tab("/")
+  tab = open_in_chromium()
   tab.click("Wave A")
   open_form(tab)
   tab.type("Fastest", "160")
@@ -35,7 +34,7 @@ test "a form that's left half filled changes nothing" {
 
 test "a brush that catches nobody says so" {
   set_time_limit(120s)
-  tab = open_tab("/")
+  tab = open_in_chromium()
   tab.click("Wave D")
   open_form(tab)
   tab.click("Brush")

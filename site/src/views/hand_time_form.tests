@@ -1,30 +1,23 @@
 import test_tabs { BrowserTab, css, open_tab }
 import ../helpers {
-  brush, is_showing, open_case, open_race, open_runner, result_of, save_hand_time,
+  ShownResult, brush, download_spreadsheet, is_showing, notes, on_podium, open_case, open_race,
+  open_runner, result_of, save_hand_time, split_column,
 }
 
 with test_tabs
-
-fn women_55(tab: BrowserTab, part: Str) -> List<Text> {
-  tab.texts(css(".podium[data-division='women_55'] {part}"))
-}
-
-fn crossed(tab: BrowserTab) -> List<Text> { tab.texts(css(".splits tbody tr > :nth-child(2)")) }
-
-fn notes(tab: BrowserTab) -> List<Text> { tab.texts(css(".concern b, .excuse b, .doubt b")) }
 
 test "hand times put the right runner on the podium, and are kept for their race" {
   set_time_limit(120s)
   tab = open_tab("/")
   open_case(tab, 1149)
   tab.click("Withhold")
-  expect women_55(tab, ".waiting button").size == 3
+  expect on_podium(tab, :women_55, ".waiting button").size == 3
 
   open_runner(tab, 2233)
   expect tab.value("Hand time") == "" and tab.is_disabled("Remove")
   save_hand_time(tab, "11:38:49")
   expect tab.texts(css("#official, #runner .badge")) == ["3:25:19 (hand)", "Hand timed"]
-  expect women_55(tab, ".waiting button") == ["Noor Kovač"]
+  expect on_podium(tab, :women_55, ".waiting button") == ["Noor Kovač"]
 
   open_runner(tab, 2214)
   save_hand_time(tab, "11:40:07.2")
@@ -34,15 +27,16 @@ test "hand times put the right runner on the podium, and are kept for their race
       == ["Finish", "11:40:08 (hand)", "4:52", "the crew"]
     expect tab.texts(css("#official")) == ["3:26:50 (hand)"] and notes(tab) == []
     expect tab.value("Hand time") == "" and tab.is_visible("Finished at 11:40:08 (hand).")
-    expect women_55(tab, ".winner > *")[6..] == ["3", "Yara Zielinski", "3:25:19 (hand)"]
-    expect women_55(tab, ".badge") == ["Ready"]
-    expect result_of(tab, 2233) == ["3:25:19 (hand)", "Finish", "Hand timed"]
+    expect on_podium(tab, :women_55, ".winner > *")[6..]
+      == ["3", "Yara Zielinski", "3:25:19 (hand)"]
+    expect on_podium(tab, :women_55, ".badge") == ["Ready"]
+    expect result_of(tab, 2233)
+      == ShownResult { time: "3:25:19 (hand)", missed: "Finish", status: "Hand timed" }
     tab.reload()
   }
 
   tab.click("Next race")
-  tab.click("Download all")
-  expect not tab.downloads()[0].text().contains("hand)")
+  expect not download_spreadsheet(tab).text.contains("hand)")
 }
 
 test "a bad time is refused with a reason, and a runner whose finish was read has no field" {
@@ -83,27 +77,28 @@ test "a new time reopens a run that stood or was left untimed, but not one that'
   tab.click("Leave untimed")
   save_hand_time(tab, "11:36:00")
   expect notes(tab) == ["Sudden surge over 40K–Finish"] and tab.is_disabled("Reopen")
-  expect women_55(tab, ".winner > *")[..3] == ["1", "Noor Kovač", "3:22:42 (hand)"]
-  expect women_55(tab, ".waiting button") == ["Noor Kovač"]
+  expect on_podium(tab, :women_55, ".winner > *")[..3] == ["1", "Noor Kovač", "3:22:42 (hand)"]
+  expect on_podium(tab, :women_55, ".waiting button") == ["Noor Kovač"]
 
   tab.click("Let it stand")
-  expect women_55(tab, ".badge") == ["Ready"]
+  expect on_podium(tab, :women_55, ".badge") == ["Ready"]
   save_hand_time(tab, "11:36:00")
-  expect women_55(tab, ".badge") == ["Ready"]
+  expect on_podium(tab, :women_55, ".badge") == ["Ready"]
   for time in ["11:36:01", "11:36:00"] {
     save_hand_time(tab, time)
-    expect women_55(tab, ".waiting button") == ["Noor Kovač"]
+    expect on_podium(tab, :women_55, ".waiting button") == ["Noor Kovač"]
   }
 
   tab.click("Let it stand")
   tab.click("Remove")
-  expect result_of(tab, 2214) == ["Finish not read", "Finish", "Excused"]
+  expect result_of(tab, 2214)
+    == ShownResult { time: "Finish not read", missed: "Finish", status: "Excused" }
 
   save_hand_time(tab, "11:36:01")
   tab.click("Withhold")
   tab.click("Remove")
   expect tab.texts(css("#official, #runner .badge")) == ["Finish not read", "Withheld"]
-  expect crossed(tab)[9] == "≈ 11:40:15"
+  expect split_column(tab, :crossed)[9] == "≈ 11:40:15"
 }
 
 test "a hand time clears the flag for an unread finish" {
@@ -112,7 +107,8 @@ test "a hand time clears the flag for an unread finish" {
   expect notes(tab) == ["Not read at Finish"]
   misses = tab.texts(css(".mat"))
   save_hand_time(tab, "10:50:28")
-  expect result_of(tab, 1096) == ["2:49:01 (hand)", "Finish", "Hand timed"]
+  expect result_of(tab, 1096)
+    == ShownResult { time: "2:49:01 (hand)", missed: "Finish", status: "Hand timed" }
   expect notes(tab) == [] and tab.count(css(".case[data-bib='1096']")) == 0
   expect tab.texts(css(".mat")) == misses
 }
@@ -127,15 +123,15 @@ test "one who vanished at 35K gets an estimate for 40K, which an outage may or m
   open_runner(tab, bib)
   expect tab.texts(css("#official")) == ["Last seen at 35K"]
   save_hand_time(tab, time)
-  expect tab.texts(css("#official")) == [official] and crossed(tab)[8] == at_40k
-  expect notes(tab).has(note) and result_of(tab, bib)[2] == status
+  expect tab.texts(css("#official")) == [official] and split_column(tab, :crossed)[8] == at_40k
+  expect notes(tab).has(note) and result_of(tab, bib).status == status
 }
 
 test "the spreadsheet marks a hand time, and is exactly as it was once that's removed" {
   set_time_limit(120s)
   tab = open_tab("/")
   line = css(".field [data-bib='1117'] .estimated")
-  tab.click("Download all")
+  before = download_spreadsheet(tab).text
   open_runner(tab, 1117)
   expect tab.texts(css("#official")) == ["Last seen at Half"] and tab.count(line) == 0
 
@@ -143,12 +139,10 @@ test "the spreadsheet marks a hand time, and is exactly as it was once that's re
   expect notes(tab) == ["Not read at 25K, 30K, 35K, 40K"] and tab.is_visible("25K: 82 missed")
   expect (tab.attribute(line, "d") else "").contains("L900 ")
   expect tab.texts(css(".figures b"))[2] == "18 of 18"
-  tab.click("Download all")
-  tab.click("Remove")
-  tab.click("Download all")
+  timed = download_spreadsheet(tab).text
 
-  [before, timed, after] = tab.downloads().map(file => file.text()) else panic("there are three")
-  expect after == before and tab.count(line) == 0
+  tab.click("Remove")
+  expect download_spreadsheet(tab).text == before and tab.count(line) == 0
   expect timed.lines().filter(it => not before.contains(it)) == [
     "1117,Arjun Abara,Men 40–54,A,3:08:06 (hand),Flagged,\"Not read at 25K, 30K, 35K, 40K\","
       + "08:01:54,08:23:03,08:43:38,09:04:38,09:32:01,"

@@ -1,7 +1,7 @@
 import test_tabs { BrowserTab, css, open_tab }
 import ../helpers {
-  bar_heights, is_showing, lost_at, open_case, open_race, open_runner, result_of, save_hand_time,
-  tally, truth, was_lost_to_fault,
+  ShownResult, bar_heights, is_showing, lost_at, open_case, open_race, open_runner, result_of,
+  save_hand_time, split_column, tally, truth, was_lost_to_fault,
 }
 
 with test_tabs
@@ -61,8 +61,11 @@ test "those whom a failed start mat missed are excused, timed from the gun, and 
     == lost.filter(it => it.story is not (:ordinary | :stops)).map(it => "{it.bib}")
 
   honest = lost.first_where(it => it.story == :ordinary) else panic("most runners are honest")
-  expect result_of(tab, honest.bib)
-    == ["{format.duration(honest.times[9] - honest.wave.gun)} (gun)", "Start", "Excused"]
+  expect result_of(tab, honest.bib) == ShownResult {
+    time: "{format.duration(honest.times[9] - honest.wave.gun)} (gun)",
+    missed: "Start",
+    status: "Excused",
+  }
 }
 
 test "a runner who got a lift is listed, though the start mat was down for them" {
@@ -86,8 +89,11 @@ test "those whom a failed 40K mat missed are excused, and keep their chip times"
     == lost.filter(it => it.story != :ordinary).map(it => "{it.bib}")
 
   honest = lost.first_where(it => it.story == :ordinary) else panic("most runners are honest")
-  expect result_of(tab, honest.bib)
-    == [format.duration(honest.times[9] - honest.times[0]), "40K", "Excused"]
+  expect result_of(tab, honest.bib) == ShownResult {
+    time: format.duration(honest.times[9] - honest.times[0]),
+    missed: "40K",
+    status: "Excused",
+  }
 }
 
 test "an outage's card counts and shows the runners who vanished into it" {
@@ -123,7 +129,7 @@ test "a wave jumper is excused by a Start outage that was over well before their
   open_case(tab, bib)
   expect tab.texts(css(".concern b")) == ["Probably started before wave D"]
   expect tab.texts(css(".excuse b")).first() == "Excused at Start"
-  expect result_of(tab, bib)[0] == time and result_of(tab, bib)[2] == "Flagged"
+  expect result_of(tab, bib).time == time and result_of(tab, bib).status == "Flagged"
 }
 
 test "an unread start is still held against a runner in a race with no Start outage" {
@@ -139,12 +145,13 @@ test "a runner who lingered after 40K, and then crossed in a Finish outage, is e
   expect lost_at(number, 9).any(it => it.bib == bib and it.story == :lingers)
 
   tab = open_race(number)
-  expect result_of(tab, bib) == ["Finish not read", "Finish", "Excused"]
+  expect result_of(tab, bib)
+    == ShownResult { time: "Finish not read", missed: "Finish", status: "Excused" }
   tab.click(css("#results tbody button"))
   expect tab.texts(css(".concern b, .excuse b")) == ["Excused at Finish"]
   expect tab.has_text(css(".excuse"), "They probably didn't pass then, but could have.")
   expect tab.texts(css("#official")) == ["Finish not read"]
-  expect tab.texts(css(".splits tbody tr > :nth-child(2)")).last() == estimate
+  expect split_column(tab, :crossed).last() == estimate
 }
 
 test "a Finish outage excuses a chip that failed long before it, and counts them as a maybe" {
@@ -155,7 +162,8 @@ test "a Finish outage excuses a chip that failed long before it, and counts them
   expect tab.texts(css(".outage[data-mat='9'] .toll")) == ["{lost.size} missed, maybe 2 more"]
   tab.click(css(".outage[data-mat='9']"))
   expect is_showing(tab, lost.size + 2)
-  expect result_of(tab, 1007) == ["Finish not read", "Finish", "Excused"]
+  expect result_of(tab, 1007)
+    == ShownResult { time: "Finish not read", missed: "Finish", status: "Excused" }
 }
 
 test "a Finish outage excuses no other mat, and nobody who reached 40K after it" {

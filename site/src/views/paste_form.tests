@@ -1,6 +1,6 @@
 import test_tabs { BrowserTab, css, open_tab }
 import ../format
-import ../helpers { open_runner, result_of, truth, was_missed }
+import ../helpers { ShownResult, download_spreadsheet, open_runner, result_of, truth, was_missed }
 
 with test_tabs
 
@@ -18,8 +18,9 @@ test "a paste times runners, and skips one whom the finish mat read" {
     == ["2 runners timed, 1 skipped because the finish mat read them."]
   expect tab.value("Paste hand times") == ""
   tab.reload()
-  expect result_of(tab, 2233)[0] == "3:25:19 (hand)" and result_of(tab, 2214)[0] == "3:26:50 (hand)"
-  expect result_of(tab, 1220) == ["2:15:19", "", "Clear"]
+  expect result_of(tab, 2233).time == "3:25:19 (hand)"
+    and result_of(tab, 2214).time == "3:26:50 (hand)"
+  expect result_of(tab, 1220) == ShownResult { time: "2:15:19", missed: "", status: "Clear" }
 }
 
 test "a paste with bad lines names each and saves nothing, and doesn't follow to another race" {
@@ -34,8 +35,8 @@ test "a paste with bad lines names each and saves nothing, and doesn't follow to
     "Line 7: Write a bib and a time, with a comma, a tab or spaces between them.",
   ]
   expect tab.value("Paste hand times") == text
-  expect result_of(tab, 2059)[0] == "Finish not read"
-    and result_of(tab, 2058)[0] == "Finish not read"
+  expect result_of(tab, 2059).time == "Finish not read"
+    and result_of(tab, 2058).time == "Finish not read"
 
   tab.click("Next race")
   expect tab.value("Paste hand times") == "" and tab.count(css("#paste li")) == 0
@@ -48,9 +49,11 @@ test "a pasted line replaces a hand time, and reopens the run unless the time is
   open_runner(tab, 2214)
   tab.click("Let it stand")
   _ = paste_times(tab, "2214 11:36:00\n2233 11:38:49")
-  expect result_of(tab, 2214) == ["3:22:42 (hand)", "Finish", "Stands"]
+  expect result_of(tab, 2214)
+    == ShownResult { time: "3:22:42 (hand)", missed: "Finish", status: "Stands" }
   _ = paste_times(tab, "2214 11:36:01")
-  expect result_of(tab, 2214) == ["3:22:43 (hand)", "Finish", "Flagged"]
+  expect result_of(tab, 2214)
+    == ShownResult { time: "3:22:43 (hand)", missed: "Finish", status: "Flagged" }
 }
 
 test "the camera's times for the whole field give every finisher their true result" {
@@ -62,11 +65,12 @@ test "the camera's times for the whole field give every finisher their true resu
     == ["29 runners timed, {finishers.size - 29} skipped because the finish mat read them."]
   expect tab.is_visible("0 still have no time")
 
-  tab.click("Download all")
-  sheet = tab.downloads()[0].text()
+  sheet = download_spreadsheet(tab)
   for it in finishers.filter(it => was_missed(it, 9)) {
     time = format.duration(it.times[9] - it.times[0])
     status = if it.unread_mats.any(mat => mat != 9) { "Flagged" } else { "Hand timed" }
-    expect sheet.contains("{it.name},{it.division.title},{it.wave.letter},{time} (hand),{status},")
+    row = sheet.row_of(it.bib)
+    expect row.name == it.name and row.division == it.division.title and row.wave == it.wave.letter
+    expect row.time == "{time} (hand)" and row.status == status
   }
 }

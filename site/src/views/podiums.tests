@@ -1,14 +1,12 @@
 import test_tabs { BrowserTab, css, open_tab }
-import ../helpers { open_case, open_race, open_runner, save_hand_time, truth, was_missed }
+import ../helpers {
+  on_podium, open_case, open_race, open_runner, save_hand_time, truth, was_missed,
+}
 import ../invent/race
 import ../rules/runner { Division }
 import ../format
 
 with test_tabs
-
-fn on_podium(tab: BrowserTab, division: Division, part: Str) -> List<Text> {
-  tab.texts(css(".podium[data-division='{division.name}'] {part}"))
-}
 
 fn has_true_winners(tab: BrowserTab, division: Division, without: List<Int> = []) -> Bool {
   order = truth.athletes

@@ -1,6 +1,7 @@
-import csv
 import test_tabs { BrowserTab, css, open_tab }
-import ../helpers { open_case, open_race, open_runner, result_of, save_hand_time }
+import ../helpers {
+  download_spreadsheet, open_case, open_race, open_runner, result_of, save_hand_time,
+}
 
 with test_tabs
 
@@ -21,9 +22,9 @@ test "a fast second half is listed, drawn in red and given on the card, and take
     == ["Grace Ibarra", "Fast second half"]
   open_case(tab, 2130)
   expect concerns(tab) == [fast_half("1:50:24", "1:38:27")] and is_red(tab, 2130)
-  expect tab.texts(css("#official")) == ["3:28:51"] and result_of(tab, 2130)[2] == "Flagged"
+  expect tab.texts(css("#official")) == ["3:28:51"] and result_of(tab, 2130).status == "Flagged"
   tab.click("Let it stand")
-  expect result_of(tab, 2130)[2] == "Stands"
+  expect result_of(tab, 2130).status == "Stands"
 }
 
 test "a second half that's 6:36 quicker is flagged, and one that's 5:25 quicker isn't" {
@@ -33,7 +34,7 @@ test "a second half that's 6:36 quicker is flagged, and one that's 5:25 quicker 
   expect concerns(tab) == [fast_half("1:39:51", "1:33:15")]
 
   other = open_race(34)
-  expect result_of(other, 4126)[2] == "Clear" and not is_red(other, 4126)
+  expect result_of(other, 4126).status == "Clear" and not is_red(other, 4126)
 }
 
 test "a fast second half joins a runner's other concerns, and doesn't move them in the list" {
@@ -42,11 +43,11 @@ test "a fast second half joins a runner's other concerns, and doesn't move them 
   expect tab.texts(css(".case .bib")).join(" ")
     == "1061 2017 2193 3215 1149 2087 4055 3182 2256 3068 4012 1033 1173 2281 3260 4070 4088"
 
-  tab.click("Download all")
-  given = Map.of(csv.rows(tab.downloads()[0].text(), ','), cells => (cells[0], cells[6]))
-  expect given.get("1061") == "Impossible pace over 25K–35K; Fast second half; Not read at 30K"
-  expect given.get("2087") == "Sudden surge over 25K–30K; Fast second half"
-  expect given.get("1149") == "Sudden surge over 35K–40K"
+  sheet = download_spreadsheet(tab)
+  expect sheet.row_of(1061).concerns
+    == "Impossible pace over 25K–35K; Fast second half; Not read at 30K"
+  expect sheet.row_of(2087).concerns == "Sudden surge over 25K–30K; Fast second half"
+  expect sheet.row_of(1149).concerns == "Sudden surge over 35K–40K"
 }
 
 test "a hand time can make a second half too fast by one second" {
@@ -54,10 +55,10 @@ test "a hand time can make a second half too fast by one second" {
   tab = open_race(17)
   open_runner(tab, 3009)
   save_hand_time(tab, "12:38:32")
-  expect concerns(tab) == [] and result_of(tab, 3009)[2] == "Hand timed"
+  expect concerns(tab) == [] and result_of(tab, 3009).status == "Hand timed"
   save_hand_time(tab, "12:38:31")
   expect concerns(tab) == [fast_half("2:11:53", "2:05:52 (hand)")]
-  expect result_of(tab, 3009)[2] == "Flagged" and is_red(tab, 3009)
+  expect result_of(tab, 3009).status == "Flagged" and is_red(tab, 3009)
   tab.click("Remove")
   expect concerns(tab) == [] and not is_red(tab, 3009)
 }
@@ -76,14 +77,7 @@ test "a fast second half is listed after a long stop, and before an early start"
 test "a runner whose first half is only long because the start mat was down isn't listed" {
   set_time_limit(120s)
   tab = open_race(24)
-  expect result_of(tab, 3301)[2] == "Excused" and tab.count(css(".case[data-bib='3301']")) == 0
-}
-
-// The runner's concerns, from a fresh download of the spreadsheet.
-fn in_spreadsheet(tab: BrowserTab, bib: Int) -> Text? {
-  tab.click("Download all")
-  file = try tab.downloads().last()
-  csv.rows(file.text(), ',').first_where(cells => cells[0] == "{bib}").map(cells => cells[6])
+  expect result_of(tab, 3301).status == "Excused" and tab.count(css(".case[data-bib='3301']")) == 0
 }
 
 fn asking_to_check(tab: BrowserTab) -> List<Text> {
@@ -106,7 +100,8 @@ test "a surge and an odd last stretch are both named, and the list goes by the s
   ] {
     open_case(tab, 2209)
     save_hand_time(tab, time)
-    expect in_spreadsheet(tab, 2209) == named and tab.texts(css(".concern b")).join("; ") == named
+    expect download_spreadsheet(tab).row_of(2209).concerns == named
+    expect tab.texts(css(".concern b")).join("; ") == named
     expect tab.texts(css(".concern b")).filter(it => it.ends_with("Finish")) == asking_to_check(tab)
     tab.click("Back to the list")
     expect tab.texts(css(".case[data-bib='2209'] > small")) == [surge]
@@ -119,6 +114,6 @@ test "with no earlier odd stretch, only the fastest one to the finish is named" 
   tab = open_tab("/")
   open_runner(tab, 2214)
   save_hand_time(tab, "13:30:00")
-  expect in_spreadsheet(tab, 2214) == "Long stop over 35K–Finish"
+  expect download_spreadsheet(tab).row_of(2214).concerns == "Long stop over 35K–Finish"
   expect asking_to_check(tab) == ["Long stop over 35K–Finish"]
 }

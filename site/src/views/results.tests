@@ -1,6 +1,7 @@
-import csv
 import test_tabs { css, open_tab }
-import ../helpers { is_showing, open_case, open_race, truth }
+import ../helpers {
+  SheetRow, download_spreadsheet, is_showing, open_case, open_in_chromium, open_race, truth,
+}
 import ../invent/race
 
 with test_tabs
@@ -36,17 +37,24 @@ test "the download has everyone, with verdicts, and with estimates marked" {
   open_case(tab, 1061)
   tab.click("Withhold")
   tab.click("Wave D")
-  tab.click("Download all")
 
-  text = tab.downloads()[0].text()
-  lines = csv.rows(text, ',').map(cells => cells.join(","))
-  expect text.starts_with("\u{feff}") and lines.size == 1201
-  expect lines[0]
+  sheet = download_spreadsheet(tab)
+  expect sheet.text.starts_with("\u{feff}") and sheet.rows.size == 1200
+  expect sheet.text.lines()[0]
     == "Bib,Name,Division,Wave,Official time,Status,Concerns,Start,5K,10K,15K,Half,25K,30K,35K,40K,Finish"
-  expect lines[61]
-    == "1061,Elena Rahman,Women 40–54,A,2:57:42,Withheld,"
-      + "Impossible pace over 25K–35K; Fast second half; Not read at 30K,"
-      + "08:01:05,08:25:17,08:48:45,09:12:41,09:43:36,10:01:59,≈ 10:12:39,10:23:19,10:48:12,10:58:47"
+  expect sheet.rows[60] == SheetRow {
+    bib: "1061",
+    name: "Elena Rahman",
+    division: "Women 40–54",
+    wave: "A",
+    time: "2:57:42",
+    status: "Withheld",
+    concerns: "Impossible pace over 25K–35K; Fast second half; Not read at 30K",
+    crossings: [
+      "08:01:05", "08:25:17", "08:48:45", "09:12:41", "09:43:36", "10:01:59", "≈ 10:12:39",
+      "10:23:19", "10:48:12", "10:58:47",
+    ],
+  }
 }
 
 // Reads H:MM:SS as seconds, and nothing else.
@@ -59,24 +67,23 @@ test "every time in the download is the true one or is marked, whichever mats fa
   set_time_limit(120s)
   number = each(4, 5)
   (tab, invented) = (open_race(number), race.invent(number))
-  tab.click("Download all")
-  rows = csv.rows(tab.downloads()[0].text(), ',')
+  rows = download_spreadsheet(tab).rows
 
   for i, athlete in invented.athletes {
-    cells = rows[i + 1]
+    row = rows[i]
     read = invented.runners[i].readings.map(reading => Int(reading.mat))
     last = read.max() else panic("everyone is read somewhere")
-    expect cells[0] == "{athlete.bib}"
+    expect row.bib == "{athlete.bib}"
     if not read.has(9) {
-      expect not cells[4].has(':')
+      expect not row.time.has(':')
     } else if read.has(0) {
-      expect read_time(cells[4]) == athlete.times[9] - athlete.times[0]
+      expect read_time(row.time) == athlete.times[9] - athlete.times[0]
     } else {
-      expect read_time(cells[4].strip_suffix(" (gun)") else "")
+      expect read_time(row.time.strip_suffix(" (gun)") else "")
         == athlete.times[9] - athlete.wave.gun
     }
 
-    for mat, cell in cells[7..] {
+    for mat, cell in row.crossings {
       if read.has(mat) {
         expect read_time(cell) == athlete.times[mat]
       } else if mat < last or last == 8 {
@@ -90,11 +97,8 @@ test "every time in the download is the true one or is marked, whichever mats fa
 
 test "Escape closes the table's menu, and leaves the filter alone" {
   set_time_limit(120s)
-  tab = open_tab("/")
+  tab = open_in_chromium()
   tab.click("Wave A")
-
-  // Measuring moves the test to Chromium, which opens a menu on this page much sooner.
-  expect tab.bounding_box("Columns").width > 0.0
   tab.click("Columns")
   expect tab.count(css(":popover-open")) == 1
   tab.press("escape")

@@ -1,13 +1,9 @@
 import test_tabs { BrowserTab, css, open_tab }
 import ../helpers {
-  is_showing, open_case, open_race, open_runner, result_of, save_hand_time, truth,
+  is_showing, open_case, open_race, open_runner, result_of, save_hand_time, split_column, truth,
 }
 
 with test_tabs
-
-fn split_column(tab: BrowserTab, column: Int) -> List<Text> {
-  tab.texts(css(".splits tbody tr > :nth-child({column})"))
-}
 
 test "the list has every planted story that no outage excuses, with the shortcuts first" {
   tab = open_tab("/")
@@ -35,14 +31,14 @@ test "a shortcut's card gives the evidence, and marks every estimate" {
   expect tab.texts(css(".concern b"))
     == ["Impossible pace over 25K–35K", "Fast second half", "Not read at 30K"]
   expect tab.has_text(css("#runner"), "2:08/km is faster than the marathon record.")
-  expect split_column(tab, 2) == [
+  expect split_column(tab, :crossed) == [
     "08:01:05", "08:25:17", "08:48:45", "09:12:41", "09:43:36", "10:01:59", "≈ 10:12:39",
     "10:23:19", "10:48:12", "10:58:47",
   ]
-  expect split_column(tab, 3)
+  expect split_column(tab, :pace)
     == ["", "4:50", "4:42", "4:47", "5:04", "4:43", "≈ 2:08", "≈ 2:08", "4:59", "4:49"]
 
-  for mat, source in split_column(tab, 4) {
+  for mat, source in split_column(tab, :source) {
     reads = truth.runners[60].readings.count(reading => reading.mat == mat)
     expect source == if mat == 6 { "estimated" } else { reads.with_noun("read", "reads") }
   }
@@ -81,7 +77,7 @@ test "a time from the gun comes with one from the estimated start, which isn't o
   open_runner(tab, bib)
   expected: List<Text> = [official, "{estimate} from their estimated start, which isn't official."]
   expect tab.texts(css("#official, .projection")) == expected
-  expect result_of(tab, bib)[0] == official and result_of(tab, bib)[2] == "Excused"
+  expect result_of(tab, bib).time == official and result_of(tab, bib).status == "Excused"
   tab.click("Let it stand")
   expect tab.texts(css("#official, .projection")) == expected
 }
@@ -92,7 +88,7 @@ test "a time from the estimated start needs an official time, and a start that w
   open_runner(tab, 2108)
   expect tab.texts(css("#official, .projection")) == ["Last seen at 35K"]
   save_hand_time(tab, "11:51:06")
-  expect split_column(tab, 2)[0] == "≈ 08:11:56"
+  expect split_column(tab, :crossed)[0] == "≈ 08:11:56"
   expect tab.texts(css("#official, .projection"))
     == ["3:41:06 (gun, hand)", "≈ 3:39:10 from their estimated start, which isn't official."]
 
