@@ -27,9 +27,7 @@ pub fn invent(number: Int) -> Race {
   if number % 5 == 0 { faults.push(invent_fault(edit rng, field, finish - 1, 300)) }
   if number % 2 == 1 { faults.push(invent_fault(edit rng, field, finish, 150)) }
 
-  var runners = List<Runner>()
-  for athlete in field { runners.push(read_chip(edit rng, athlete, faults)) }
-  Race { runners, athletes: field, faults }
+  Race { runners: read_chips(edit rng, field, faults), athletes: field, faults }
 }
 
 // The mat fails while the middle of the field is on it.
@@ -38,6 +36,12 @@ fn invent_fault(edit rng: Rng, field: [Athlete], mat: Mat, seconds: Int) -> Faul
     field.filter(athlete => mat < athlete.times.size).map(athlete => athlete.times[mat]).sorted()
   from = arrivals[rng.between(arrivals.size / 5, arrivals.size * 7 / 10)]
   Fault { mat, from, to: from + seconds }
+}
+
+fn read_chips(edit rng: Rng, field: [Athlete], faults: [Fault]) -> List<Runner> {
+  var runners = List<Runner>()
+  for athlete in field { runners.push(read_chip(edit rng, athlete, faults)) }
+  runners
 }
 
 fn read_chip(edit rng: Rng, athlete: Athlete, faults: [Fault]) -> Runner {

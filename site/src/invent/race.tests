@@ -3,6 +3,12 @@ import ../rules/halves { halves }
 import ../rules/review { Review }
 import ../rules/runner { Division }
 
+// Reviews what the mats would have read of these athletes, had they failed just at these times.
+fn review_with(field: [Athlete], faults: [Fault]) -> Review {
+  var rng = random.new(1)
+  Review(read_chips(edit rng, field, faults))
+}
+
 test "a number always gives the same race, and another gives another" {
   expect invent(1) == invent(1)
   expect invent(1).runners != invent(2).runners
@@ -28,9 +34,7 @@ test "a failed start mat is listed, and not the lull before the next wave" {
 test "with five mats down in one race, each is found and no honest runner is flagged" {
   var race = invent(15), rng = random.new(each(1..=6))
   race.faults.insert(0, invent_fault(edit rng, race.athletes, start, 90))
-  var runners = List<Runner>()
-  for athlete in race.athletes { runners.push(read_chip(edit rng, athlete, race.faults)) }
-  found = Review(runners)
+  found = Review(read_chips(edit rng, race.athletes, race.faults))
 
   expect race.faults.size == 5
   for fault in race.faults {
@@ -153,14 +157,13 @@ test "mats that fail one after another for the same runners are all found" {
     .filter(it => it.story == :ordinary and it.wave == :b)
     .sorted_by(it => it.times[last])[150..170]
     .list()
-  var faults = List<Fault>(), runners = List<Runner>(), rng = random.new(1)
+  var faults = List<Fault>()
   for mat in first..=last {
     times = group.map(it => it.times[mat]).sorted()
     faults.push(Fault { mat, from: times[0], to: max(times[19], times[0] + 90) })
   }
 
-  for athlete in race.athletes { runners.push(read_chip(edit rng, athlete, faults)) }
-  found = Review(runners)
+  found = review_with(race.athletes, faults)
   for fault in faults {
     expect found.outages.any(
       it => it.mat == fault.mat and it.spans(fault.from) and it.spans(fault.to)
@@ -188,9 +191,7 @@ test "whoever crosses in an outage is estimated near the truth, and never flagge
     else panic("every race has them")
   at = target.times[mat]
   fault = Fault { mat, from: at - 60, to: at + if mat == start { 30 } else { 240 } }
-  var runners = List<Runner>(), rng = random.new(1)
-  for athlete in race.athletes { runners.push(read_chip(edit rng, athlete, [fault])) }
-  found = Review(runners)
+  found = review_with(race.athletes, [fault])
 
   expect found.outages.any(it => it.mat == mat and it.spans(at))
   for i, athlete in race.athletes {
@@ -211,11 +212,7 @@ test "wherever in a wave the start mat fails, it's blamed for that time and no o
   field = invent(each(1..=4)).athletes.filter(it => it.wave is (:c | :d))
   for step in 0..20 {
     from = Wave.c.gun + 5 + step * 10
-    var runners = List<Runner>(), rng = random.new(1)
-    for athlete in field {
-      runners.push(read_chip(edit rng, athlete, [Fault { mat: start, from, to: from + 90 }]))
-    }
-
-    expect Review(runners).outages.map(it => it.spans(from) and it.spans(from + 90)) == [true]
+    found = review_with(field, [Fault { mat: start, from, to: from + 90 }])
+    expect found.outages.map(it => it.spans(from) and it.spans(from + 90)) == [true]
   }
 }

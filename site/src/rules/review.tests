@@ -34,7 +34,7 @@ test "repeating and shuffling a race's readings changes nothing in its review" {
   }
 }
 
-// The ticket's rule as it's written: give the runner a finish reading, and keep the outages.
+// A model of hand times, which gives the runner a finish reading and keeps the outages.
 fn as_if_read(review: Review, times: HandTimes) -> List<Entry> {
   review.entries.map(entry => {
     var runner = entry.run.runner

@@ -1,7 +1,7 @@
 type Few = Int where 0 <= it <= 1
 type Step = time(race: Few, bib: Few, at: Few?) | rule(race: Few, bib: Few, verdict: Verdict)
 
-// The model follows the ticket's words, and takes a verdict away when the time changes.
+// The model has no ids, and simply takes a verdict away when the time changes.
 test "a change of time reopens just that run, unless it's withheld" (steps: List<Step>) {
   var timings = List<Timing>(), given = Map<(Int, Int), (Verdict, Text?)>()
   var times = Map<(Int, Int), Time?>(), verdicts = Map<(Int, Int), Verdict?>()
