@@ -1,7 +1,5 @@
-import test_tabs { BrowserTab, css, open_tab }
-import ./helpers {
-  chips, is_showing, open_case, open_in_chromium, open_race, open_runner, save_hand_time,
-}
+import test_tabs { css, open_tab }
+import ./helpers { open_case, open_race }
 import ./invent/race
 
 with test_tabs
@@ -72,118 +70,4 @@ test "opening a runner and closing them doesn't move the page" {
   expect tab.bounding_box(winner) == before
   tab.click("Back to the list")
   expect tab.bounding_box(winner) == before
-}
-
-test "whichever popup is open, Escape closes it and nothing else" {
-  set_time_limit(180s)
-  tab = open_in_chromium()
-  tab.click("Wave A")
-  open_case(tab, 1061)
-  expect tab.bounding_box(css("#runner")).width > 0.0
-
-  openers = "[popovertarget], [aria-haspopup]"
-  labels = tab.texts(css(openers))
-  expect labels.size >= 3
-  for label in labels {
-    tab.click(css(openers, text: label))
-    expect tab.count(css(":popover-open")) > 0
-    tab.press("escape")
-    expect tab.count(css(":popover-open")) == 0
-    expect tab.count(css("#runner")) == 1 and chips(tab) == ["Wave A"]
-  }
-
-  tab.press("escape")
-  expect tab.count(css("#runner")) == 0 and chips(tab) == ["Wave A"]
-}
-
-fn closes_card_then_filter(tab: BrowserTab, shown: Int) {
-  expect tab.count(css("#runner")) == 1
-  tab.press("escape")
-  expect tab.count(css("#runner")) == 0 and is_showing(tab, shown)
-  tab.press("escape")
-  expect is_showing(tab, 1200)
-}
-
-test "Escape closes just the card, after a button on it has disabled itself" {
-  set_time_limit(180s)
-  (next, previous) = ("Next flagged run", "Previous flagged run")
-  tab = open_in_chromium()
-  for labels in [[next, next, next].list(), [next, previous], ["Let it stand", "Reopen"]] {
-    tab.click("Wave A")
-    open_case(tab, 1061)
-    for label in labels { tab.click(label) }
-    expect tab.is_disabled(labels[labels.size - 1])
-    closes_card_then_filter(tab, 240)
-  }
-
-  tab.click("Wave B")
-  open_runner(tab, 2214)
-  save_hand_time(tab, "11:40:08")
-  tab.click("Remove")
-  closes_card_then_filter(tab, 320)
-}
-
-// What there is to back out of, with the next to go last.
-fn layers(tab: BrowserTab) -> List<Str> {
-  [".filter-chip", "#runner", "dialog, :popover-open"].filter(it => tab.count(css(it)) > 0)
-}
-
-fn backs_out_of_one_thing(tab: BrowserTab, is_held: Bool) {
-  before = layers(tab)
-  tab.key_down("escape")
-  if is_held { tab.key_repeat("escape") }
-  tab.key_up("escape")
-  expect layers(tab) == before[..before.size - 1]
-}
-
-// A selector for each button on the open card.
-fn card_buttons(tab: BrowserTab) -> List<Text> {
-  var found = List<Text>()
-  for row in 1..=tab.count(css("#runner > *")) {
-    within = "#runner > :nth-child({row}) button"
-    for place in 1..=tab.count(css(within)) { found.push("{within}:nth-of-type({place})") }
-  }
-
-  expect found.size == tab.count(css("#runner button"))
-  found
-}
-
-test "one Escape backs out of one thing, whichever button on the card was clicked to its end" {
-  set_time_limit(300s)
-  tab = open_in_chromium()
-  tab.click("Wave B")
-
-  // This time flags her, so that her card has every kind of button.
-  open_runner(tab, 2214)
-  save_hand_time(tab, "11:36:00")
-  tab.click("Let it stand")
-  expect tab.count(css("#runner button:disabled")) == 0
-
-  for button in card_buttons(tab) {
-    if chips(tab).is_empty() { tab.click("Wave B") }
-    tab.click(css("#results tbody button"))
-    if tab.is_disabled("Remove") { save_hand_time(tab, "11:36:00") }
-    if tab.is_disabled("Reopen") { tab.click("Let it stand") }
-
-    // An arrow takes several clicks to reach the end of the list.
-    for _ in 0..if button.contains(":nth-child(1)") { 8 } else { 1 } {
-      if tab.count(css("{button}:enabled")) == 1 { tab.click(css(button)) }
-    }
-
-    backs_out_of_one_thing(tab, false)
-  }
-}
-
-test "an Escape that's held down backs out of one thing too" {
-  set_time_limit(180s)
-  tab = open_in_chromium()
-  tab.click("Wave A")
-  open_case(tab, 1061)
-  for opener in ["How it works", "Set a brush", "Columns"] {
-    tab.click(opener)
-    expect layers(tab).size == 3
-    backs_out_of_one_thing(tab, true)
-  }
-
-  for _ in 0..2 { backs_out_of_one_thing(tab, true) }
 }

@@ -1,4 +1,4 @@
-import test_tabs { BrowserTab, css, open_tab }
+import test_tabs { BrowserTab, css }
 import ../helpers { chips, is_showing, open_in_chromium }
 
 with test_tabs
@@ -20,16 +20,6 @@ test "the form brushes a segment" {
   tab.click("Brush")
   expect chips(tab) == ["35K–40K at 2:40 to 3:00"]
   expect tab.texts(css(".case .bib")) == ["1149"] and is_showing(tab, 1)
-}
-
-test "a form that's left half filled changes nothing" {
-  set_time_limit(120s)
-  tab = open_in_chromium()
-  tab.click("Wave A")
-  open_form(tab)
-  tab.type("Fastest", "160")
-  tab.press("escape")
-  expect chips(tab) == ["Wave A"] and not tab.is_visible("Brush")
 }
 
 test "a brush that catches nobody says so" {

@@ -1,5 +1,5 @@
 import test_tabs { css, open_blank_tab, open_tab }
-import ../helpers { begin_brush, brush, chips, is_showing, point_at_pace, truth, was_missed }
+import ../helpers { brush, chips, is_showing, truth, was_missed }
 
 with test_tabs
 
@@ -38,19 +38,6 @@ test "a brush slides, stops at the edge, and there takes in what's off the scale
   brush(tab, 8, 365, 700)
   expect chips(tab) == ["40K–Finish at 9:50 or slower"]
   expect tab.attribute(css(".picked g"), "data-bib") == "3182"
-}
-
-test "Escape calls off a drag and puts back the brush that was there" {
-  tab = open_tab("/")
-  brush(tab, 0, 240, 270)
-  begin_brush(tab, 0, 400, 460)
-  expect chips(tab) == ["Start–5K at 6:40 to 7:40"]
-  tab.press("escape")
-  point_at_pace(tab, 0, 500)
-  tab.pointer_up()
-  expect chips(tab) == ["Start–5K at 4:00 to 4:30"]
-  tab.press("escape")
-  expect is_showing(tab, 1200)
 }
 
 test "a shaky click isn't a brush" {

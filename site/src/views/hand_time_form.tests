@@ -1,4 +1,4 @@
-import test_tabs { BrowserTab, css, open_tab }
+import test_tabs { css, open_tab }
 import ../helpers {
   ShownResult, brush, download_spreadsheet, is_showing, notes, on_podium, open_case, open_race,
   open_runner, result_of, save_hand_time, split_column,

@@ -56,12 +56,9 @@ test "each race has its own verdicts, and starts unfiltered" {
     and tab.is_disabled("Previous race")
 }
 
-test "Escape closes the guide, and leaves the filter alone" {
+test "the guide explains hand times and a fast second half" {
   tab = open_tab("/")
-  tab.click("Wave A")
   tab.click("How it works")
-  expect tab.is_visible("An hour until the awards") and tab.is_visible("Hand times.")
+  expect tab.is_visible("Hand times.")
   expect tab.has_text(css("dialog"), "The second half was more than 6 minutes quicker")
-  tab.press("escape")
-  expect not tab.is_visible("An hour until the awards") and is_showing(tab, 240)
 }

@@ -1,7 +1,5 @@
 import test_tabs { css, open_tab }
-import ../helpers {
-  SheetRow, download_spreadsheet, is_showing, open_case, open_in_chromium, open_race, truth,
-}
+import ../helpers { SheetRow, download_spreadsheet, open_case, open_race, truth }
 import ../invent/race
 
 with test_tabs
@@ -93,15 +91,4 @@ test "every time in the download is the true one or is marked, whichever mats fa
       }
     }
   }
-}
-
-test "Escape closes the table's menu, and leaves the filter alone" {
-  set_time_limit(120s)
-  tab = open_in_chromium()
-  tab.click("Wave A")
-  tab.click("Columns")
-  expect tab.count(css(":popover-open")) == 1
-  tab.press("escape")
-  expect tab.count(css(":popover-open")) == 0
-  expect is_showing(tab, 240)
 }

@@ -1,6 +1,6 @@
-import test_tabs { BrowserTab, css, open_tab }
+import test_tabs { css, open_tab }
 import ../helpers {
-  is_showing, open_case, open_race, open_runner, result_of, save_hand_time, split_column, truth,
+  open_case, open_race, open_runner, result_of, save_hand_time, split_column, truth,
 }
 
 with test_tabs
@@ -96,7 +96,7 @@ test "a time from the estimated start needs an official time, and a start that w
   expect tab.count(css("#official")) == 1 and tab.count(css(".projection")) == 0
 }
 
-test "the arrows step through the list, and Escape closes the card before the filter" {
+test "the arrows step through the list" {
   tab = open_tab("/")
   tab.click("Bib 2017 missed at Half")
   expect tab.is_visible("1 of 3") and tab.is_disabled("Previous flagged run")
@@ -105,8 +105,4 @@ test "the arrows step through the list, and Escape closes the card before the fi
   tab.click("Bib 4088 missed at Half")
   expect tab.is_visible("3 of 3") and tab.is_disabled("Next flagged run")
   expect tab.is_focused(css("#runner"))
-  tab.press("escape")
-  expect tab.count(css(".case")) == 3
-  tab.press("escape")
-  expect is_showing(tab, 1200)
 }

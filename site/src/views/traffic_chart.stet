@@ -1,6 +1,6 @@
 // Crossings per minute at every mat, with the outages and the misses that they don't explain.
 import ../charts/filter { Misses }
-import ../charts/traffic { Minutes }
+import ../charts/traffic
 import ../desk
 import ../format
 import ../rules/course { Mat, mat_count, mat_name }
