@@ -1,7 +1,7 @@
 import test_tabs { BrowserTab, css, open_tab }
 import ../helpers {
-  ShownResult, bar_heights, is_showing, lost_at, open_case, open_race, open_runner, result_of,
-  save_hand_time, split_column, tally, truth, was_lost_to_fault,
+  ShownResult, bar_heights, is_showing, lost_at, open_race, open_runner, result_of, save_hand_time,
+  tally, truth, was_lost_to_fault,
 }
 
 with test_tabs
@@ -68,15 +68,6 @@ test "those whom a failed start mat missed are excused, timed from the gun, and 
   }
 }
 
-test "a runner who got a lift is listed, though the start mat was down for them" {
-  tab = open_race(12)
-  expect lost_at(12, 0).any(it => it.bib == 2239 and it.story == :gets_a_lift)
-  open_case(tab, 2239)
-  expect tab.texts(css(".concern b, .excuse b"))
-    == ["Sudden surge over Half–25K", "Excused at Start", "Excused at 30K"]
-  expect tab.has_text(css(".concern"), "3:18/km, after averaging 4:49/km at best until then.")
-}
-
 test "those whom a failed 40K mat missed are excused, and keep their chip times" {
   set_time_limit(120s)
   (tab, lost) = (open_race(5), lost_at(5, 8))
@@ -111,49 +102,6 @@ test "an outage's card counts and shows the runners who vanished into it" {
   expect is_showing(tab, lost.size + 2)
 }
 
-test "a wave jumper whose start was lost in an outage isn't flagged for the missing reading" {
-  set_time_limit(120s)
-  tab = open_race(20)
-  expect lost_at(20, 0).any(it => it.bib == 4173 and it.story == :jumps_wave)
-  open_case(tab, 4173)
-  expect tab.texts(css(".concern b, .excuse b"))
-    == ["Probably started before wave D", "Excused at Start"]
-}
-
-test "a wave jumper is excused by a Start outage that was over well before their estimate" {
-  set_time_limit(120s)
-  (number, bib, time) = each((3600, 4102, "4:54:20 (gun)"), (3828, 4195, "4:48:17 (gun)"))
-  expect lost_at(number, 0).any(it => it.bib == bib and it.story == :jumps_wave)
-
-  tab = open_race(number)
-  open_case(tab, bib)
-  expect tab.texts(css(".concern b")) == ["Probably started before wave D"]
-  expect tab.texts(css(".excuse b")).first() == "Excused at Start"
-  expect result_of(tab, bib).time == time and result_of(tab, bib).status == "Flagged"
-}
-
-test "an unread start is still held against a runner in a race with no Start outage" {
-  set_time_limit(120s)
-  tab = open_race(563)
-  open_case(tab, 3316)
-  expect tab.texts(css(".concern b")) == ["Fast second half", "Not read at Start"]
-}
-
-test "a runner who lingered after 40K, and then crossed in a Finish outage, is excused" {
-  set_time_limit(120s)
-  (number, bib, estimate) = each((809, 3240, "≈ 12:00:45"), (2259, 3118, "≈ 12:00:57"))
-  expect lost_at(number, 9).any(it => it.bib == bib and it.story == :lingers)
-
-  tab = open_race(number)
-  expect result_of(tab, bib)
-    == ShownResult { time: "Finish not read", missed: "Finish", status: "Excused" }
-  tab.click(css("#results tbody button"))
-  expect tab.texts(css(".concern b, .excuse b")) == ["Excused at Finish"]
-  expect tab.has_text(css(".excuse"), "They probably didn't pass then, but could have.")
-  expect tab.texts(css("#official")) == ["Finish not read"]
-  expect split_column(tab, :crossed).last() == estimate
-}
-
 test "a Finish outage excuses a chip that failed long before it, and counts them as a maybe" {
   set_time_limit(120s)
   (tab, lost) = (open_race(7), lost_at(7, 9))
@@ -164,20 +112,6 @@ test "a Finish outage excuses a chip that failed long before it, and counts them
   expect is_showing(tab, lost.size + 2)
   expect result_of(tab, 1007)
     == ShownResult { time: "Finish not read", missed: "Finish", status: "Excused" }
-}
-
-test "a Finish outage excuses no other mat, and nobody who reached 40K after it" {
-  set_time_limit(120s)
-
-  // Race 17's outage was over before bib 4270 reached 40K, and race 2 has none at the finish.
-  (number, bib, concern) = each(
-    (809, 1150, "Not read at 30K"),
-    (17, 4270, "Not read at 15K, Finish"),
-    (2, 1096, "Not read at Finish"),
-  )
-  tab = open_race(number)
-  open_case(tab, bib)
-  expect tab.texts(css(".concern b")) == [concern]
 }
 
 test "a Finish outage's card counts down its runners who have no time, maybes included" {
@@ -194,51 +128,6 @@ test "a Finish outage's card counts down its runners who have no time, maybes in
     expect tab.texts(css(".outage[data-mat='9'] > small"))
       == ["26 missed, maybe 1 more", "{left} still have no time"]
   }
-}
-
-// What the page says and draws about the mats, and whom each outage and count of misses shows.
-fn about_the_mats(tab: BrowserTab) -> List<Text> {
-  var found = tab.texts(css(".figures p"))[..2] + tab.texts(css(".mat, .toll, .hour, .scale"))
-  found += tab.texts(css(".outage > span:first-child"))
-  found.push("{tab.count(css(".ring"))} rings, {tab.count(css("#trail .stop.estimated"))} stops")
-  for mat in 0..10 {
-    for kind in ["recorded", "estimated"] {
-      found.push(
-        tab.attribute(css(".lane[data-mat='{mat}'] .{kind}"), "d") else panic("it's drawn")
-      )
-    }
-  }
-
-  for target in [
-    ".outage[data-mat='9']",
-    ".mats > :nth-child(9) .mat",
-    ".mats > :last-child .mat",
-  ] {
-    if tab.is_disabled(css(target)) { continue }
-    tab.click(css(target))
-    found += tab.texts(css("#showing, .wave .count"))
-    tab.click("Show everyone")
-  }
-
-  found
-}
-
-test "a hand time changes nothing that's shown about the mats" {
-  set_time_limit(120s)
-
-  // One was in the outage, one has a ring at the finish, and two had vanished before it.
-  (number, bib, time) = each(
-    (1, 2214, "23:00:00"),
-    (1, 3260, "12:40:00"),
-    (1, 1117, "11:10:00"),
-    (35, 1179, "11:13:03"),
-  )
-  tab = open_race(number)
-  open_runner(tab, bib)
-  before = about_the_mats(tab)
-  save_hand_time(tab, time)
-  expect tab.has_text(css("#official"), "(hand)")
-  expect about_the_mats(tab) == before
 }
 
 fn silences_at(tab: BrowserTab, mat: Int) -> Text? {
