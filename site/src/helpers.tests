@@ -152,3 +152,11 @@ pub fn download_spreadsheet(tab: BrowserTab) -> Spreadsheet {
 
   Spreadsheet { text, rows }
 }
+
+// Returns what the page says about the paste.
+pub fn paste_times(tab: BrowserTab, text: Str) -> List<Text> {
+  tab.type("Paste hand times", "")
+  tab.paste("Paste hand times", text)
+  tab.click("Save all")
+  tab.texts(css("#paste .outcome :is(p, li)"))
+}

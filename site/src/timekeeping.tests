@@ -66,3 +66,12 @@ test "the crew is told if the browser can't save a time" {
   save_hand_time(tab, "11:36:00")
   expect tab.has_text(css("[role=alert]"), "Your changes couldn't be saved on this device.")
 }
+
+test "a hand time and the verdict on it are read back as browsers have already saved them" {
+  tab = open_tab("/")
+  tab.store(:unsent, "timings", `[{"race":1,"bib":2214,"at":41760,"id":"first"}]`)
+  tab.store(:unsent, "rulings", `[{"race":1,"bib":2214,"verdict":"stands","timing":"first"}]`)
+  tab.reload()
+  expect result_of(tab, 2214)
+    == ShownResult { time: "3:22:42 (hand)", missed: "Finish", status: "Stands" }
+}

@@ -81,3 +81,9 @@ test "a brush lines up with the paces on the axis" {
     expect (tick.y + tick.height / 2.0 - y).abs() < 1.5
   }
 }
+
+test "a brush over a segment's whole height shows everyone who ran it" {
+  tab = open_tab("/")
+  brush(tab, 7, 120, 700)
+  expect chips(tab) == ["35K–40K at any pace"] and is_showing(tab, 1181)
+}

@@ -1,7 +1,7 @@
 import test_tabs { BrowserTab, css, open_tab }
 import ../helpers {
-  ShownResult, bar_heights, is_showing, lost_at, open_race, open_runner, result_of, save_hand_time,
-  tally, truth, was_lost_to_fault,
+  ShownResult, bar_heights, is_showing, lost_at, open_race, open_runner, paste_times, result_of,
+  save_hand_time, tally, truth, was_lost_to_fault,
 }
 
 with test_tabs
@@ -151,4 +151,15 @@ test "a Start outage is listed, and not the lull after it, which has more estima
   tab = open_race(92)
   expect tab.count(css(".outage[data-mat='0']")) == 1
   expect silences_at(tab, 0) == "Silent from 08:13:01 to 08:14:34"
+}
+
+test "a Finish outage's card keeps its count of misses when all but one have been timed" {
+  set_time_limit(120s)
+  tab = open_race(3451)
+  bibs = [
+    2212, 2220, 2229, 2232, 3030, 3033, 3102, 3106, 3126, 3138, 3173, 3215, 3235, 3267, 3269, 3339,
+  ]
+  expect paste_times(tab, bibs.map(bib => "{bib}, 12:16:00").join("\n"))
+    == ["16 runners timed, 0 skipped."]
+  expect tab.texts(css(".outage[data-mat='9'] > small")) == ["17 missed", "1 still has no time"]
 }

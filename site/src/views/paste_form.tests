@@ -1,15 +1,10 @@
-import test_tabs { BrowserTab, css, open_tab }
+import test_tabs { css, open_tab }
 import ../format
-import ../helpers { ShownResult, download_spreadsheet, open_runner, result_of, truth, was_missed }
+import ../helpers {
+  ShownResult, download_spreadsheet, open_runner, paste_times, result_of, truth, was_missed,
+}
 
 with test_tabs
-
-fn paste_times(tab: BrowserTab, text: Str) -> List<Text> {
-  tab.type("Paste hand times", "")
-  tab.paste("Paste hand times", text)
-  tab.click("Save all")
-  tab.texts(css("#paste .outcome :is(p, li)"))
-}
 
 test "a paste times runners, and skips one whom the finish mat read" {
   set_time_limit(120s)

@@ -54,3 +54,12 @@ test "a lone miss is ringed at its estimated time, 10:12:39" {
   expect ((ring.x + ring.width / 2.0 - ten) / (eleven - ten) * 60.0).floor() == 12.0
   expect tab.attribute("Bib 1061 missed at 30K", "data-tip") == "1061 Elena Rahman, ≈ 10:12"
 }
+
+test "a second click on a ring closes the card, and leaves the rest of the filter" {
+  tab = open_tab("/")
+  tab.click("Wave A")
+  tab.click("Bib 1061 missed at 30K")
+  expect tab.texts(css("#runner-name")) == ["Elena Rahman"] and is_showing(tab, 1)
+  tab.click("Bib 1061 missed at 30K")
+  expect tab.count(css("#runner")) == 0 and is_showing(tab, 240)
+}

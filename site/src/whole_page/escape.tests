@@ -175,3 +175,14 @@ test "an Escape that's held down backs out of one thing too" {
 
   for _ in 0..2 { backs_out_of_one_thing(tab, true) }
 }
+
+test "in a text field, Escape is left to the field" {
+  set_time_limit(120s)
+  tab = open_in_chromium()
+  tab.click("Wave B")
+  open_runner(tab, 2214)
+  tab.type("Hand time", "11:4")
+  tab.press("escape")
+  expect tab.count(css("#runner")) == 1 and tab.value("Hand time") == "11:4"
+  expect is_showing(tab, 320)
+}

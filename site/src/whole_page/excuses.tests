@@ -1,6 +1,8 @@
 // Whom an outage excuses, as a runner's card and their row of the results tell it.
 import test_tabs { css }
-import ../helpers { ShownResult, lost_at, open_case, open_race, result_of, split_column }
+import ../helpers {
+  ShownResult, lost_at, notes, open_case, open_race, open_runner, result_of, split_column,
+}
 
 with test_tabs
 
@@ -68,4 +70,13 @@ test "a Finish outage excuses no other mat, and nobody who reached 40K after it"
   tab = open_race(number)
   open_case(tab, bib)
   expect tab.texts(css(".concern b")) == [concern]
+}
+
+test "a start that only looks early is excused, and the card warns of it after the excuses" {
+  set_time_limit(120s)
+  tab = open_race(12)
+  open_runner(tab, 3285)
+  expect notes(tab) == ["Excused at Start", "Excused at 15K", "May have started early"]
+  expect tab.has_text(css(".doubt"), "at the start ≈ 5:36 ahead of the 08:20 gun.")
+  expect tab.is_visible("Not flagged") and result_of(tab, 3285).status == "Excused"
 }

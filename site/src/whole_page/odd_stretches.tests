@@ -41,3 +41,18 @@ test "with no earlier odd stretch, only the fastest one to the finish is named" 
   expect download_spreadsheet(tab).row_of(2214).concerns == "Long stop over 35K–Finish"
   expect asking_to_check(tab) == ["Long stop over 35K–Finish"]
 }
+
+test "an odd last stretch casts doubt on the reading or the hand time that ends it" {
+  set_time_limit(120s)
+  tab = open_tab("/")
+  open_runner(tab, 3182)
+  expect tab.texts(css(".concern")) == [
+    "Long stop over 40K–Finish 23:57/km is slower than a walk. The chip may have been read late.",
+  ]
+
+  open_runner(tab, 2214)
+  save_hand_time(tab, "11:36:00")
+  expect tab.texts(css(".concern")) == [
+    "Sudden surge over 40K–Finish 2:59/km, after averaging 4:54/km until then. Check the hand time.",
+  ]
+}
