@@ -2,6 +2,7 @@
 import ./format
 import ./rules/awards { Verdict, Wait }
 import ./rules/course { Mat, finish, half, mat_name, start, stretch_name }
+import ./rules/early_start { EarlyStart, estimated_lead }
 import ./rules/halves { Halves }
 import ./rules/hand_time { Refusal }
 import ./rules/paste { Problem }
@@ -24,23 +25,7 @@ pub fn findings(entry: Entry) -> List<Finding> {
     found.push(fast_second_half(halves, entry.run))
   }
 
-  if entry.concerns.seconds_early is some(seconds) {
-    wave = entry.run.runner.wave
-    lead = (if has_start(entry.run) { "" } else { "at least " }) + format.duration(seconds)
-    found.push(Finding {
-      headline: "Started before wave {wave.letter}",
-      detail: "Crossed the start {lead} ahead of the {format.clock(wave.gun)} gun.",
-    })
-  }
-
-  if entry.concerns.likely_seconds_early is some(seconds) {
-    wave = entry.run.runner.wave
-    found.push(Finding {
-      headline: "Probably started before wave {wave.letter}",
-      detail: "{ahead_of_gun(seconds, wave)} After it, the mat would have read them.",
-    })
-  }
-
+  if entry.concerns.early_start is some(early) { found.push(started_early(early, entry.run)) }
   if not entry.concerns.unexplained.is_empty() {
     found.push(Finding {
       headline: "Not read at {entry.concerns.unexplained.map(mat_name).join(", ")}",
@@ -59,9 +44,26 @@ fn after_averaging(average: Int, run: Run) -> Text {
   "after averaging {format.pace(average)}/km{bound} until then"
 }
 
-fn ahead_of_gun(estimated_lead: Int, wave: Wave) -> Text {
-  lead = format.approximate(format.duration(estimated_lead))
+fn ahead_of_gun(seconds: Int, wave: Wave) -> Text {
+  lead = format.approximate(format.duration(seconds))
   "Their pace puts them at the start {lead} ahead of the {format.clock(wave.gun)} gun."
+}
+
+fn started_early(early: EarlyStart, run: Run) -> Finding {
+  wave = run.runner.wave
+  match early {
+    :certain(seconds) => {
+      lead = (if has_start(run) { "" } else { "at least " }) + format.duration(seconds)
+      Finding {
+        headline: "Started before wave {wave.letter}",
+        detail: "Crossed the start {lead} ahead of the {format.clock(wave.gun)} gun.",
+      }
+    }
+    :probable(seconds) => Finding {
+      headline: "Probably started before wave {wave.letter}",
+      detail: "{ahead_of_gun(seconds, wave)} After it, the mat would have read them.",
+    }
+  }
 }
 
 fn odd_stretch(stretch: OddStretch, run: Run) -> Finding {
@@ -128,7 +130,7 @@ pub fn excuse(gap: Gap) -> Finding? {
 pub fn doubts(entry: Entry) -> List<Finding> {
   run = entry.run
   var found = List<Finding>()
-  if not entry.concerns.started_early() and run.estimated_lead() is some(seconds) {
+  if entry.concerns.early_start is none and estimated_lead(run) is some(seconds) {
     found.push(Finding {
       headline: "May have started early",
       detail: "{ahead_of_gun(seconds, run.runner.wave)} A fast first 5K would look the same.",

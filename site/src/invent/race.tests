@@ -86,9 +86,11 @@ test "the review finds the planted faults and stories, and nothing else" {
       // With no start reading, it only shows if they were at 5K sooner than 800 s after the gun.
       :jumps_wave if entry.gap_at(start) is not none => {
         lead = athlete.wave.gun + 800 - athlete.times[1]
-        expect entry.concerns.seconds_early == if lead > 0 { some(lead) } else { none }
+        early = entry.concerns.early_start
+        expect if lead > 0 { early == :certain(lead) } else { early is not some(:certain(_)) }
       }
-      :jumps_wave => expect entry.concerns.seconds_early == athlete.wave.gun - athlete.times[0]
+      :jumps_wave =>
+        expect entry.concerns.early_start == :certain(athlete.wave.gun - athlete.times[0])
       :has_weak_chip => expect entry.is_flagged() == entry.gaps.any(gap => gap.outage is none)
     }
 

@@ -1,6 +1,6 @@
 // Decides which runs need a second look, and why.
 import ./course { Mat, finish, half, mat_count, meters, start }
-import ./estimate { Estimate }
+import ./early_start { EarlyStart }
 import ./halves { Halves, are_halves_of }
 import ./outage { Outage }
 import ./run { Run }
@@ -11,12 +11,7 @@ pub data Concerns {
   // An odd last stretch, where `stretch` is an earlier one.
   last_stretch: OddStretch? = none,
   fast_second_half: Halves? = none,
-  // How long before their wave's gun the runner crossed the start. If that wasn't read, it's the
-  // least that their next reading allows.
-  seconds_early: Int?,
-  // The same, where only their pace shows it, and the start mat would have read them had they
-  // waited.
-  likely_seconds_early: Int? = none,
+  early_start: EarlyStart? = none,
   // The mats that missed the runner when no outage could be the reason.
   unexplained: List<Mat>,
 }
@@ -25,12 +20,8 @@ pub fn Concerns.is_flagged(self) -> Bool {
   @stretch is not none
     or @last_stretch is not none
     or @fast_second_half is not none
-    or @started_early()
+    or @early_start is not none
     or not @unexplained.is_empty()
-}
-
-pub fn Concerns.started_early(self) -> Bool {
-  @seconds_early is not none or @likely_seconds_early is not none
 }
 
 // Orders flagged runs, with the likeliest to have gained time first.
@@ -40,7 +31,7 @@ pub fn Concerns.rank(self) -> Int {
     some(:surge(_)) => 1
     some(:stall) => 2
     none if @fast_second_half is not none => 3
-    none => if @started_early() { 4 } else { 5 }
+    none => if @early_start is not none { 4 } else { 5 }
   }
 }
 
@@ -54,7 +45,9 @@ pub fn concerns(run: Run, outages: [Outage]) -> Concerns {
   }
 
   claim if run.crossings[start] is :recorded(at) and at < run.runner.wave.gun {
-    result.seconds_early == run.runner.wave.gun - at and result.is_flagged()
+    result.early_start is some(:certain(lead))
+      and lead == run.runner.wave.gun - at
+      and result.is_flagged()
   }
 
   // An odd last stretch doesn't hide an earlier one.
@@ -97,8 +90,7 @@ pub fn concerns(run: Run, outages: [Outage]) -> Concerns {
 
   // The halves have no say in any other concern.
   claim result.stretch == stretch.oddest(run)
-    and result.seconds_early == seconds_early(run)
-    and result.likely_seconds_early == likely_seconds_early(run, outages)
+    and result.early_start == early_start.judge(run, outages)
     and result.unexplained == unexplained_misses(run, outages)
 
   // A Finish outage excuses an unread finish unless it was over before they could have got there.
@@ -118,8 +110,7 @@ pub fn concerns(run: Run, outages: [Outage]) -> Concerns {
       none
     },
     fast_second_half: halves.fast_second_half(run, outages),
-    seconds_early: seconds_early(run),
-    likely_seconds_early: likely_seconds_early(run, outages),
+    early_start: early_start.judge(run, outages),
     unexplained: unexplained_misses(run, outages),
   }
 }
@@ -136,27 +127,11 @@ pub spec fn is_odd(run: Run, from: Mat, to: Mat) -> Bool {
   is_beyond_belief(run, from, to) or is_surge(run, from, to)
 }
 
-fn seconds_early(run: Run) -> Int? {
-  lead = run.runner.wave.gun - (try run.latest_start())
-  if lead > 0 { lead } else { none }
-}
-
-// A fast first 5K looks just like an early start, so the runner gets the benefit of the doubt if
-// they could have waited for the gun and still met an outage.
-fn likely_seconds_early(run: Run, outages: [Outage]) -> Int? {
-  :estimated(guess) = run.crossings[start] else return none
-  gun: Int = run.runner.wave.gun
-  if guess.latest < gun { return none }
-  after_gun = Estimate { at: gun, earliest: gun, latest: guess.latest }
-  if outage.explaining(outages, start, after_gun) is not none { return none }
-  run.estimated_lead()
-}
-
 // They could have been at the mat while it was down. Someone who's flagged for an early start could
 // have set off at any time up to the last that their first reading allows.
 pub spec fn is_excused_by(down: Outage, run: Run, outages: [Outage], mat: Mat) -> Bool {
   :estimated(guess) = run.crossings[mat] else return false
-  is_early = seconds_early(run) is not none or likely_seconds_early(run, outages) is not none
+  is_early = early_start.judge(run, outages) is not none
   down.explains(mat, guess)
     or (mat == start
       and is_early
@@ -171,7 +146,7 @@ pub fn excusing(outages: [Outage], run: Run, mat: Mat) -> Outage? {
   claim if result is some(down) { outages.has(down) and is_excused_by(down, run, outages, mat) }
 
   guess = try run.crossings[mat].estimate()
-  if mat != start or (seconds_early(run) is none and likely_seconds_early(run, outages) is none) {
+  if mat != start or early_start.judge(run, outages) is none {
     return outage.explaining(outages, mat, guess)
   }
 

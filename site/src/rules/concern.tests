@@ -45,8 +45,8 @@ test "2:40 and 20:00 a kilometer are the limits" {
 }
 
 test "starting on the gun is fine, and a second before it isn't" {
-  expect concerns(steady_run(1), []).seconds_early is none
-  expect concerns(steady_run(1, delay: -1), []).seconds_early == 1
+  expect concerns(steady_run(1), []).early_start is none
+  expect concerns(steady_run(1, delay: -1), []).early_start == :certain(1)
 }
 
 // The start mat is down from the previous wave's gun until two minutes after this one's.
@@ -66,7 +66,7 @@ test "an outage at the start doesn't hide a surge" {
 test "with no start reading, a surge has to be one whenever the runner started" {
   halves = Halves { first: 6389, second: 5869 }
   expect without_start(7, -460)
-    == Concerns { stretch: none, fast_second_half: halves, seconds_early: none, unexplained: [] }
+    == Concerns { stretch: none, fast_second_half: halves, unexplained: [] }
   expect without_start(7, -465).stretch?.pace == 207
 }
 
@@ -75,14 +75,15 @@ test "an outage at the start doesn't hide a runner who can't have waited for the
   early = each(450, 451, 590)
   found = concerns(steady_run(1, delay: -early, pace: 250, missing: [0]), [start_down])
   expect found.unexplained == []
-  expect found.seconds_early == if early == 450 { none } else { some(early - 450) }
+  expect found.early_start
+    == if early == 450 { none } else { some(EarlyStart.certain(early - 450)) }
 }
 
 test "a start that looks early is flagged only if the mat worked for as long as they could wait" {
   run = steady_run(1, delay: -400, missing: [0])
   before_gun = Outage { mat: 0, from: gun - 450, to: gun - 350 }
   expect concerns(run, [before_gun])
-    == Concerns { stretch: none, seconds_early: none, likely_seconds_early: 400, unexplained: [] }
+    == Concerns { stretch: none, early_start: :probable(400), unexplained: [] }
 
   // They were at 5K 1,100 s after the gun, so they could have left up to 300 s after it.
   from = each(300, 301)
@@ -94,7 +95,7 @@ test "an early starter's unread start is excused by any Start outage that was lo
   long_before = Outage { mat: start, from: gun - 1800, to: gun - 1700 }
   (delay, pace) = each((-400, 300), (-590, 250))
   run = steady_run(1, delay: delay, pace: pace, missing: [0])
-  expect concerns(run, []).started_early() and concerns(run, []).unexplained == [0]
+  expect concerns(run, []).early_start is not none and concerns(run, []).unexplained == [0]
   expect concerns(run, [long_before]) == Concerns { ..concerns(run, []), unexplained: [] }
   expect concerns(run, [Outage { ..long_before, mat: 1 }]).unexplained == [0]
 }
@@ -114,7 +115,7 @@ test "an early starter isn't excused by an outage that began once they must have
   )
   lag = each(0, 1)
   found = concerns(run, [Outage { mat: start, from: gun - 140 + lag, to: gun - 60 }])
-  expect found.seconds_early == 140 and found.unexplained.has(start) == (lag == 1)
+  expect found.early_start == :certain(140) and found.unexplained.has(start) == (lag == 1)
 }
 
 test "an early start is put down to the nearest outage that could have taken it" {
@@ -134,7 +135,7 @@ test "a runner who loses a reading to an outage and drops out later isn't flagge
 
 test "one who drops out after 40K is asked about the finish alone" {
   expect concerns(steady_run(1, missing: [2, 9]), [down])
-    == Concerns { stretch: none, seconds_early: none, unexplained: [9] }
+    == Concerns { stretch: none, unexplained: [9] }
 }
 
 test "whoever crosses a mat while it's down is excused there, however long they stopped for" {
@@ -165,8 +166,7 @@ test "a Finish outage doesn't excuse a long stop that was recorded" {
 test "a fast second half flags a run by itself" {
   found = concerns(Run(sped_up(steady(1), 361)), [])
   halves = Halves { first: 6329, second: 5968 }
-  expect found
-    == Concerns { stretch: none, fast_second_half: halves, seconds_early: none, unexplained: [] }
+  expect found == Concerns { stretch: none, fast_second_half: halves, unexplained: [] }
   expect found.is_flagged()
 }
 

@@ -66,7 +66,7 @@ pub proof fn early_lost_start_is_excused(real: Run, seen: Run, outages: [Outage]
   require is_part_of(seen, real)
   require has_human_pace(real)
   require crossed_while_down(outages, real, start)
-  claim if concerns(seen, outages).started_early() {
+  claim if concerns(seen, outages).early_start is not none {
     not concerns(seen, outages).unexplained.has(start)
   }
 }
@@ -103,8 +103,7 @@ pub proof fn outages_add_no_concern(real: Run, seen: Run, outages: [Outage]) {
     concerns(seen, outages).fast_second_half is none
   }
 
-  claim concerns(seen, outages).seconds_early is none
-  claim concerns(seen, outages).likely_seconds_early is none
+  claim concerns(seen, outages).early_start is none
   claim every mat in 0..mat_count {
     if concerns(seen, outages).unexplained.has(mat) { real.crossings[mat].known_time() is none }
   }
@@ -151,10 +150,9 @@ pub proof fn fast_half_was_really_run(real: Run, seen: Run, outages: [Outage]) {
 proof fn lost_start_is_not_early(real: Run, seen: Run, outages: [Outage]) {
   require lost_only_to(outages, real, seen)
   require is_possible(real)
-  claim concerns(seen, outages).likely_seconds_early is none
+  claim concerns(seen, outages).early_start is none
 
-  :recorded(at) = real.crossings[start] else return
-  prove could_pass(seen.runner, start, at)
+  start_is_no_earlier(real, seen, outages)
 }
 
 // They didn't reach their first reading faster than anyone can, so they started no later than that

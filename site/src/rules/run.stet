@@ -178,12 +178,6 @@ pub fn Run.latest_start(self) -> Int? {
   none
 }
 
-// How long before the gun an unread start is estimated to have been, if it's before it at all.
-pub fn Run.estimated_lead(self) -> Int? {
-  :estimated(guess) = @crossings[start] else return none
-  if guess.at < @runner.wave.gun { @runner.wave.gun - guess.at } else { none }
-}
-
 // When the runner should have passed a mat that didn't read them. That's their estimate, or if they
 // vanished late in the race, when they'd have come by had they carried on.
 pub fn Run.due_at(self, mat: Mat) -> Estimate? {

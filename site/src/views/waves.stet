@@ -41,7 +41,7 @@ view WaveRow(wave: Wave) {
         tallest={@tallest}
       />
       // One runner's bar is too low to notice, so those who jumped the gun get a dot.
-      for entry in @members if entry.concerns.seconds_early is not none and desk.is_shown(entry) {
+      for entry in @members if entry.concerns.early_start is not none and desk.is_shown(entry) {
         at = entry.run.crossings[start].recorded_time() else continue
         <i
           class="early"
