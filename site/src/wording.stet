@@ -18,9 +18,7 @@ pub data Finding { key headline: Text, detail: Text }
 pub fn findings(entry: Entry) -> List<Finding> {
   claim result.is_empty() != entry.is_flagged()
 
-  var found = List<Finding>()
-  if entry.concerns.stretch is some(stretch) { found.push(odd_stretch(stretch, entry.run)) }
-  if entry.concerns.last_stretch is some(stretch) { found.push(odd_stretch(stretch, entry.run)) }
+  var found = entry.concerns.stretches.map(stretch => odd_stretch(stretch, entry.run))
   if entry.concerns.fast_second_half is some(halves) {
     found.push(fast_second_half(halves, entry.run))
   }
@@ -137,7 +135,7 @@ pub fn doubts(entry: Entry) -> List<Finding> {
     })
   }
 
-  if entry.concerns.stretch is none and blurred_gain(run) is some(fast) {
+  if entry.concerns.stretches.is_empty() and blurred_gain(run) is some(fast) {
     found.push(Finding {
       headline: "Gained time over {stretch_name(fast.from, fast.to)}",
       detail: "{format.pace(fast.pace)}/km, {after_averaging(fast.average, run)}. "

@@ -72,17 +72,18 @@ test "the review finds the planted faults and stories, and nothing else" {
     entry = found.entries[i]
     match athlete.story {
       :ordinary | :stops => expect not entry.is_flagged()
-      :cuts_course if entry.gaps.size == 1 => expect entry.concerns.stretch?.oddity == :too_fast
+      :cuts_course if entry.gaps.size == 1 =>
+        expect entry.concerns.stretches.first()?.oddity == :too_fast
       // An outage next to the shortcut averages it with an honest segment, which makes it a surge.
-      :cuts_course => expect entry.concerns.stretch?.oddity is some(:too_fast | :surge(_))
+      :cuts_course => expect entry.concerns.stretches.first()?.oddity is some(:too_fast | :surge(_))
       :gets_a_lift => {
-        expect entry.concerns.stretch is some(lift)
+        expect entry.concerns.stretches.first() is some(lift)
           and lift.to == lift.from + 1
           and 4 <= lift.from <= 7
-        expect entry.concerns.stretch is some(lift)
+        expect entry.concerns.stretches.first() is some(lift)
           and (lift.oddity is :surge(_)) == (lift.pace >= 160)
       }
-      :lingers => expect entry.concerns.stretch?.oddity == :stall
+      :lingers => expect entry.concerns.stretches.first()?.oddity == :stall
       // With no start reading, it only shows if they were at 5K sooner than 800 s after the gun.
       :jumps_wave if entry.gap_at(start) is not none => {
         lead = athlete.wave.gun + 800 - athlete.times[1]

@@ -1,15 +1,13 @@
 // Decides which runs need a second look, and why.
-import ./course { Mat, finish, half, mat_count, meters, start }
+import ./course { Mat, finish, half, mat_count, start }
 import ./early_start { EarlyStart }
 import ./halves { Halves, are_halves_of }
 import ./outage { Outage }
 import ./run { Run }
-import ./stretch { OddStretch, is_last_reading, is_surge }
+import ./stretch { OddStretch, is_last_reading, is_odd }
 
 pub data Concerns {
-  stretch: OddStretch?,
-  // An odd last stretch, where `stretch` is an earlier one.
-  last_stretch: OddStretch? = none,
+  stretches: List<OddStretch> = [],
   fast_second_half: Halves? = none,
   early_start: EarlyStart? = none,
   // The mats that missed the runner when no outage could be the reason.
@@ -17,8 +15,7 @@ pub data Concerns {
 }
 
 pub fn Concerns.is_flagged(self) -> Bool {
-  @stretch is not none
-    or @last_stretch is not none
+  not @stretches.is_empty()
     or @fast_second_half is not none
     or @early_start is not none
     or not @unexplained.is_empty()
@@ -26,7 +23,7 @@ pub fn Concerns.is_flagged(self) -> Bool {
 
 // Orders flagged runs, with the likeliest to have gained time first.
 pub fn Concerns.rank(self) -> Int {
-  match @stretch?.oddity {
+  match @stretches.first()?.oddity {
     some(:too_fast) => 0
     some(:surge(_)) => 1
     some(:stall) => 2
@@ -40,7 +37,7 @@ pub fn concerns(run: Run, outages: [Outage]) -> Concerns {
   // the gun.
   claim every to in 0..mat_count {
     every from in 0..to {
-      if is_odd(run, from, to) { result.stretch is not none and result.is_flagged() }
+      if is_odd(run, from, to) { not result.stretches.is_empty() and result.is_flagged() }
     }
   }
 
@@ -53,27 +50,29 @@ pub fn concerns(run: Run, outages: [Outage]) -> Concerns {
   // An odd last stretch doesn't hide an earlier one.
   claim every to in 0..finish {
     every from in 0..to {
-      if is_odd(run, from, to) { result.stretch is some(first) and first.to < finish }
+      if is_odd(run, from, to) {
+        result.stretches.first() is some(first) and first.to < finish
+      }
     }
   }
 
   // Nor does an earlier one hide it.
   claim every from in 0..finish {
     if is_last_reading(run, from) and is_odd(run, from, finish) {
-      result.stretch?.to == finish or result.last_stretch?.from == from
+      result.stretches.first()?.to == finish or result.stretches.get(1)?.from == from
     }
   }
 
   // No other stretch is held against a runner.
-  claim if result.last_stretch is some(last) {
+  claim result.stretches.size <= 2
+  claim if result.stretches.get(1) is some(last) {
     last.to == finish
       and is_last_reading(run, last.from)
       and is_odd(run, last.from, finish)
-      and result.stretch is some(first)
-      and first.to < finish
+      and result.stretches[0].to < finish
   }
 
-  claim if result.stretch is some(odd) { odd.from < odd.to and is_odd(run, odd.from, odd.to) }
+  claim every odd in result.stretches { odd.from < odd.to and is_odd(run, odd.from, odd.to) }
 
   // Nobody has a fast second half unless it's over six minutes quicker than their first.
   claim if result.fast_second_half is some(found) {
@@ -89,7 +88,7 @@ pub fn concerns(run: Run, outages: [Outage]) -> Concerns {
   }
 
   // The halves have no say in any other concern.
-  claim result.stretch == stretch.oddest(run)
+  claim result.stretches == stretch.to_name(run)
     and result.early_start == early_start.judge(run, outages)
     and result.unexplained == unexplained_misses(run, outages)
 
@@ -101,30 +100,12 @@ pub fn concerns(run: Run, outages: [Outage]) -> Concerns {
       }
   }
 
-  oddest = stretch.oddest(run)
   Concerns {
-    stretch: oddest,
-    last_stretch: if oddest is some(odd) and odd.to < finish {
-      stretch.judge_last(run)
-    } else {
-      none
-    },
+    stretches: stretch.to_name(run),
     fast_second_half: halves.fast_second_half(run, outages),
     early_start: early_start.judge(run, outages),
     unexplained: unexplained_misses(run, outages),
   }
-}
-
-// Whether the readings at two mats make for under 2:40 or over 20:00 a kilometer.
-pub spec fn is_beyond_belief(run: Run, from: Mat, to: Mat) -> Bool {
-  distance = meters(to) - meters(from)
-  run.crossings[from].known_time() is some(left)
-    and run.crossings[to].known_time() is some(arrived)
-    and not (distance * 160 / 1000 <= arrived - left <= distance * 1200 / 1000)
-}
-
-pub spec fn is_odd(run: Run, from: Mat, to: Mat) -> Bool {
-  is_beyond_belief(run, from, to) or is_surge(run, from, to)
 }
 
 // They could have been at the mat while it was down. Someone who's flagged for an early start could

@@ -5,7 +5,7 @@ import ./samples { gun, shifted, sped_up, steady, steady_run }
 const down = Outage { mat: 2, from: gun + 2900, to: gun + 3100 }
 
 fn stretch_after_shift(mat: Mat, seconds: Int, pace: Int = 300) -> OddStretch? {
-  concerns(Run(shifted(steady(1, pace: pace), mat, seconds)), []).stretch
+  concerns(Run(shifted(steady(1, pace: pace), mat, seconds)), []).stretches.first()
 }
 
 test "an even run isn't flagged, and nor is stopping" {
@@ -28,7 +28,7 @@ test "a runner is excused for as long as they could have met the outage" {
 test "an outage doesn't hide a shortcut" {
   found = concerns(Run(shifted(steady(1, delay: 700, missing: [2]), 3, -1500)), [down])
   expect found.unexplained == []
-  expect found.stretch == OddStretch { from: 1, to: 3, pace: 150, oddity: :too_fast }
+  expect found.stretches.first() == OddStretch { from: 1, to: 3, pace: 150, oddity: :too_fast }
 }
 
 test "a surge takes under three quarters of the runner's average so far" {
@@ -60,14 +60,13 @@ test "an outage at the start doesn't hide a surge" {
   // 30K–35K is at 2:50. Even with an 800 s first 5K, the 30 km before it took 8,300 s.
   found = without_start(7, -650)
   expect found.unexplained == []
-  expect found.stretch == OddStretch { from: 6, to: 7, pace: 170, oddity: :surge(277) }
+  expect found.stretches.first() == OddStretch { from: 6, to: 7, pace: 170, oddity: :surge(277) }
 }
 
 test "with no start reading, a surge has to be one whenever the runner started" {
   halves = Halves { first: 6389, second: 5869 }
-  expect without_start(7, -460)
-    == Concerns { stretch: none, fast_second_half: halves, unexplained: [] }
-  expect without_start(7, -465).stretch?.pace == 207
+  expect without_start(7, -460) == Concerns { fast_second_half: halves, unexplained: [] }
+  expect without_start(7, -465).stretches.first()?.pace == 207
 }
 
 test "an outage at the start doesn't hide a runner who can't have waited for the gun" {
@@ -82,8 +81,7 @@ test "an outage at the start doesn't hide a runner who can't have waited for the
 test "a start that looks early is flagged only if the mat worked for as long as they could wait" {
   run = steady_run(1, delay: -400, missing: [0])
   before_gun = Outage { mat: 0, from: gun - 450, to: gun - 350 }
-  expect concerns(run, [before_gun])
-    == Concerns { stretch: none, early_start: :probable(400), unexplained: [] }
+  expect concerns(run, [before_gun]) == Concerns { early_start: :probable(400), unexplained: [] }
 
   // They were at 5K 1,100 s after the gun, so they could have left up to 300 s after it.
   from = each(300, 301)
@@ -134,8 +132,7 @@ test "a runner who loses a reading to an outage and drops out later isn't flagge
 }
 
 test "one who drops out after 40K is asked about the finish alone" {
-  expect concerns(steady_run(1, missing: [2, 9]), [down])
-    == Concerns { stretch: none, unexplained: [9] }
+  expect concerns(steady_run(1, missing: [2, 9]), [down]) == Concerns { unexplained: [9] }
 }
 
 test "whoever crosses a mat while it's down is excused there, however long they stopped for" {
@@ -158,15 +155,15 @@ test "an unread finish is excused by a Finish outage that ends once they could h
 
 test "a Finish outage doesn't excuse a long stop that was recorded" {
   later = Outage { mat: 9, from: gun + 9 * 3600, to: gun + 10 * 3600 }
-  expect concerns(Run(shifted(steady(1), 9, 1977)), [later]).stretch?.oddity == :stall
+  expect concerns(Run(shifted(steady(1), 9, 1977)), [later]).stretches.first()?.oddity == :stall
   found = concerns(Run(shifted(steady(1, missing: [9]), 8, 4501)), [later])
-  expect found.stretch?.oddity == :stall and found.unexplained == []
+  expect found.stretches.first()?.oddity == :stall and found.unexplained == []
 }
 
 test "a fast second half flags a run by itself" {
   found = concerns(Run(sped_up(steady(1), 361)), [])
   halves = Halves { first: 6329, second: 5968 }
-  expect found == Concerns { stretch: none, fast_second_half: halves, unexplained: [] }
+  expect found == Concerns { fast_second_half: halves, unexplained: [] }
   expect found.is_flagged()
 }
 

@@ -94,9 +94,7 @@ pub proof fn outages_flag_nobody(real: Run, seen: Run, outages: [Outage]) {
 pub proof fn outages_add_no_concern(real: Run, seen: Run, outages: [Outage]) {
   require lost_only_to(outages, real, seen)
   require is_possible(real)
-  claim if concerns(real, []).stretch is none {
-    concerns(seen, outages).stretch is none and concerns(seen, outages).last_stretch is none
-  }
+  claim if concerns(real, []).stretches.is_empty() { concerns(seen, outages).stretches.is_empty() }
 
   claim if real.crossings[half] is not :estimated(_)
       and concerns(real, []).fast_second_half is none {

@@ -12,15 +12,33 @@ pub type Oddity = too_fast | surge(Int) | stall
 
 pub data OddStretch { from: Mat, to: Mat, pace: Int, oddity: Oddity }
 
+// Whether the readings at two mats make for under 2:40 or over 20:00 a kilometer.
+spec fn is_beyond_belief(run: Run, from: Mat, to: Mat) -> Bool {
+  distance = meters(to) - meters(from)
+  run.crossings[from].known_time() is some(left)
+    and run.crossings[to].known_time() is some(arrived)
+    and not (distance * 160 / 1000 <= arrived - left <= distance * 1200 / 1000)
+}
+
 // Both mats read the runner, and their pace between them cuts over a quarter off their average from
 // the start. There's no average before 5K.
-pub spec fn is_surge(run: Run, from: Mat, to: Mat) -> Bool {
+spec fn is_surge(run: Run, from: Mat, to: Mat) -> Bool {
   from >= 1
     and run.crossings[from].known_time() is some(left)
     and run.crossings[to].known_time() is some(arrived)
     and run.latest_start() is some(started)
     and rounded_pace(arrived - left, meters(to) - meters(from)) * 4
       < rounded_pace(left - started, meters(from)) * 3
+}
+
+pub spec fn is_odd(run: Run, from: Mat, to: Mat) -> Bool {
+  is_beyond_belief(run, from, to) or is_surge(run, from, to)
+}
+
+pub spec fn is_last_reading(run: Run, mat: Mat) -> Bool {
+  mat < finish
+    and run.crossings[mat].known_time() is not none
+    and every later in mat + 1..finish { run.crossings[later].known_time() is none }
 }
 
 pub fn judge(run: Run, from: Mat, to: Mat) -> OddStretch? {
@@ -57,23 +75,39 @@ fn average_until(run: Run, mat: Mat) -> Int? {
   pace(start, mat, (try run.crossings[mat].known_time()) - started)
 }
 
-// Returns the fastest of the odd stretches that end before the finish, or else the fastest that
-// ends there. Every pair of mats is tried, and not only neighbors, so that losing a reading can't
-// bring to light a stretch that wasn't judged before.
-pub fn oddest(run: Run) -> OddStretch? {
-  claim (result is none) == every to in 0..mat_count {
+// The odd stretches that a runner is flagged for. That's the fastest that ends before the finish,
+// and then the last stretch if it's odd too. With no earlier one, it's the fastest to the finish.
+pub fn to_name(run: Run) -> List<OddStretch> {
+  claim result.is_empty() == every to in 0..mat_count {
     every from in 0..to { judge(run, from, to) is none }
   }
 
-  claim if result is some(odd) {
+  claim every odd in result {
     odd.from < odd.to and judge(run, odd.from, odd.to) is not none
   }
 
   claim every to in 0..finish {
     every from in 0..to {
       if judge(run, from, to) is some(other) {
-        result is some(odd) and odd.to < finish and odd.pace <= other.pace
+        result.first() is some(odd) and odd.to < finish and odd.pace <= other.pace
       }
+    }
+  }
+
+  first = all_odd(run).min_by(odd => (odd.to == finish, odd.pace)) else return []
+  if first.to < finish and judge_last(run) is some(last) { [first, last] } else { [first] }
+}
+
+// Every pair of mats is tried, and not only neighbors, so that losing a reading can't bring to
+// light a stretch that wasn't judged before.
+fn all_odd(run: Run) -> List<OddStretch> {
+  claim every odd in result {
+    odd.from < odd.to and judge(run, odd.from, odd.to) is not none
+  }
+
+  claim every to in 0..mat_count {
+    every from in 0..to {
+      if judge(run, from, to) is some(odd) { result.has(odd) }
     }
   }
 
@@ -96,17 +130,11 @@ pub fn oddest(run: Run) -> OddStretch? {
     }
   }
 
-  found.min_by(stretch => (stretch.to == finish, stretch.pace))
-}
-
-pub spec fn is_last_reading(run: Run, mat: Mat) -> Bool {
-  mat < finish
-    and run.crossings[mat].known_time() is not none
-    and every later in mat + 1..finish { run.crossings[later].known_time() is none }
+  found
 }
 
 // Judges the stretch from the runner's last reading before the finish to the finish.
-pub fn judge_last(run: Run) -> OddStretch? {
+fn judge_last(run: Run) -> OddStretch? {
   from = try run.crossings[..finish].find_last_where(it => it.known_time() is not none)
   judge(run, from, finish)
 }
