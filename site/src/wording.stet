@@ -11,6 +11,7 @@ import ./rules/run { Crossing, Run, sightings }
 import ./rules/runner { Runner, Wave, recorded_at }
 import ./rules/split { Split }
 import ./rules/stretch { OddStretch, blurred_gain }
+import ./rules/unofficial
 
 pub data Finding { key headline: Text, detail: Text }
 
@@ -189,19 +190,25 @@ pub fn outcome(run: Run) -> Text {
     return format.duration(time.seconds) + marks(time.is_from_gun, time.is_by_hand)
   }
 
-  if run.projected_seconds() is not none { return "Finish not read" }
+  if run.crossings[finish] is :estimated(_) { return "Finish not read" }
   last = sightings(run.runner).last() else return "Never seen"
   "Last seen at {mat_name(last.mat)}"
 }
 
-// What a runner who's timed from the gun likely took.
-pub fn from_estimated_start(run: Run) -> Text? {
-  claim (result is not none) == (run.official_time() is some(time) and time.is_from_gun)
+// What a runner likely took, if their finish is estimated or they're timed from the gun.
+pub fn unofficial_time(run: Run) -> Text? {
+  spec is_from_gun = run.official_time() is some(time) and time.is_from_gun
+  claim (result is not none) == (is_from_gun or run.crossings[finish] is :estimated(_))
   claim if result is some(text) {
-    text.starts_with("≈") and text.ends_with(", which isn't official.")
+    text.starts_with(if is_from_gun { "≈" } else { "On pace for ≈" })
+      and text.ends_with(", which isn't official.")
   }
 
-  time = format.approximate(format.duration(try run.seconds_from_estimated_start()))
+  if unofficial.to_estimated_finish(run) is some(seconds) {
+    return "On pace for {format.approximate(format.duration(seconds))}, which isn't official."
+  }
+
+  time = format.approximate(format.duration(try unofficial.from_estimated_start(run)))
   "{time} from their estimated start, which isn't official."
 }
 

@@ -5,6 +5,7 @@ import ./estimate { usual_error }
 import ./review { Entry }
 import ./runner { Division }
 import ./stretch
+import ./unofficial { likely_chip_time }
 
 const places = 3
 
@@ -68,7 +69,7 @@ pub spec fn could_change_winners(
   is_doubtful_winner = is_in_doubt(entry)
     and entry.run.official_time() is some(time)
     and count_ahead(entries, verdicts, division, time.seconds) < 3
-  is_close = entry.run.likely_seconds() is some(seconds)
+  is_close = likely_chip_time(entry.run) is some(seconds)
     and count_ahead(entries, verdicts, division, seconds - 120) < 3
   competes(entry, verdicts, division) and (is_doubtful_winner or is_close)
 }
@@ -110,7 +111,7 @@ pub fn podium(entries: [Entry], verdicts: Verdicts, division: Division) -> Podiu
   claim every entry in entries {
     if competes(entry, verdicts, division)
         and not verdicts.has(entry.bib)
-        and entry.run.likely_seconds() is some(seconds)
+        and likely_chip_time(entry.run) is some(seconds)
         and count_ahead(entries, verdicts, division, seconds - 120) < 3 {
       result.waiting_on.has(entry.bib)
     }
@@ -162,7 +163,7 @@ pub proof fn wait_has_true_reason(
     none => not found.waiting_on.has(entry.bib)
     some(:holds_place_in_doubt) => holds_place and is_in_doubt(entry)
     some(:could_take_place) => not holds_place
-      and entry.run.likely_seconds() is some(seconds)
+      and likely_chip_time(entry.run) is some(seconds)
       and count_ahead(entries, verdicts, division, seconds - 120) < 3
   }
 
@@ -199,7 +200,7 @@ pub proof fn excuse_frees_no_podium(
     it => it.bib == bib and could_change_winners(before, verdicts, division, it)
   ) else return
   prove after[i].bib == bib and competes(after[i], verdicts, division)
-  prove after[i].run.likely_seconds() is some(seconds)
+  prove likely_chip_time(after[i].run) is some(seconds)
     and count_ahead(after, verdicts, division, seconds - 120) < 3
 }
 
@@ -260,7 +261,7 @@ fn undecided(field: [Entry], verdicts: Verdicts, finishers: [Finisher]) -> List<
 
   claim every entry in field {
     if not verdicts.has(entry.bib)
-        and entry.run.likely_seconds() is some(seconds)
+        and likely_chip_time(entry.run) is some(seconds)
         and finishers.count(other => other.seconds < seconds - 120) < 3 {
       result.has(entry.bib)
     }
@@ -291,7 +292,7 @@ fn wins_in_doubt(entry: Entry, finishers: [Finisher]) -> Bool {
 
 // Whether a chip time, which the runner lacks, might have won them a place.
 fn is_close_rival(entry: Entry, finishers: [Finisher]) -> Bool {
-  entry.run.likely_seconds() is some(seconds)
+  likely_chip_time(entry.run) is some(seconds)
     and place_among(finishers, seconds - usual_error) <= places
 }
 
@@ -299,6 +300,6 @@ fn is_close_rival(entry: Entry, finishers: [Finisher]) -> Bool {
 // those that gained time where it wasn't measured.
 pub fn takes_verdict(entry: Entry) -> Bool {
   entry.is_flagged()
-    or entry.run.likely_seconds() is not none
+    or likely_chip_time(entry.run) is not none
     or stretch.blurred_gain(entry.run) is not none
 }

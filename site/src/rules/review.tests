@@ -3,6 +3,7 @@ import ../invent/race
 import ./awards
 import ./runner { Division, Reading }
 import ./samples { gun, steady }
+import ./unofficial { likely_chip_time }
 
 test "an entry has a gap for each miss, and a split for each segment, up to where they stopped" {
   var runners = List.filled_by(5, i => steady(i, delay: i * 20, missing: [2]))
@@ -51,7 +52,7 @@ fn expect_judged_as_if_read(review: Review, times: HandTimes) {
     expect entry.run.crossings[..9] == twin.run.crossings[..9]
     expect entry.run.official_time()?.seconds == twin.run.official_time()?.seconds
     expect entry.concerns == twin.concerns and entry.gaps == twin.gaps
-    expect entry.splits == twin.splits and entry.run.likely_seconds() == twin.run.likely_seconds()
+    expect entry.splits == twin.splits and likely_chip_time(entry.run) == likely_chip_time(twin.run)
     expect awards.takes_verdict(entry) == awards.takes_verdict(twin)
   }
 

@@ -196,38 +196,3 @@ pub fn Run.due_at(self, mat: Mat) -> Estimate? {
 pub spec fn was_seen_from_30k(runner: Runner) -> Bool {
   any mat in 6..mat_count { runner.known_at(mat) is not none }
 }
-
-// How long the runner likely took, if they may have finished but their start or finish isn't
-// known. It's never official.
-pub fn Run.likely_seconds(self) -> Int? {
-  claim (result is not none) == (was_seen_from_30k(@runner) and not has_both_ends(@runner))
-
-  if @crossings[start] is :recorded(_) and @crossings[finish].known_time() is not none {
-    return none
-  }
-
-  finished = try (@due_at(finish)?.at else @crossings[finish].best_time())
-  finished - (try @crossings[start].best_time())
-}
-
-pub spec fn has_both_ends(runner: Runner) -> Bool {
-  recorded_at(runner.readings, start) is not none and runner.known_at(finish) is not none
-}
-
-// The time from the estimated start, for a runner who's timed from the gun. It's never official.
-pub fn Run.seconds_from_estimated_start(self) -> Int? {
-  claim (result is not none) == (@official_time() is some(time) and time.is_from_gun)
-  claim if result is some(seconds) {
-    @crossings[start] is :estimated(guess)
-      and @runner.known_at(finish) is some(finished)
-      and seconds == finished - guess.at
-  }
-
-  (try @crossings[finish].known_time()) - (try @crossings[start].estimate()).at
-}
-
-// The likely time of a runner whose finish wasn't read. It's never official.
-pub fn Run.projected_seconds(self) -> Int? {
-  :estimated(guess) = @crossings[finish] else return none
-  guess.at - (@crossings[start].recorded_time() else @runner.wave.gun)
-}

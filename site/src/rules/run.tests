@@ -12,37 +12,15 @@ test "an estimated start isn't used: the runner is timed from the gun" {
   expect run.official_time() == OfficialTime { seconds: 12_748, is_from_gun: true }
 }
 
-test "only a runner who's timed from the gun has a time from their estimated start" {
-  expect steady_run(1, delay: 90, missing: [0]).seconds_from_estimated_start() == 12_658
-  expect steady_run(1, delay: -400, missing: [0]).seconds_from_estimated_start() == 12_658
-  by_hand = Run(hand_timed(steady(1, delay: 90, missing: [0, 9]), gun + 13_000))
-  expect by_hand.seconds_from_estimated_start() == 12_910
-  expect steady_run(1, delay: 90, missing: [1]).seconds_from_estimated_start() is none
-  expect steady_run(1, delay: 90, missing: [0, 9]).seconds_from_estimated_start() is none
-}
-
-test "an estimated finish gives a projection, and no official time" {
-  run = steady_run(1, delay: 90, missing: [9])
-  expect run.official_time() is none
-  expect run.projected_seconds() == 12_658
-}
-
 test "a hand time gives an official time, and estimates for the mats on the way to it" {
   run = Run(hand_timed(steady(1, delay: 90, missing: [8, 9]), gun + 90 + 10_500 + 7195))
   expect run.official_time()
     == OfficialTime { seconds: 17_695, is_from_gun: false, is_by_hand: true }
   expect run.crossings[8].estimate()?.at == gun + 90 + 10_500 + 5000
-  expect run.projected_seconds() is none and run.likely_seconds() is none
 }
 
 test "a hand time never replaces a reading" (at: Time) {
   expect Run(hand_timed(steady(1), at)).crossings == steady_run(1).crossings
-}
-
-test "a runner who stopped has neither" {
-  run = steady_run(1, missing: [7, 8, 9])
-  expect run.official_time() is none and run.projected_seconds() is none
-  expect run.crossings[7] is :not_reached
 }
 
 test "whatever the readings, each mat before the last sighting has a time" (runner: Runner) {

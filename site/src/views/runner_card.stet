@@ -1,7 +1,6 @@
 // The evidence about one runner.
 import icons { Icon }
 import ../desk
-import ../format
 import ../rules/awards
 import ../rules/hand_time
 import ../rules/review { Entry }
@@ -26,12 +25,7 @@ pub view RunnerCard(entry: Entry) {
       <div>
         <strong id="official">{wording.outcome(entry.run)}</strong><VerdictBadge entry={entry}/>
       </div>
-      if entry.run.projected_seconds() is some(seconds) {
-        <small class="projection">
-          "On pace for {format.approximate(format.duration(seconds))}, which isn't official."
-        </small>
-      }
-      if wording.from_estimated_start(entry.run) is some(text) {
+      if wording.unofficial_time(entry.run) is some(text) {
         <small class="projection">{text}</small>
       }
     </div>
