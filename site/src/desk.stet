@@ -92,7 +92,7 @@ pub fn step_through_queue(step: Int) {
 
 // Opens a runner, and shows everyone who was missed as they were. A second call undoes both.
 pub fn toggle_lone_miss(bib: Int, mat: Mat) {
-  misses = Misses.unexplained(mat)
+  misses = Misses.unexcused(mat)
   is_open = @selected_bib == bib and @filter.misses == misses
   select(if is_open { none } else { bib })
   @filter.misses = if is_open { none } else { misses }

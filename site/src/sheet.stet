@@ -30,7 +30,7 @@ pub fn row(entry: Entry, verdicts: Verdicts) -> ResultRow {
     == (entry.run.is_hand_timed() and not entry.is_flagged() and not verdicts.has(entry.bib))
 
   runner = entry.run.runner
-  var missed = entry.gaps.map(gap => mat_name(gap.mat))
+  var missed = entry.gaps().map(gap => mat_name(gap.mat))
   if entry.run.is_hand_timed() { missed.push(mat_name(finish)) }
   ResultRow {
     bib: entry.bib,
@@ -48,7 +48,7 @@ fn status(entry: Entry, verdicts: Verdicts) -> Text {
   if verdicts.get(entry.bib) is some(given) { return wording.verdict(entry, given) }
   if entry.is_flagged() { return "Flagged" }
   if entry.run.is_hand_timed() { return "Hand timed" }
-  if entry.gaps.is_empty() { "Clear" } else { "Excused" }
+  if entry.gaps().is_empty() { "Clear" } else { "Excused" }
 }
 
 // One runner's line of the spreadsheet.

@@ -3,10 +3,11 @@ import ./format
 import ./rules/awards { Verdict, Wait }
 import ./rules/course { Mat, finish, half, mat_name, start, stretch_name }
 import ./rules/early_start { EarlyStart, estimated_lead }
+import ./rules/excuse { Gap }
 import ./rules/halves { Halves }
 import ./rules/hand_time { Refusal }
 import ./rules/paste { Problem }
-import ./rules/review { Entry, Gap }
+import ./rules/review { Entry }
 import ./rules/run { Crossing, Run, sightings }
 import ./rules/runner { Runner, Wave, recorded_at }
 import ./rules/split { Split }
@@ -25,9 +26,9 @@ pub fn findings(entry: Entry) -> List<Finding> {
   }
 
   if entry.concerns.early_start is some(early) { found.push(started_early(early, entry.run)) }
-  if not entry.concerns.unexplained.is_empty() {
+  if not entry.concerns.unexcused().is_empty() {
     found.push(Finding {
-      headline: "Not read at {entry.concerns.unexplained.map(mat_name).join(", ")}",
+      headline: "Not read at {entry.concerns.unexcused().map(mat_name).join(", ")}",
       detail: "No outage accounts for it. Check that they passed there.",
     })
   }
@@ -110,7 +111,7 @@ fn half_time(seconds: Int, run: Run) -> Text {
 }
 
 // Why a missed reading isn't held against the runner, or none if it is.
-pub fn excuse(gap: Gap) -> Finding? {
+pub fn excuse_for(gap: Gap) -> Finding? {
   claim (result is none) == (gap.outage is none)
 
   outage = try gap.outage

@@ -1,7 +1,8 @@
 // Which runners the dashboard shows. A runner has to pass every part of the filter.
 import ../rules/course { Mat, Segment }
+import ../rules/excuse { Gap }
 import ../rules/outage { Outage }
-import ../rules/review { Entry, Gap, Review }
+import ../rules/review { Entry, Review }
 import ../rules/runner { Wave }
 import ./pace_lines { plotted }
 
@@ -11,18 +12,18 @@ pub data Band { fastest: Int, slowest: Int } where fastest <= slowest
 pub fn Band.has(self, pace: Int) -> Bool { @fastest <= plotted(pace) <= @slowest }
 
 // A group of missed readings.
-pub type Misses = at_mat(Mat) | in_outage(Outage) | unexplained(Mat)
+pub type Misses = at_mat(Mat) | in_outage(Outage) | unexcused(Mat)
 
 pub fn Misses.has(self, gap: Gap) -> Bool {
   match self {
     :at_mat(mat) => gap.mat == mat
     :in_outage(outage) => gap.outage == outage
-    :unexplained(mat) => gap.mat == mat and gap.outage is none
+    :unexcused(mat) => gap.mat == mat and gap.outage is none
   }
 }
 
 pub fn Misses.includes(self, entry: Entry) -> Bool {
-  entry.gaps.any(gap => @has(gap)) or (self is :in_outage(outage) and entry.hidden_by.has(outage))
+  entry.gaps().any(gap => @has(gap)) or (self is :in_outage(outage) and entry.hidden_by.has(outage))
 }
 
 pub data Filter { brushes: Map<Segment, Band> = Map(), misses: Misses? = none, wave: Wave? = none }

@@ -72,7 +72,7 @@ test "the review finds the planted faults and stories, and nothing else" {
     entry = found.entries[i]
     match athlete.story {
       :ordinary | :stops => expect not entry.is_flagged()
-      :cuts_course if entry.gaps.size == 1 =>
+      :cuts_course if entry.gaps().size == 1 =>
         expect entry.concerns.stretches.first()?.oddity == :too_fast
       // An outage next to the shortcut averages it with an honest segment, which makes it a surge.
       :cuts_course => expect entry.concerns.stretches.first()?.oddity is some(:too_fast | :surge(_))
@@ -92,7 +92,7 @@ test "the review finds the planted faults and stories, and nothing else" {
       }
       :jumps_wave =>
         expect entry.concerns.early_start == :certain(athlete.wave.gun - athlete.times[0])
-      :has_weak_chip => expect entry.is_flagged() == entry.gaps.any(gap => gap.outage is none)
+      :has_weak_chip => expect entry.is_flagged() == entry.gaps().any(gap => gap.outage is none)
     }
 
     if entry.run.official_time() is some(time) and not time.is_from_gun {
@@ -202,7 +202,7 @@ test "whoever crosses in an outage is estimated near the truth, and never flagge
     gap = entry.gap_at(mat) else continue
     if athlete.story is not (:ordinary | :jumps_wave) { continue }
     expect (gap.at - athlete.times[mat]).abs() <= 180
-    expect gap.outage is not none and entry.concerns.unexplained == []
+    expect gap.outage is not none and entry.concerns.unexcused() == []
   }
 }
 

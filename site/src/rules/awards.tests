@@ -112,7 +112,7 @@ test "a winner who'd be flagged for a surge is still waited for when outages blu
   var field = List.filled_by(6, i => steady(i, delay: i * 30, missing: dead))
   field.push(shifted(steady(9, delay: 60, missing: dead), segment + 1, -saving))
   found = Review(field)
-  expect found.outages.size >= dead.size and found.entries.all(it => it.concerns.unexplained == [])
+  expect found.outages.size >= dead.size and found.entries.all(it => it.concerns.unexcused() == [])
   expect podium(found.entries, Map(), :women).waiting_on == [9]
 }
 

@@ -1,6 +1,7 @@
 // Decides which runs need a second look, and why.
 import ./course { Mat, finish, half, mat_count, start }
 import ./early_start { EarlyStart }
+import ./excuse { Gap, are_gaps_of }
 import ./halves { Halves, are_halves_of }
 import ./outage { Outage }
 import ./run { Run }
@@ -10,15 +11,25 @@ pub data Concerns {
   stretches: List<OddStretch> = [],
   fast_second_half: Halves? = none,
   early_start: EarlyStart? = none,
-  // The mats that missed the runner when no outage could be the reason.
-  unexplained: List<Mat>,
+  // Every miss. One is a concern only if no outage excuses it.
+  gaps: List<Gap> = [],
 }
 
 pub fn Concerns.is_flagged(self) -> Bool {
   not @stretches.is_empty()
     or @fast_second_half is not none
     or @early_start is not none
-    or not @unexplained.is_empty()
+    or @gaps.any(gap => gap.outage is none)
+}
+
+// The mats that missed the runner when no outage could be the reason.
+pub fn Concerns.unexcused(self) -> List<Mat> {
+  claim result.is_empty() != @gaps.any(gap => gap.outage is none)
+  claim every mat in 0..mat_count {
+    result.has(mat) == any gap in @gaps { gap.mat == mat and gap.outage is none }
+  }
+
+  @gaps.filter(gap => gap.outage is none).map(gap => gap.mat)
 }
 
 // Orders flagged runs, with the likeliest to have gained time first.
@@ -82,74 +93,32 @@ pub fn concerns(run: Run, outages: [Outage]) -> Concerns {
   // Anyone whose is that quick is flagged for it, unless they're excused at the start or at Half.
   claim if halves.halves(run) is some(found)
       and found.first - found.second > 360
-      and (run.crossings[start] is :recorded(_) or result.unexplained.has(start))
-      and (run.crossings[half] is :recorded(_) or result.unexplained.has(half)) {
+      and (run.crossings[start] is :recorded(_) or result.unexcused().has(start))
+      and (run.crossings[half] is :recorded(_) or result.unexcused().has(half)) {
     result.fast_second_half == found and result.is_flagged()
   }
 
   // The halves have no say in any other concern.
   claim result.stretches == stretch.to_name(run)
     and result.early_start == early_start.judge(run, outages)
-    and result.unexplained == unexplained_misses(run, outages)
+    and result.gaps == excuse.gaps(run, outages, result.early_start)
+
+  // Every miss is there, and is excused just when an outage could have taken it.
+  claim are_gaps_of(run, outages, result.gaps)
 
   // A Finish outage excuses an unread finish unless it was over before they could have got there.
   claim if run.crossings[finish] is :estimated(guess) {
     run.crossings[finish - 1] is :recorded(left)
-      and result.unexplained.has(finish) == every down in outages {
+      and result.unexcused().has(finish) == every down in outages {
         down.mat != finish or down.to < min(left + 2195 * 160 / 1000, guess.at)
       }
   }
 
+  early = early_start.judge(run, outages)
   Concerns {
     stretches: stretch.to_name(run),
     fast_second_half: halves.fast_second_half(run, outages),
-    early_start: early_start.judge(run, outages),
-    unexplained: unexplained_misses(run, outages),
+    early_start: early,
+    gaps: excuse.gaps(run, outages, early),
   }
-}
-
-// They could have been at the mat while it was down. Someone who's flagged for an early start could
-// have set off at any time up to the last that their first reading allows.
-pub spec fn is_excused_by(down: Outage, run: Run, outages: [Outage], mat: Mat) -> Bool {
-  :estimated(guess) = run.crossings[mat] else return false
-  is_early = early_start.judge(run, outages) is not none
-  down.explains(mat, guess)
-    or (mat == start
-      and is_early
-      and down.mat == start
-      and run.latest_start() is some(latest)
-      and down.from <= latest)
-}
-
-// The outage that a miss is put down to. If several could explain it, it's the nearest.
-pub fn excusing(outages: [Outage], run: Run, mat: Mat) -> Outage? {
-  claim (result is none) == every down in outages { not is_excused_by(down, run, outages, mat) }
-  claim if result is some(down) { outages.has(down) and is_excused_by(down, run, outages, mat) }
-
-  guess = try run.crossings[mat].estimate()
-  if mat != start or early_start.judge(run, outages) is none {
-    return outage.explaining(outages, mat, guess)
-  }
-
-  latest = try run.latest_start()
-  outages
-    .filter(it => it.explains(start, guess) or (it.mat == start and it.from <= latest))
-    .min_by(it => it.distance(guess.at))
-}
-
-fn unexplained_misses(run: Run, outages: [Outage]) -> List<Mat> {
-  claim every mat in 0..mat_count {
-    result.has(mat)
-      == (run.crossings[mat] is :estimated(_)
-        and every down in outages { not is_excused_by(down, run, outages, mat) })
-  }
-
-  var mats = List<Mat>()
-  for mat in 0..mat_count {
-    if run.crossings[mat] is :estimated(_) and excusing(outages, run, mat) is none {
-      mats.push(mat)
-    }
-  }
-
-  mats
 }

@@ -16,18 +16,12 @@ test "an even run isn't flagged, and nor is stopping" {
 test "a missed reading is flagged, unless that mat was down at the time" {
   expect not concerns(steady_run(1, missing: [2]), [down]).is_flagged()
   expect concerns(steady_run(1, missing: [2]), []).is_flagged()
-  expect concerns(steady_run(1, missing: [2, 3]), [down]).unexplained == [3]
-}
-
-test "a runner is excused for as long as they could have met the outage" {
-  // Nobody covers 5 km in under 800 seconds, so these two could be 700 ahead of their estimates.
-  expect concerns(steady_run(1, delay: 800, missing: [2]), [down]).unexplained == []
-  expect concerns(steady_run(1, delay: 801, missing: [2]), [down]).unexplained == [2]
+  expect concerns(steady_run(1, missing: [2, 3]), [down]).unexcused() == [3]
 }
 
 test "an outage doesn't hide a shortcut" {
   found = concerns(Run(shifted(steady(1, delay: 700, missing: [2]), 3, -1500)), [down])
-  expect found.unexplained == []
+  expect found.unexcused() == []
   expect found.stretches.first() == OddStretch { from: 1, to: 3, pace: 150, oddity: :too_fast }
 }
 
@@ -59,13 +53,15 @@ fn without_start(mat: Mat, seconds: Int) -> Concerns {
 test "an outage at the start doesn't hide a surge" {
   // 30K–35K is at 2:50. Even with an 800 s first 5K, the 30 km before it took 8,300 s.
   found = without_start(7, -650)
-  expect found.unexplained == []
+  expect found.unexcused() == []
   expect found.stretches.first() == OddStretch { from: 6, to: 7, pace: 170, oddity: :surge(277) }
 }
 
 test "with no start reading, a surge has to be one whenever the runner started" {
   halves = Halves { first: 6389, second: 5869 }
-  expect without_start(7, -460) == Concerns { fast_second_half: halves, unexplained: [] }
+  found = without_start(7, -460)
+  expect found == Concerns { fast_second_half: halves, gaps: found.gaps }
+  expect found.unexcused() == []
   expect without_start(7, -465).stretches.first()?.pace == 207
 }
 
@@ -73,7 +69,7 @@ test "an outage at the start doesn't hide a runner who can't have waited for the
   // At 4:10 they take 1,250 s to 5K, and nobody takes under 800.
   early = each(450, 451, 590)
   found = concerns(steady_run(1, delay: -early, pace: 250, missing: [0]), [start_down])
-  expect found.unexplained == []
+  expect found.unexcused() == []
   expect found.early_start
     == if early == 450 { none } else { some(EarlyStart.certain(early - 450)) }
 }
@@ -81,45 +77,14 @@ test "an outage at the start doesn't hide a runner who can't have waited for the
 test "a start that looks early is flagged only if the mat worked for as long as they could wait" {
   run = steady_run(1, delay: -400, missing: [0])
   before_gun = Outage { mat: 0, from: gun - 450, to: gun - 350 }
-  expect concerns(run, [before_gun]) == Concerns { early_start: :probable(400), unexplained: [] }
+  found = concerns(run, [before_gun])
+  expect found == Concerns { early_start: :probable(400), gaps: found.gaps }
+  expect found.unexcused() == []
 
   // They were at 5K 1,100 s after the gun, so they could have left up to 300 s after it.
   from = each(300, 301)
   after_gun = Outage { mat: 0, from: gun + from, to: gun + 400 }
   expect concerns(run, [before_gun, after_gun]).is_flagged() == (from == 301)
-}
-
-test "an early starter's unread start is excused by any Start outage that was long before it" {
-  long_before = Outage { mat: start, from: gun - 1800, to: gun - 1700 }
-  (delay, pace) = each((-400, 300), (-590, 250))
-  run = steady_run(1, delay: delay, pace: pace, missing: [0])
-  expect concerns(run, []).early_start is not none and concerns(run, []).unexplained == [0]
-  expect concerns(run, [long_before]) == Concerns { ..concerns(run, []), unexplained: [] }
-  expect concerns(run, [Outage { ..long_before, mat: 1 }]).unexplained == [0]
-}
-
-test "a Start outage before the gun excuses no other mat, and nobody who isn't flagged as early" {
-  long_before = Outage { mat: start, from: gun - 1800, to: gun - 1700 }
-  expect concerns(steady_run(1, delay: -120, missing: [0]), [long_before]).unexplained == [0]
-  expect concerns(steady_run(1, delay: -121, missing: [0]), [long_before]).unexplained == []
-  expect concerns(steady_run(1, delay: -400, missing: [0, 3]), [long_before]).unexplained == [3]
-}
-
-test "an early starter isn't excused by an outage that began once they must have set off" {
-  // One was at 5K 660 s after the gun, and one at 10K after 1,460 s. Both had left 140 s before it.
-  run = each(
-    steady_run(1, delay: -590, pace: 250, missing: [0]),
-    steady_run(1, delay: -540, pace: 200, missing: [0, 1]),
-  )
-  lag = each(0, 1)
-  found = concerns(run, [Outage { mat: start, from: gun - 140 + lag, to: gun - 60 }])
-  expect found.early_start == :certain(140) and found.unexplained.has(start) == (lag == 1)
-}
-
-test "an early start is put down to the nearest outage that could have taken it" {
-  run = steady_run(1, delay: -400, missing: [0])
-  outages = [-1800, -700, -100].map(at => Outage { mat: start, from: gun + at, to: gun + at + 90 })
-  expect excusing(outages, run, start) == outages[1]
 }
 
 test "a runner who loses a reading to an outage and drops out later isn't flagged" {
@@ -132,38 +97,21 @@ test "a runner who loses a reading to an outage and drops out later isn't flagge
 }
 
 test "one who drops out after 40K is asked about the finish alone" {
-  expect concerns(steady_run(1, missing: [2, 9]), [down]) == Concerns { unexplained: [9] }
-}
-
-test "whoever crosses a mat while it's down is excused there, however long they stopped for" {
-  (mat, stop) = (each(0..=9), each(1..=9))
-  runner = shifted(steady(1, delay: 60), stop, each(1977, 4000, 10 * 3600))
-  at = runner.readings[mat].at
-  seen = Runner { ..runner, readings: runner.readings.filter(it => it.mat != mat) }
-  expect concerns(Run(seen), [Outage { mat, from: at - 30, to: at + 30 }]).unexplained == []
-}
-
-test "an unread finish is excused by a Finish outage that ends once they could have got there" {
-  run = steady_run(1, pace: each(160, 300, 1199), missing: [9])
-  at_40k = run.crossings[8].recorded_time() else panic("40K read them")
-
-  // The last 2,195 m take 351 s at 2:40/km, and 2,634 s at 20:00/km.
-  (mat, seconds) = (each(8, 9), each(-1, 350, 351, 2634, 2695, 7200))
-  late = Outage { mat, from: at_40k + seconds - 60, to: at_40k + seconds }
-  expect concerns(run, [late]).is_flagged() != (mat == 9 and seconds >= 351)
+  found = concerns(steady_run(1, missing: [2, 9]), [down])
+  expect found == Concerns { gaps: found.gaps } and found.unexcused() == [9]
 }
 
 test "a Finish outage doesn't excuse a long stop that was recorded" {
   later = Outage { mat: 9, from: gun + 9 * 3600, to: gun + 10 * 3600 }
   expect concerns(Run(shifted(steady(1), 9, 1977)), [later]).stretches.first()?.oddity == :stall
   found = concerns(Run(shifted(steady(1, missing: [9]), 8, 4501)), [later])
-  expect found.stretches.first()?.oddity == :stall and found.unexplained == []
+  expect found.stretches.first()?.oddity == :stall and found.unexcused() == []
 }
 
 test "a fast second half flags a run by itself" {
   found = concerns(Run(sped_up(steady(1), 361)), [])
   halves = Halves { first: 6329, second: 5968 }
-  expect found == Concerns { fast_second_half: halves, unexplained: [] }
+  expect found == Concerns { fast_second_half: halves }
   expect found.is_flagged()
 }
 

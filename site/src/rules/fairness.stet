@@ -53,7 +53,7 @@ pub proof fn lost_reading_is_excused(real: Run, seen: Run, outages: [Outage], ma
   require is_part_of(seen, real)
   require is_possible(real)
   require crossed_while_down(outages, real, mat)
-  claim not concerns(seen, outages).unexplained.has(mat)
+  claim not concerns(seen, outages).unexcused().has(mat)
 
   at = real.crossings[mat].known_time() else return
   if seen.crossings[mat] is not :estimated(_) { return }
@@ -67,7 +67,7 @@ pub proof fn early_lost_start_is_excused(real: Run, seen: Run, outages: [Outage]
   require has_human_pace(real)
   require crossed_while_down(outages, real, start)
   claim if concerns(seen, outages).early_start is not none {
-    not concerns(seen, outages).unexplained.has(start)
+    not concerns(seen, outages).unexcused().has(start)
   }
 }
 
@@ -85,8 +85,8 @@ pub proof fn outages_flag_nobody(real: Run, seen: Run, outages: [Outage]) {
 
   if real.crossings[start] is :recorded(_) { outages_add_no_concern(real, seen, outages) }
 
-  prove every mat in 0..mat_count { not concerns(seen, outages).unexplained.has(mat) }
-  prove concerns(seen, outages).unexplained.first() is none
+  prove every mat in 0..mat_count { not concerns(seen, outages).unexcused().has(mat) }
+  prove concerns(seen, outages).unexcused().first() is none
 }
 
 // This also covers a runner who made a long stop or surged, whose own chip failed somewhere, or who
@@ -103,7 +103,7 @@ pub proof fn outages_add_no_concern(real: Run, seen: Run, outages: [Outage]) {
 
   claim concerns(seen, outages).early_start is none
   claim every mat in 0..mat_count {
-    if concerns(seen, outages).unexplained.has(mat) { real.crossings[mat].known_time() is none }
+    if concerns(seen, outages).unexcused().has(mat) { real.crossings[mat].known_time() is none }
   }
 
   prove every to in 0..mat_count {
@@ -116,7 +116,7 @@ pub proof fn outages_add_no_concern(real: Run, seen: Run, outages: [Outage]) {
 
   prove every mat in 0..mat_count {
     if real.crossings[mat].known_time() is not none {
-      not concerns(seen, outages).unexplained.has(mat)
+      not concerns(seen, outages).unexcused().has(mat)
     }
   } by {
     if crossed_while_down(outages, real, mat) { lost_reading_is_excused(real, seen, outages, mat) }

@@ -35,21 +35,23 @@ pub spec fn is_too_quick(run: Run, started: Int, halfway: Int) -> Bool {
     and finished - halfway + 360 < halfway - started
 }
 
-// The times that a crossing is tried at. There's the one that the halves go by, and if a miss is
-// excused, its estimate and every moment of an outage at which the runner could have been there.
+// The times that a crossing is tried at. There's the one that the halves go by, and if an outage
+// meets its estimate's bounds, that estimate and every moment of the outage within them.
 spec fn is_tried(run: Run, outages: [Outage], mat: Mat, at: Int) -> Bool {
   match run.crossings[mat] {
     :recorded(time) | :by_hand(time) => at == time
     :estimated(guess) => at == (if mat == start { Int(run.runner.wave.gun) } else { guess.at })
       or any down in outages {
-        down.explains(mat, guess)
+        down.meets(mat, guess)
           and (at == guess.at or max(down.from, guess.earliest) <= at <= min(down.to, guess.latest))
       }
     :not_reached => false
   }
 }
 
-// Returns the halves if the second is too quick, unless an excused miss could be the reason.
+// Returns the halves if the second is too quick, unless an outage could be the reason. That takes
+// one that meets the bounds of the estimate at the start or at Half. An outage that only excuses an
+// early starter, from outside those bounds, gives no allowance.
 pub fn fast_second_half(run: Run, outages: [Outage]) -> Halves? {
   claim if result is some(found) {
     are_halves_of(run, found) and found.first - found.second > 360
@@ -95,16 +97,16 @@ pub fn fast_second_half(run: Run, outages: [Outage]) -> Halves? {
   if found.first - found.second - doubt > allowed_gain { found } else { none }
 }
 
-// How long after the gun a runner who's excused at the start may have set off.
+// How long after the gun a runner may have set off, if an outage could have taken their start.
 fn doubt_at_start(run: Run, outages: [Outage]) -> Int {
   :estimated(guess) = run.crossings[start] else return 0
-  last = outages.filter(it => it.explains(start, guess)).max_by(it => it.to) else return 0
+  last = outages.filter(it => it.meets(start, guess)).max_by(it => it.to) else return 0
   max(0, max(guess.at, min(last.to, guess.latest)) - run.runner.wave.gun)
 }
 
-// How long before their estimate a runner who's excused at Half may have passed it.
+// How long before their estimate a runner may have passed Half, if an outage could have taken it.
 fn doubt_at_half(run: Run, outages: [Outage]) -> Int {
   :estimated(guess) = run.crossings[half] else return 0
-  first = outages.filter(it => it.explains(half, guess)).min_by(it => it.from) else return 0
+  first = outages.filter(it => it.meets(half, guess)).min_by(it => it.from) else return 0
   max(0, guess.at - max(first.from, guess.earliest))
 }

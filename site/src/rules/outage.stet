@@ -1,5 +1,5 @@
 // Finds the times when a mat was down.
-import ./course { Mat, finish, mat_count, start }
+import ./course { Mat, mat_count, start }
 import ./estimate { Estimate, usual_error }
 import ./run { Run }
 
@@ -17,25 +17,10 @@ pub fn Outage.spans(self, at: Int) -> Bool { @from < at < @to }
 pub fn Outage.distance(self, at: Int) -> Int { max(0, max(@from - at, at - @to)) }
 
 // Whether the mat was down between the guess's bounds. Evidence about a mat goes by this, since a
-// runner who'd have had to stop for a long time says nothing about when it failed.
-fn Outage.meets(self, mat: Mat, guess: Estimate) -> Bool {
+// runner who'd have had to stop for a long time says nothing about when it failed. An excuse
+// takes less, and excuse.stet has that rule.
+pub fn Outage.meets(self, mat: Mat, guess: Estimate) -> Bool {
   @mat == mat and guess.earliest <= @to and @from <= guess.latest
-}
-
-// A guess can be minutes out, so the runner gets the benefit of the doubt. It's enough that they
-// could have been at the mat while it was down, and they can take any length of time to finish.
-pub fn Outage.explains(self, mat: Mat, guess: Estimate) -> Bool {
-  claim if @meets(mat, guess) { result }
-
-  if mat == finish { @mat == mat and guess.earliest <= @to } else { @meets(mat, guess) }
-}
-
-// The outage that a missed reading is put down to. If several could explain it, it's the nearest.
-pub fn explaining(outages: [Outage], mat: Mat, guess: Estimate) -> Outage? {
-  claim (result is none) == every outage in outages { not outage.explains(mat, guess) }
-  claim if result is some(found) { outages.has(found) and found.explains(mat, guess) }
-
-  outages.filter(outage => outage.explains(mat, guess)).min_by(outage => outage.distance(guess.at))
 }
 
 // The outages that may be why a runner seems to have stopped. There's one for each mat in a row
@@ -45,7 +30,7 @@ pub fn hiding(outages: [Outage], run: Run) -> List<Outage> {
   for mat in 0..mat_count {
     if run.crossings[mat] is not :not_reached { continue }
     due = run.due_at(mat) else break
-    down = explaining(outages.filter(it => it.meets(mat, due)), mat, due) else break
+    down = outages.filter(it => it.meets(mat, due)).min_by(it => it.distance(due.at)) else break
     if down.distance(due.at) > usual_error { break }
     found.push(down)
   }

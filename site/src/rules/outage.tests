@@ -1,3 +1,4 @@
+import ./course { finish }
 import ./samples { gun, steady_run }
 
 // Thirty runners pass 10K, `spacing` seconds apart. It misses those whose place is in `missed`.
@@ -32,15 +33,6 @@ test "a mat can come on late, and die for good" {
   expect detect(field(20, [0, 1, 2, 3, 4, 25, 26, 27, 28, 29]))
     == [at_10k(-1, 100), at_10k(480, 581)]
   expect detect(field(20, List.filled_by(30, i => i))) == [at_10k(-1, 581)]
-}
-
-test "a gap goes to the nearest outage that the runner could have met" {
-  outages = [at_10k(0, 100), at_10k(400, 500)]
-  at = gun + 3000 + 300
-  expect explaining(outages, 2, Estimate { at, earliest: at - 700, latest: at + 700 }) == outages[1]
-  expect explaining(outages, 2, Estimate { at, earliest: at - 700, latest: at + 99 }) == outages[0]
-  expect explaining(outages, 2, Estimate { at, earliest: at - 199, latest: at + 99 }) is none
-  expect explaining(outages, 3, Estimate { at, earliest: at - 700, latest: at + 700 }) is none
 }
 
 // Runners who pass 10K at these offsets. It reads the first group and misses the second.

@@ -9,7 +9,7 @@ test "an entry has a gap for each miss, and a split for each segment, up to wher
   var runners = List.filled_by(5, i => steady(i, delay: i * 20, missing: [2]))
   runners.push(steady(9, delay: 30, missing: [0, 2, 6, 7, 8, 9]))
   entry = Review(runners).entries[5]
-  expect entry.gaps == [
+  expect entry.gaps() == [
     Gap { mat: 0, at: gun + 30, outage: none },
     Gap { mat: 2, at: gun + 3030, outage: Outage { mat: 2, from: gun + 2999, to: gun + 3081 } },
   ]
@@ -31,7 +31,7 @@ test "repeating and shuffling a race's readings changes nothing in its review" {
   for i, entry in found.entries {
     twin = expected.entries[i]
     expect entry.run.crossings == twin.run.crossings and entry.concerns == twin.concerns
-    expect entry.gaps == twin.gaps and entry.splits == twin.splits
+    expect entry.gaps() == twin.gaps() and entry.splits == twin.splits
   }
 }
 
@@ -51,7 +51,7 @@ fn expect_judged_as_if_read(review: Review, times: HandTimes) {
     expect entry.run.is_hand_timed() == times.has(entry.bib)
     expect entry.run.crossings[..9] == twin.run.crossings[..9]
     expect entry.run.official_time()?.seconds == twin.run.official_time()?.seconds
-    expect entry.concerns == twin.concerns and entry.gaps == twin.gaps
+    expect entry.concerns == twin.concerns and entry.gaps() == twin.gaps()
     expect entry.splits == twin.splits and likely_chip_time(entry.run) == likely_chip_time(twin.run)
     expect awards.takes_verdict(entry) == awards.takes_verdict(twin)
   }

@@ -19,7 +19,7 @@ fn describe_misses(misses: Misses) -> Text {
   match misses {
     :at_mat(mat) => "Missed at {mat_name(mat)}"
     :in_outage(outage) => "Missed in the {mat_name(outage.mat)} outage"
-    :unexplained(mat) => "Missed at {mat_name(mat)} with no outage"
+    :unexcused(mat) => "Missed at {mat_name(mat)} with no outage"
   }
 }
 

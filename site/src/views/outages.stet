@@ -32,7 +32,7 @@ pub view Outages() {
 
 view OutageCard(outage: Outage) {
   live misses = Misses.in_outage(outage)
-  live gaps = desk.review.entries.flat_map(entry => entry.gaps.filter(gap => @misses.has(gap)))
+  live gaps = desk.review.entries.flat_map(entry => entry.gaps().filter(gap => @misses.has(gap)))
   live likely = @gaps.count(gap => not gap.is_long_shot())
   live maybe = desk.review.entries.count(entry => @misses.includes(entry)) - @likely
 

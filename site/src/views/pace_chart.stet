@@ -66,7 +66,7 @@ view Line(entry: Entry) {
     data-bib={entry.bib}
   >
     <path class="measured" d={pace_lines.path(entry.splits, false)}/>
-    if not entry.gaps.is_empty() {
+    if not entry.gaps().is_empty() {
       // Dashes that all began together would line up into stripes.
       <path
         class="estimated"

@@ -31,7 +31,7 @@ pub view RunnerCard(entry: Entry) {
     </div>
     if rulings.wait_for(entry.bib) is some(why) { <p class="wait">{wording.wait(why)}</p> }
     for finding in wording.findings(entry) { <Note finding={finding} class="concern"/> }
-    for finding in entry.gaps.filter_map(wording.excuse) {
+    for finding in entry.gaps().filter_map(wording.excuse_for) {
       <Note finding={finding} class="excuse"/>
     }
     for finding in wording.doubts(entry) { <Note finding={finding} class="doubt"/> }

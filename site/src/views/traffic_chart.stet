@@ -1,11 +1,12 @@
-// Crossings per minute at every mat, with the outages and the misses that they don't explain.
+// Crossings per minute at every mat, with the outages and the misses that they don't excuse.
 import ../charts/filter { Misses }
 import ../charts/traffic
 import ../desk
 import ../format
 import ../rules/course { Mat, mat_count, mat_name }
+import ../rules/excuse { Gap }
 import ../rules/outage { Outage }
-import ../rules/review { Entry, Gap }
+import ../rules/review { Entry }
 import ./bars { Bars }
 import ./spotlight { Trail }
 
