@@ -136,14 +136,3 @@ test "a silence at the finish is no echo of an outage that its runner would have
   first = gun + 12_658
   expect detect(runs).map(it => (it.from - first, it.to - first)) == [(0, 3600), (3600, 3700)]
 }
-
-test "a runner who vanished isn't counted in a Finish outage that they'd have had to stop for" {
-  // At 20:00 a kilometer, they were due at the last moment that their bounds allow.
-  run = steady_run(1, pace: 1200, missing: [8, 9])
-  (at_40k, due, lag) = (gun + 48_000, gun + 50_634, each(0, 1))
-  outages = [
-    Outage { mat: 8, from: at_40k - 30, to: at_40k + 30 },
-    Outage { mat: 9, from: due + lag, to: due + 100 },
-  ]
-  expect hiding(outages, run) == outages[..2 - lag]
-}

@@ -1,6 +1,7 @@
 // Everything that follows from a race's readings.
 import ./concern { Concerns, concerns }
-import ./course { Mat, Time }
+import ./course { Mat, Time, mat_count }
+import ./estimate { usual_error }
 import ./excuse { Gap, are_gaps_of }
 import ./hand_time { can_be_given }
 import ./outage { Outage }
@@ -87,6 +88,21 @@ fn judged(run: Run, outages: [Outage]) -> Entry {
     run,
     concerns: concerns(run, outages),
     splits: split.splits(run),
-    hidden_by: outage.hiding(outages, run),
+    hidden_by: hiding(outages, run),
   }
+}
+
+// The outages that may be why a runner seems to have stopped. There's one for each mat in a row
+// that was down about when they were due, from the first that didn't see them.
+fn hiding(outages: [Outage], run: Run) -> List<Outage> {
+  var found = List<Outage>()
+  for mat in 0..mat_count {
+    if run.crossings[mat] is not :not_reached { continue }
+    due = run.due_at(mat) else break
+    down = outages.filter(it => it.meets(mat, due)).min_by(it => it.distance(due.at)) else break
+    if down.distance(due.at) > usual_error { break }
+    found.push(down)
+  }
+
+  found
 }

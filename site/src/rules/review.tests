@@ -2,7 +2,7 @@ import random
 import ../invent/race
 import ./awards
 import ./runner { Division, Reading }
-import ./samples { gun, steady }
+import ./samples { gun, steady, steady_run }
 import ./unofficial { likely_chip_time }
 
 test "an entry has a gap for each miss, and a split for each segment, up to where they stopped" {
@@ -92,4 +92,15 @@ test "a saved time that would have been refused is ignored" {
   times =
     Map.of([(1, gun + 13_000), (2, gun + 12_000), (3, gun + 13_000)], it => (it.0, Time(it.1)))
   expect review.with_hand_times(times) == review.entries
+}
+
+test "a runner who vanished isn't counted in a Finish outage that they'd have had to stop for" {
+  // At 20:00 a kilometer, they were due at the last moment that their bounds allow.
+  run = steady_run(1, pace: 1200, missing: [8, 9])
+  (at_40k, due, lag) = (gun + 48_000, gun + 50_634, each(0, 1))
+  outages = [
+    Outage { mat: 8, from: at_40k - 30, to: at_40k + 30 },
+    Outage { mat: 9, from: due + lag, to: due + 100 },
+  ]
+  expect hiding(outages, run) == outages[..2 - lag]
 }

@@ -3,7 +3,7 @@ import widgets/dialog
 import ../format
 import ../rules/course { fastest_human_pace, slowest_pace }
 import ../rules/halves { allowed_gain }
-import ../rules/outage { least_gaps, least_silence }
+import ../rules/silence { least_due, least_silence }
 
 pub view Guide(on.close) {
   <dialog.Dialog aria-labelledby="guide-title" on.close={on.close()}>
@@ -26,7 +26,7 @@ pub view Guide(on.close) {
       <p>
         <b>"Outages. "</b>
         "A mat was likely down if it recorded nobody for {least_silence} seconds or more, "
-        "while at least {least_gaps} runners were due there. "
+        "while at least {least_due} runners were due there. "
         "Anyone who could have been there then is excused."
       </p>
       <p>
