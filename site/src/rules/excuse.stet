@@ -19,6 +19,12 @@ pub fn gaps(run: Run, outages: [Outage], early: EarlyStart?) -> List<Gap> {
   var found = List<Gap>()
   for mat in 0..mat_count {
     :estimated(guess) = run.crossings[mat] else continue
+
+    // The code's rule is the one that the claims state.
+    prove every down in outages {
+      excuses(down, run, early, mat, guess) == is_excused_by(down, run, outages, mat)
+    }
+
     found.push(Gap { mat, at: guess.at, outage: nearest_excuse(outages, run, early, mat, guess) })
   }
 
