@@ -4,9 +4,11 @@ import fields
 import ./rules/awards { Verdicts }
 import ./rules/course { finish, mat_count, mat_name }
 import ./rules/review { Entry }
+import ./rules/status { status_of }
 import ./wording
 
-// `seconds` is the official time, for sorting, and `time` is how it's written.
+// `seconds` is the official time, for sorting, and `time` is how it's written. `is_open` says that
+// the run is flagged and has no verdict.
 pub data ResultRow {
   bib: Int,
   name: Text,
@@ -16,6 +18,7 @@ pub data ResultRow {
   time: Text,
   missed: Text,
   status: Text,
+  is_open: Bool,
 }
 
 pub ResultRow is fields.Fields
@@ -25,11 +28,13 @@ pub fn row(entry: Entry, verdicts: Verdicts) -> ResultRow {
   claim wording.tells_official_time(result.time, entry.run.runner)
   claim result.seconds == entry.run.official_time()?.seconds
   claim (result.status == "Flagged") == (entry.is_flagged() and not verdicts.has(entry.bib))
+  claim result.is_open == (result.status == "Flagged")
   claim (result.status == "Withheld") == (verdicts.get(entry.bib) == :withheld)
   claim (result.status == "Hand timed")
     == (entry.run.is_hand_timed() and not entry.is_flagged() and not verdicts.has(entry.bib))
 
   runner = entry.run.runner
+  status = status_of(entry, verdicts.get(entry.bib))
   var missed = entry.gaps().map(gap => mat_name(gap.mat))
   if entry.run.is_hand_timed() { missed.push(mat_name(finish)) }
   ResultRow {
@@ -40,15 +45,9 @@ pub fn row(entry: Entry, verdicts: Verdicts) -> ResultRow {
     seconds: entry.run.official_time()?.seconds,
     time: wording.outcome(entry.run),
     missed: missed.join(", "),
-    status: status(entry, verdicts),
+    status: status.label,
+    is_open: status == :flagged,
   }
-}
-
-fn status(entry: Entry, verdicts: Verdicts) -> Text {
-  if verdicts.get(entry.bib) is some(given) { return wording.verdict(entry, given) }
-  if entry.is_flagged() { return "Flagged" }
-  if entry.run.is_hand_timed() { return "Hand timed" }
-  if entry.gaps().is_empty() { "Clear" } else { "Excused" }
 }
 
 // One runner's line of the spreadsheet.
@@ -63,9 +62,9 @@ fn cells(entry: Entry, verdicts: Verdicts) -> List<Text> {
     result[7 + mat].ends_with(" (hand)") == (entry.run.crossings[mat] is :by_hand(_))
   }
 
-  ResultRow { bib, name, division, wave, time, status: state, .. } = row(entry, verdicts)
+  ResultRow { bib, name, division, wave, time, status, .. } = row(entry, verdicts)
   concerns = wording.findings(entry).map(finding => finding.headline).join("; ")
-  summary: List<Text> = ["{bib}", name, division, wave, time, state, concerns]
+  summary: List<Text> = ["{bib}", name, division, wave, time, status, concerns]
   summary + entry.run.crossings.map(wording.crossing_time)
 }
 

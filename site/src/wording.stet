@@ -1,6 +1,6 @@
 // Puts what the review found about a runner into words.
 import ./format
-import ./rules/awards { Verdict, Wait }
+import ./rules/awards { Wait }
 import ./rules/course { Mat, finish, half, mat_name, start, stretch_name }
 import ./rules/early_start { EarlyStart, estimated_lead }
 import ./rules/excuse { Gap }
@@ -230,13 +230,6 @@ pub fn split_pace(split: Split) -> Text {
 
   pace = format.pace(split.pace)
   if split.is_estimated { format.approximate(pace) } else { pace }
-}
-
-pub fn verdict(entry: Entry, given: Verdict) -> Text {
-  match given {
-    :withheld => "Withheld"
-    :stands => if entry.run.official_time() is none { "Left untimed" } else { "Stands" }
-  }
 }
 
 pub table wait(why: Wait) -> Str {

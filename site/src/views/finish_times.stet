@@ -1,12 +1,12 @@
 // The runners whom the crew should look for in the finish camera's footage.
 import fields
-import icons { Icon }
 import extra/data_table
 import ../desk
 import ../format
 import ../rules/course { mat_name }
 import ../rules/untimed { Untimed }
 import ../rulings
+import ./badges { AwardWaitsBadge }
 import ./paste_form { PasteForm }
 
 data UntimedRow { due: Text, bib: Int, name: Text, last_read: Text, award_waits: Bool }
@@ -61,9 +61,7 @@ pub view FinishTimes() {
             "name" => <button class="link row-link" on.click={desk.select(row.bib)}>
               {row.name}
             </button>
-            "award_waits" => if row.award_waits {
-              <span class="badge danger"><Icon name={icons.trophy}/>"Award waits"</span>
-            }
+            "award_waits" => if row.award_waits { <AwardWaitsBadge/> }
             else => "{@table.cell_text(row, field)}"
           }
         }

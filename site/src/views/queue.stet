@@ -3,7 +3,7 @@ import ../desk
 import ../rules/review { Entry }
 import ../rulings
 import ../wording
-import ./verdict { VerdictBadge }
+import ./badges { StatusBadge }
 
 pub view Queue() {
   live hidden = desk.flagged.size - desk.queue.size
@@ -40,7 +40,7 @@ view Case(entry: Entry) {
   >
     <span class="bib wave-{runner.wave.name}">"{entry.bib}"</span>
     <b>{runner.name}</b>
-    <VerdictBadge entry={entry}/>
+    <StatusBadge entry={entry}/>
     <small>{wording.findings(entry)[0].headline}</small>
   </button>
 }

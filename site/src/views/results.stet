@@ -4,7 +4,7 @@ import icons { Icon }
 import extra/data_table { DataTable }
 import ../desk
 import ../rulings
-import ../sheet { ResultRow }
+import ../sheet
 
 fn download() {
   text = sheet.to_csv(desk.entries, rulings.verdicts)
@@ -41,7 +41,7 @@ pub view Results() {
           "name" => <button class="link" on.click={desk.select(row.bib)}>{row.name}</button>
           "bib" => "{row.bib}"
           "seconds" => "{row.time}"
-          "status" => <Status row={row}/>
+          "status" => <span class="badge" class.danger={row.is_open}>{row.status}</span>
           else => "{@table.cell_text(row, field)}"
         }
       }
@@ -50,10 +50,4 @@ pub view Results() {
       }
     </DataTable>
   </section>
-}
-
-view Status(row: ResultRow) {
-  is_open = desk.flagged.any(entry => entry.bib == row.bib) and not rulings.verdicts.has(row.bib)
-
-  <span class="badge" class.danger={is_open}>{row.status}</span>
 }

@@ -6,9 +6,10 @@ import ../rules/hand_time
 import ../rules/review { Entry }
 import ../rulings
 import ../wording { Finding }
+import ./badges { StatusBadge }
 import ./hand_time_form { HandTimeForm }
 import ./splits_table { SplitsTable }
-import ./verdict { VerdictBadge, VerdictButtons }
+import ./verdict { VerdictButtons }
 
 pub view RunnerCard(entry: Entry) {
   runner = entry.run.runner
@@ -23,7 +24,7 @@ pub view RunnerCard(entry: Entry) {
     <div class="time">
       <small class="muted">"Official time"</small>
       <div>
-        <strong id="official">{wording.outcome(entry.run)}</strong><VerdictBadge entry={entry}/>
+        <strong id="official">{wording.outcome(entry.run)}</strong><StatusBadge entry={entry}/>
       </div>
       if wording.unofficial_time(entry.run) is some(text) {
         <small class="projection">{text}</small>

@@ -3,7 +3,6 @@ import icons { Icon }
 import ../rules/awards { Verdict }
 import ../rules/review { Entry }
 import ../rulings
-import ../wording
 
 pub view VerdictButtons(entry: Entry) {
   <div class="verdicts" role="group" aria-label="Verdict">
@@ -30,14 +29,4 @@ view Choice(bib: Int, verdict: Verdict, children: view()) {
   >
     children()
   </button>
-}
-
-pub view VerdictBadge(entry: Entry) {
-  if rulings.verdicts.get(entry.bib) is some(given) {
-    <span class="badge" class.success={given == :stands}>{wording.verdict(entry, given)}</span>
-  } else if rulings.holds_up_award(entry.bib) {
-    <span class="badge danger"><Icon name={icons.trophy}/>"Award waits"</span>
-  } else if entry.run.is_hand_timed() and not entry.is_flagged() {
-    <span class="badge">"Hand timed"</span>
-  }
 }

@@ -1,0 +1,1 @@
+.badge { font-size: 0.7rem }
