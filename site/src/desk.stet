@@ -16,20 +16,24 @@ var selected_bib: Int? = none
 var hovered_bib: Int? = none
 
 // What the readings alone give. Whatever is shown about the mats comes from here.
-pub live review = Review(race.invent(@race_number).runners)
+pub live readings_only = Review(race.invent(@race_number).runners)
 
-// The same runners in the same order, judged with their hand times.
-pub live entries = @review.with_hand_times(timekeeping.hand_times)
+// The same entries in the same order, judged with their hand times. Whatever is shown about a
+// runner comes from here, as do the entries in the rest of this file.
+pub live with_hand_times = @readings_only.with_hand_times(timekeeping.hand_times)
 
-pub live hand_timed =
-  Set.of(@entries.filter_map(entry => if entry.run.is_hand_timed() { entry.bib } else { none }))
+pub live hand_timed = Set.of(@with_hand_times.filter_map(entry => if entry.run.is_hand_timed() {
+  entry.bib
+} else {
+  none
+}))
 
-pub live flagged = flagged_among(@entries)
+pub live flagged = flagged_among(@with_hand_times)
 
-pub live everyone = Set.of(@review.entries.map(entry => entry.bib))
+pub live everyone = Set.of(@readings_only.entries.map(entry => entry.bib))
 
 // The bibs of the runners who pass the filter.
-pub live shown = Set.of(@filter.passing(@entries, @review))
+pub live shown = Set.of(@filter.passing(@with_hand_times, @readings_only))
 
 pub live queue = @flagged.filter(entry => is_shown(entry))
 pub live selected = entry_for(@selected_bib)
@@ -37,7 +41,7 @@ pub live selected = entry_for(@selected_bib)
 // The runner who stands out on the charts.
 pub live spotlit = if @hovered_bib is none { @selected } else { entry_for(@hovered_bib) }
 
-pub fn entry_for(bib: Int?) -> Entry? { @entries.first_where(entry => bib == entry.bib) }
+pub fn entry_for(bib: Int?) -> Entry? { @with_hand_times.first_where(entry => bib == entry.bib) }
 
 pub fn flagged_among(field: [Entry]) -> List<Entry> {
   field.filter(entry => entry.is_flagged()).sorted_by(entry => entry.concerns.rank())
@@ -47,7 +51,7 @@ pub fn is_shown(entry: Entry) -> Bool { @shown.has(entry.bib) }
 
 // How many runners would be shown if these misses were picked, in place of any that are now.
 pub fn count_with(misses: Misses) -> Int {
-  Filter { ..@filter, misses }.passing(@entries, @review).size
+  Filter { ..@filter, misses }.passing(@with_hand_times, @readings_only).size
 }
 
 pub fn open_race(number: Int) {

@@ -19,7 +19,8 @@ pub live verdicts = Map.of(@saved.value.filter(it => applies(it)), it => (it.bib
 
 pub live open_count = desk.flagged.count(entry => not @verdicts.has(entry.bib))
 
-pub live podiums = Division.all.map(division => awards.podium(desk.entries, @verdicts, division))
+pub live podiums =
+  Division.all.map(division => awards.podium(desk.with_hand_times, @verdicts, division))
 
 fn applies(ruling: Ruling) -> Bool {
   ruling.race == desk.race_number

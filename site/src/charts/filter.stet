@@ -30,21 +30,21 @@ pub data Filter { brushes: Map<Segment, Band> = Map(), misses: Misses? = none, w
 
 pub fn Filter.is_empty(self) -> Bool { self == Filter {} }
 
-// The bibs of those who pass. `entries` are the review's, with their hand times.
-pub fn Filter.passing(self, entries: [Entry], review: Review) -> List<Int> {
-  require entries.size == review.entries.size
+// The bibs of those who pass. Both arguments have the same runners, in the same order.
+pub fn Filter.passing(self, with_hand_times: [Entry], readings_only: Review) -> List<Int> {
+  require with_hand_times.size == readings_only.entries.size
 
   var bibs = List<Int>()
-  for i, entry in entries {
-    if @passes(entry, review.entries[i]) { bibs.push(entry.bib) }
+  for i, entry in with_hand_times {
+    if @passes(entry, readings_only.entries[i]) { bibs.push(entry.bib) }
   }
 
   bibs
 }
 
 // A brush goes by the pace line that's drawn, but misses go by the readings alone.
-fn Filter.passes(self, entry: Entry, as_read: Entry) -> Bool {
+fn Filter.passes(self, entry: Entry, by_readings: Entry) -> Bool {
   if @wave is some(wave) and entry.run.runner.wave != wave { return false }
-  if @misses is some(misses) and not misses.includes(as_read) { return false }
+  if @misses is some(misses) and not misses.includes(by_readings) { return false }
   @brushes.all((segment, band) => entry.splits.get(segment) is some(split) and band.has(split.pace))
 }

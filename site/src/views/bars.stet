@@ -5,12 +5,12 @@ import ../rules/course { Mat }
 
 // One mat's traffic, scaled to its own busiest minute.
 pub view Bars(mat: Mat, minutes: Minutes) {
-  live whole = Traffic(desk.review.entries, desk.everyone, mat, minutes)
+  live whole = Traffic(desk.readings_only.entries, desk.everyone, mat, minutes)
   live tallest = @whole.tallest_bar()
 
   <Stacked
     whole={@whole}
-    part={Traffic(desk.review.entries, desk.shown, mat, minutes)}
+    part={Traffic(desk.readings_only.entries, desk.shown, mat, minutes)}
     tallest={@tallest}
   />
   <small class="scale">"peak {@whole.peak()}"</small>

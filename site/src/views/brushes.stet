@@ -23,7 +23,7 @@ fn pace_of(event: PointerEvent) -> Int {
 fn line_under(event: PointerEvent) -> Int? {
   (x, y) = (x_of(event), pace_of(event))
   var nearest: Int? = none, least = reach
-  for entry in desk.entries {
+  for entry in desk.with_hand_times {
     if not desk.is_shown(entry) { continue }
     distance = pace_lines.distance(entry.splits, x, y) else continue
     if distance < least { (nearest, least) = (entry.bib, distance) }

@@ -28,7 +28,7 @@ pub view FilterBar() {
     <strong id="showing" role="status">
       <span class="wide-only">"Showing "</span>
       "{desk.shown.size.with_commas()} "
-      <span class="wide-only">"of {desk.review.entries.size.with_commas()} runners"</span>
+      <span class="wide-only">"of {desk.readings_only.entries.size.with_commas()} runners"</span>
       <span class="narrow-only">"shown"</span>
     </strong>
     for segment, band in desk.filter.brushes key segment {

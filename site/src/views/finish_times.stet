@@ -23,7 +23,7 @@ fn row_for(runner: Untimed) -> UntimedRow {
 }
 
 pub view FinishTimes() {
-  live everyone = untimed.needing_time(desk.entries, rulings.verdicts)
+  live everyone = untimed.needing_time(desk.with_hand_times, rulings.verdicts)
   live rows = @everyone.filter(it => desk.shown.has(it.bib)).map(it => row_for(it))
   live hidden = @everyone.size - @rows.size
   live columns = [
@@ -35,7 +35,7 @@ pub view FinishTimes() {
   ]
 
   // The list is short, so it's all on one page, which scrolls.
-  live query = data_table.Query { page_size: desk.entries.size }
+  live query = data_table.Query { page_size: desk.with_hand_times.size }
   live table = data_table.table(@rows, row => "{row.bib}", @columns, @query)
 
   <section id="finish-times" class="panel" aria-labelledby="finish-times-title">

@@ -5,9 +5,9 @@ import ../rules/run { sightings }
 import ../rulings
 import ./guide { Guide }
 
-live reading_count = desk.review.entries.sum(entry => entry.run.runner.readings.size)
-live crossing_count = desk.review.entries.sum(entry => sightings(entry.run.runner).size)
-live gaps = desk.review.entries.flat_map(entry => entry.gaps())
+live reading_count = desk.readings_only.entries.sum(entry => entry.run.runner.readings.size)
+live crossing_count = desk.readings_only.entries.sum(entry => sightings(entry.run.runner).size)
+live gaps = desk.readings_only.entries.flat_map(entry => entry.gaps())
 
 pub view Masthead() {
   var shows_guide = false

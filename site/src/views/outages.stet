@@ -9,7 +9,7 @@ import ./bars { Bars }
 
 fn consequence(outage: Outage) -> Text {
   if outage.mat == finish {
-    untimed = desk.review.entries.count(
+    untimed = desk.readings_only.entries.count(
       entry => Misses.in_outage(outage).includes(entry) and not desk.hand_timed.has(entry.bib)
     )
     if untimed == 1 { "1 still has no time" } else { "{untimed} still have no time" }
@@ -23,18 +23,19 @@ fn consequence(outage: Outage) -> Text {
 pub view Outages() {
   <section class="panel" aria-labelledby="outages-title">
     <header><h2 id="outages-title">"Likely mat outages"</h2></header>
-    if desk.review.outages.is_empty() { <p class="muted">"Every mat kept working."</p> }
+    if desk.readings_only.outages.is_empty() { <p class="muted">"Every mat kept working."</p> }
     <div class="outages">
-      for i, outage in desk.review.outages key i { <OutageCard outage={outage}/> }
+      for i, outage in desk.readings_only.outages key i { <OutageCard outage={outage}/> }
     </div>
   </section>
 }
 
 view OutageCard(outage: Outage) {
   live misses = Misses.in_outage(outage)
-  live gaps = desk.review.entries.flat_map(entry => entry.gaps().filter(gap => @misses.has(gap)))
+  live gaps =
+    desk.readings_only.entries.flat_map(entry => entry.gaps().filter(gap => @misses.has(gap)))
   live likely = @gaps.count(gap => not gap.is_long_shot())
-  live maybe = desk.review.entries.count(entry => @misses.includes(entry)) - @likely
+  live maybe = desk.readings_only.entries.count(entry => @misses.includes(entry)) - @likely
 
   <button
     class="plain outage"

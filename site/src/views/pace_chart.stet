@@ -24,11 +24,11 @@ pub view PaceChart() {
     <div class="plot">
       <Grid/>
       <Layer class="field" class.shaded={not desk.filter.is_empty()}>
-        for entry in desk.entries { <Line entry={entry}/> }
+        for entry in desk.with_hand_times { <Line entry={entry}/> }
       </Layer>
       <Layer class="picked" class.few={desk.shown.size < 60}>
         if not desk.filter.is_empty() {
-          for entry in desk.entries if desk.is_shown(entry) { <Line entry={entry}/> }
+          for entry in desk.with_hand_times if desk.is_shown(entry) { <Line entry={entry}/> }
         }
       </Layer>
       <Brushes/>

@@ -9,7 +9,7 @@ pub view PasteForm() {
   var outcome: Pasted? = none
 
   fn save() {
-    pasted = paste.read(desk.entries, @text.lines())
+    pasted = paste.read(desk.with_hand_times, @text.lines())
     if pasted is :accepted(times, _) {
       timekeeping.enter(times.map((bib, at) => (bib, some(at))))
       @text = ""

@@ -7,12 +7,12 @@ import ../rulings
 import ../sheet
 
 fn download() {
-  text = sheet.to_csv(desk.entries, rulings.verdicts)
+  text = sheet.to_csv(desk.with_hand_times, rulings.verdicts)
   Files.download(File([text], "race-{desk.race_number}-results.csv"))
 }
 
 pub view Results() {
-  live all_rows = desk.entries.map(entry => sheet.row(entry, rulings.verdicts))
+  live all_rows = desk.with_hand_times.map(entry => sheet.row(entry, rulings.verdicts))
   live rows = @all_rows.filter(row => desk.shown.has(row.bib))
   live columns = [
     data_table.column("name", "Runner"),

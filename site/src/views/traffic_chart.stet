@@ -11,9 +11,11 @@ import ./bars { Bars }
 import ./spotlight { Trail }
 
 // The chart is about the mats, so even its rings and the trail go by the readings alone.
-live day = traffic.race_day(desk.review.entries)
-live flagged = desk.flagged_among(desk.review.entries)
-live spotlit = desk.review.entries.first_where(entry => desk.spotlit?.bib == entry.bib)
+live day = traffic.race_day(desk.readings_only.entries)
+live flagged_by_readings = desk.flagged_among(desk.readings_only.entries)
+
+live spotlit_by_readings =
+  desk.readings_only.entries.first_where(entry => desk.spotlit?.bib == entry.bib)
 
 pub view TrafficChart() {
   <section class="panel traffic" aria-labelledby="traffic-title">
@@ -32,7 +34,7 @@ pub view TrafficChart() {
         </span>
       }
       for mat in 0..mat_count { <Lane mat={mat}/> }
-      if @spotlit is some(entry) { <Trail entry={entry} day={@day}/> }
+      if @spotlit_by_readings is some(entry) { <Trail entry={entry} day={@day}/> }
     </div>
   </section>
 }
@@ -41,10 +43,10 @@ view Lane(mat: Mat) {
   <div class="lane" data-mat={mat}>
     <b>{mat_name(mat)}</b>
     <Bars mat={mat} minutes={@day}/>
-    for outage in desk.review.outages if outage.mat == mat key outage.from {
+    for outage in desk.readings_only.outages if outage.mat == mat key outage.from {
       <OutageBand outage={outage}/>
     }
-    for entry in @flagged {
+    for entry in @flagged_by_readings {
       if entry.gap_at(mat) is some(gap) and gap.outage is none {
         <LoneMiss entry={entry} gap={gap}/>
       }

@@ -8,7 +8,7 @@ import ./bars { Stacked }
 
 const minutes = Minutes.around(Wave.a.gun, Wave.d.gun + 240, 1)
 
-live tallest = Traffic(desk.review.entries, desk.everyone, start, minutes).tallest_bar()
+live tallest = Traffic(desk.readings_only.entries, desk.everyone, start, minutes).tallest_bar()
 
 pub view Waves() {
   <section class="panel" aria-labelledby="waves-title">
@@ -23,7 +23,7 @@ pub view Waves() {
 }
 
 view WaveRow(wave: Wave) {
-  live members = desk.review.entries.filter(entry => entry.run.runner.wave == wave)
+  live members = desk.readings_only.entries.filter(entry => entry.run.runner.wave == wave)
   live whole = Traffic(@members, desk.everyone, start, minutes)
   live count = @members.count(entry => desk.is_shown(entry))
 
