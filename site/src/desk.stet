@@ -5,7 +5,7 @@ import ./invent/race
 import ./rules/course { Mat, Segment }
 import ./rules/review { Entry, Review }
 import ./rules/runner { Wave }
-import ./timekeeping
+import ./saved_hand_times
 
 // Each tab has its own race, which it keeps through a reload.
 live saved_race = storage.slot("race", 1, area: :session)
@@ -20,7 +20,7 @@ pub live readings_only = Review(race.invent(@race_number).runners)
 
 // The same entries in the same order, judged with their hand times. Whatever is shown about a
 // runner comes from here, as do the entries in the rest of this file.
-pub live with_hand_times = @readings_only.with_hand_times(timekeeping.hand_times)
+pub live with_hand_times = @readings_only.with_hand_times(saved_hand_times.in_this_race)
 
 pub live hand_timed = Set.of(@with_hand_times.filter_map(entry => if entry.run.is_hand_timed() {
   entry.bib

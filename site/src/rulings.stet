@@ -3,13 +3,13 @@ import json { Json }
 import storage
 import ./desk
 import ./rules/awards { Verdict, Wait }
+import ./rules/hand_time_changes { is_in_force }
 import ./rules/runner { Division }
-import ./rules/timings
-import ./timekeeping
+import ./saved_hand_times
 
-// `timing` is the id of the runner's latest timing when the verdict was given.
-data Ruling { race: Int, bib: Int, verdict: Verdict, timing: Text? = none }
-Ruling is Json
+// `given_on` is the id of the latest change to the runner's hand time when the verdict was given.
+data Ruling { race: Int, bib: Int, verdict: Verdict, given_on: Text? = none }
+Ruling is Json { given_on as "timing" }
 
 // Only :unsent outlasts a crash. Earlier versions saved in :local, so it starts from what's there.
 live saved_earlier = storage.slot("rulings", List<Ruling>())
@@ -24,7 +24,7 @@ pub live podiums =
 
 fn applies(ruling: Ruling) -> Bool {
   ruling.race == desk.race_number
-    and timings.is_in_force(ruling.verdict, ruling.timing, timekeeping.latest(ruling.bib))
+    and is_in_force(ruling.verdict, ruling.given_on, saved_hand_times.latest_change(ruling.bib))
 }
 
 pub fn wait_for(bib: Int) -> Wait? { @podiums.filter_map(podium => podium.wait_for(bib)).first() }
@@ -33,9 +33,9 @@ pub fn holds_up_award(bib: Int) -> Bool { wait_for(bib) is not none }
 
 // A verdict of none reopens the run.
 pub fn decide(bib: Int, verdict: Verdict?) {
-  (race, timing) = (desk.race_number, timekeeping.latest(bib)?.id)
+  (race, given_on) = (desk.race_number, saved_hand_times.latest_change(bib)?.id)
   @saved.change(rulings => {
     rulings.retain(it => it.race != race or it.bib != bib)
-    if verdict is some(given) { rulings.push(Ruling { race, bib, verdict: given, timing }) }
+    if verdict is some(given) { rulings.push(Ruling { race, bib, verdict: given, given_on }) }
   })
 }

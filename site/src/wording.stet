@@ -5,7 +5,7 @@ import ./rules/course { Mat, finish, half, mat_name, start, stretch_name }
 import ./rules/early_start { EarlyStart, estimated_lead }
 import ./rules/excuse { Gap }
 import ./rules/halves { Halves }
-import ./rules/hand_time { Refusal }
+import ./rules/hand_time_input { Refusal }
 import ./rules/paste { Problem }
 import ./rules/review { Entry }
 import ./rules/run { Crossing, Run, sightings }

@@ -1,7 +1,7 @@
 // Reads many hand times at once, from lines that each have a bib and a time.
 import unicode
 import ./course { Time }
-import ./hand_time { Refusal, can_be_given }
+import ./hand_time_input { Refusal, can_be_given }
 import ./review { Entry, HandTimes }
 
 const separators = ascii_set(", \t")
@@ -26,12 +26,12 @@ fn read_line(entries: [Entry], text: Str) -> Line {
   end = line.bytes.find_in(separators) else line.size
   bib = line.bytes[..end].parse_digits(10) else return :bad(:malformed)
   entry = entries.first_where(it => it.bib == bib) else return :bad(:unknown_bib(bib))
-  if not hand_time.is_allowed_for(entry.run.runner) { return :skipped(bib) }
+  if not hand_time_input.is_allowed_for(entry.run.runner) { return :skipped(bib) }
 
   rest = line[end..].trim()
   time = rest.strip_prefix(",") else rest
   if time.is_empty() { return :bad(:malformed) }
-  at = hand_time.read(entry.run.runner, time) catch why { return :bad(:refused(why)) }
+  at = hand_time_input.read(entry.run.runner, time) catch why { return :bad(:refused(why)) }
   :timed(bib, at)
 }
 

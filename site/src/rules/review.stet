@@ -3,7 +3,7 @@ import ./concern { Concerns, concerns }
 import ./course { Mat, Time, mat_count }
 import ./estimate { usual_error }
 import ./excuse { Gap, are_gaps_of }
-import ./hand_time { can_be_given }
+import ./hand_time_input { can_be_given }
 import ./outage { Outage }
 import ./run { Run }
 import ./runner { Runner }
@@ -77,7 +77,7 @@ pub fn Review.with_hand_times(self, times: HandTimes) -> List<Entry> {
     at = times.get(entry.bib) else return entry
 
     // What the browser kept may have been written by hand, or for other readings.
-    if hand_time.refusal(entry.run.runner, at) is not none { return entry }
+    if hand_time_input.refusal(entry.run.runner, at) is not none { return entry }
     judged(Run(Runner { ..entry.run.runner, hand_time: at }), @outages)
   })
 }

@@ -1,8 +1,8 @@
 // Saves, changes or removes the hand time of a runner whose finish wasn't read.
 import ../rules/course { finish }
-import ../rules/hand_time { Refusal }
+import ../rules/hand_time_input { Refusal }
 import ../rules/review { Entry }
-import ../timekeeping
+import ../saved_hand_times
 import ../wording
 
 pub view HandTimeForm(entry: Entry) {
@@ -10,17 +10,17 @@ pub view HandTimeForm(entry: Entry) {
   var refusal: Refusal? = none
 
   fn save() {
-    at = hand_time.read(entry.run.runner, @typed) catch why {
+    at = hand_time_input.read(entry.run.runner, @typed) catch why {
       @refusal = why
       return
     }
 
-    timekeeping.enter([(entry.bib, at)])
+    saved_hand_times.enter([(entry.bib, at)])
     (@typed, @refusal) = ("", none)
   }
 
   fn remove() {
-    timekeeping.enter([(entry.bib, none)])
+    saved_hand_times.enter([(entry.bib, none)])
     @refusal = none
   }
 

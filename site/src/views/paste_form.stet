@@ -1,7 +1,7 @@
 // Saves many hand times at once.
 import ../desk
 import ../rules/paste { Pasted }
-import ../timekeeping
+import ../saved_hand_times
 import ../wording
 
 pub view PasteForm() {
@@ -11,7 +11,7 @@ pub view PasteForm() {
   fn save() {
     pasted = paste.read(desk.with_hand_times, @text.lines())
     if pasted is :accepted(times, _) {
-      timekeeping.enter(times.map((bib, at) => (bib, some(at))))
+      saved_hand_times.enter(times.map((bib, at) => (bib, some(at))))
       @text = ""
     }
 

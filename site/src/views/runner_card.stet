@@ -2,7 +2,7 @@
 import icons { Icon }
 import ../desk
 import ../rules/awards
-import ../rules/hand_time
+import ../rules/hand_time_input
 import ../rules/review { Entry }
 import ../rulings
 import ../wording { Finding }
@@ -37,7 +37,7 @@ pub view RunnerCard(entry: Entry) {
     }
     for finding in wording.doubts(entry) { <Note finding={finding} class="doubt"/> }
     if not entry.is_flagged() { <p class="status success">"Not flagged"</p> }
-    if hand_time.is_allowed_for(runner) { <HandTimeForm key={entry.bib} entry={entry}/> }
+    if hand_time_input.is_allowed_for(runner) { <HandTimeForm key={entry.bib} entry={entry}/> }
     if awards.takes_verdict(entry) or rulings.verdicts.has(entry.bib) {
       <VerdictButtons entry={entry}/>
     }
