@@ -22,11 +22,8 @@ pub live readings_only = Review(race.invent(@race_number).runners)
 // runner comes from here, as do the entries in the rest of this file.
 pub live with_hand_times = @readings_only.with_hand_times(saved_hand_times.in_this_race)
 
-pub live hand_timed = Set.of(@with_hand_times.filter_map(entry => if entry.run.is_hand_timed() {
-  entry.bib
-} else {
-  none
-}))
+pub live hand_timed =
+  Set.of(@with_hand_times.filter(entry => entry.run.is_hand_timed()).map(entry => entry.bib))
 
 pub live flagged = flagged_among(@with_hand_times)
 
